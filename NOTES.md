@@ -1,0 +1,18 @@
+# Notes
+
+## Open questions
+- **What is "a frame that arrives with only the coarse fix"?** The beacon may have had no fine fix, or
+  the end of the frame may have been damaged on the way. Both can be read. The first is a good frame
+  with no offset. The second fails its check, as any flipped bit must, and the failure carries the
+  vessel, the emergency and the cell.
+- **Is the layout right for the network?** SPEC.md gives no field widths, grid, emergency kinds or
+  check codes, so they were chosen here. They can't change once beacons are at sea.
+
+## Rules that must always hold
+1. The shore reads exactly the report that the beacon packed.
+2. A fine offset never changes the coarse cell's bits, even at the cell's edge.
+3. A frame with any one bit flipped fails, and the failure names the check that covers that bit.
+4. Reserved bits are sent as zero, and nothing is read from a frame that has one set.
+5. Damage to the fine offset never costs the shore the vessel, the emergency or the cell.
+6. Rescuers are never sent to an area that the vessel's position is outside.
+7. No frame can crash a receiver, and no report can crash a beacon.
