@@ -1,0 +1,15 @@
+import crc
+
+const library_crc24 = crc.HighCrc.of(0x65b, 24)
+const library_crc16 = crc.HighCrc.of(0x1021, 16)
+
+test "crc24 agrees with the standard library" (message: u64) {
+  expect crc24(message) == library_crc24.update_raw(0xff_ffff, message.be_bytes())
+}
+
+test "crc16 agrees with the standard library" (message: Bits48) {
+  expect crc16(message) == library_crc16.update_raw(0xffff, message.be_bytes()[2..])
+}
+
+// An all-zero frame is what a receiver makes of silence.
+test "a message of zeros doesn't have a check of zeros" { expect crc24(0) != 0 and crc16(0) != 0 }
