@@ -1,0 +1,84 @@
+const sample = Report {
+  vessel: 235_009_802,
+  emergency: :fire,
+  cell: Cell { row: 1399, column: 1747 },
+  offset: Offset { north: 2292, east: 3740 },
+}
+
+const coarse_sample = Report { ..sample, offset: none }
+
+fn flipped(frame: Frame, bit: Int) -> Frame { frame.bit_xor(U128 { low: 1 }.shl(bit)) }
+
+// Returns the sample's frame with one field replaced, and checks that are right for it.
+fn forged(field: layout.Field, value: u64) -> Frame {
+  var frame = pack(sample)
+  overwrite(edit frame, field, value)
+  overwrite(edit frame, layout.coarse_check, coarse_check_for(frame))
+  overwrite(edit frame, layout.fine_check, fine_check_for(frame))
+  frame
+}
+
+fn overwrite(edit frame: Frame, field: layout.Field, value: u64) {
+  frame = frame.bit_xor(U128 { low: field.read(frame) ^ value }.shl(field.lowest_bit))
+}
+
+test "unpacking undoes packing" (report: Report) { expect unpack(pack(report)) == report }
+
+test "a flipped bit in the coarse part fails the coarse check" {
+  expect unpack(flipped(pack(sample), each(40..128))) fails :coarse_check
+}
+
+test "a flipped bit in the fine part fails the fine check, and leaves the coarse fix" {
+  expect unpack(flipped(pack(each(sample, coarse_sample)), each(0..40))) fails Damage.fine_check(
+    coarse_sample
+  )
+}
+
+test "a frame with reserved bits is refused, even if its checks are right" {
+  expect unpack(forged(layout.reserved, u64(each(1..64)))) fails :reserved_bits
+}
+
+test "a cell that's off the grid is refused, even if its checks are right" {
+  expect unpack(forged(layout.row, 1799)).cell.row == 1799
+  expect unpack(forged(layout.row, each(1800, 2047))) fails :cell_range
+  expect unpack(forged(layout.column, 3599)).cell.column == 3599
+  expect unpack(forged(layout.column, each(3600, 4095))) fails :cell_range
+}
+
+test "silence and a stuck transmitter aren't reports" {
+  expect unpack(each(u128.zero, u128.max_value)) fails :coarse_check
+}
+
+test "an offset that's outside its cell is refused, and leaves the coarse fix" {
+  field = each(layout.north, layout.east)
+  expect unpack(forged(field, 3999)).cell == sample.cell
+  expect unpack(forged(field, each(4000, 4094, 4095))) fails Damage.offset_range(coarse_sample)
+}
+
+test "one vessel's offset isn't accepted at the end of another's frame" {
+  other = Report { ..sample, vessel: 7, offset: Offset { north: 1, east: 2 } }
+  fine_part = layout.Field { lowest_bit: 0, width: 40 }
+  var frame = pack(sample)
+  overwrite(edit frame, fine_part, fine_part.read(pack(other)))
+  expect unpack(frame) fails Damage.fine_check(coarse_sample)
+}
+
+test "a report's area is its square, or its cell if it has no offset" {
+  expect Report.at(235_009_802, :fire, Position { latitude: 49_957_310, longitude: -5_206_480 })
+    == sample
+  expect sample.area()
+    == Area { south: 49_957_300, north: 49_957_325, west: -5_206_500, east: -5_206_475 }
+  expect coarse_sample.area() == sample.cell.area()
+}
+
+test "each kind of damage says which check failed, and what's left" {
+  (damage, text, left) = each<(Damage, Str, Report?)>(
+    (:coarse_check, "the coarse check failed", none),
+    (:reserved_bits, "a reserved bit is set", none),
+    (:cell_range, "the cell isn't on the grid", none),
+    (:fine_check(coarse_sample), "the fine check failed", coarse_sample),
+    (:offset_range(coarse_sample), "the offset isn't inside the cell", coarse_sample),
+  )
+
+  expect "{damage}" == text and damage.coarse_report() == left
+}
