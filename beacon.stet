@@ -72,15 +72,23 @@ pub fn Damage.coarse_report(self) -> Report? {
 
 // Returns a report with both the coarse and the fine fix of a position.
 pub fn Report.at(vessel: u32, emergency: Emergency, position: Position) -> Report {
+  claim result.vessel == vessel and result.emergency == emergency and result.offset is not none
+
   Report { vessel, emergency, cell: position.cell(), offset: position.offset() }
 }
 
 // Returns where to search: the offset's square, or the whole cell if there's no offset.
 pub fn Report.area(self) -> Area {
+  spec side = if @offset is none { 100_000 } else { 25 }
+
+  claim result.north - result.south == side and result.east - result.west == side
+
   if @offset is some(offset) { @cell.square(offset) } else { @cell.area() }
 }
 
 pub fn pack(report: Report) -> Frame {
+  claim holds_coarse_fix(result, report) and holds_offset(result, report.offset)
+  claim passes_coarse_check(result) and passes_fine_check(result)
   claim never allocates
 
   var frame = u128.zero
@@ -104,6 +112,12 @@ pub fn pack(report: Report) -> Frame {
 
 // Returns the report only if the whole frame is sound. When it fails, try `Damage.coarse_report`.
 pub fn unpack(frame: Frame) -> Report fails Damage {
+  claim if succeeds {
+    holds_coarse_fix(frame, result) and holds_offset(frame, result.offset)
+  }
+
+  claim if succeeds { passes_coarse_check(frame) and passes_fine_check(frame) }
+  claim (fails :coarse_check) == not passes_coarse_check(frame)
   claim never allocates
 
   coarse = unpack_coarse(frame)
@@ -134,3 +148,26 @@ fn unpack_coarse(frame: Frame) -> Report fails Damage {
 
 fn coarse_check_for(frame: Frame) -> u64 { checks.crc24(frame.high) }
 fn fine_check_for(frame: Frame) -> u64 { checks.crc16(layout.under_fine_check.read(frame)) }
+
+// The claims are written in terms of these definitions, which are never compiled.
+
+pub spec fn passes_coarse_check(frame: Frame) -> Bool {
+  layout.coarse_check.read(frame) == coarse_check_for(frame)
+}
+
+pub spec fn passes_fine_check(frame: Frame) -> Bool {
+  layout.fine_check.read(frame) == fine_check_for(frame)
+}
+
+pub spec fn holds_coarse_fix(frame: Frame, report: Report) -> Bool {
+  layout.vessel.read(frame) == report.vessel
+    and layout.emergency.read(frame) == Int(report.emergency)
+    and layout.row.read(frame) == report.cell.row
+    and layout.column.read(frame) == report.cell.column
+    and layout.reserved.read(frame) == 0
+}
+
+pub spec fn holds_offset(frame: Frame, offset: Offset?) -> Bool {
+  layout.north.read(frame) == (offset?.north else 4095)
+    and layout.east.read(frame) == (offset?.east else 4095)
+}

@@ -1,0 +1,191 @@
+// The rules in NOTES.md, for every report and every frame. Users can't import this file.
+//
+// Bit positions are written out here, and not taken from layout.stet, so that a slip there can't
+// change a rule too.
+import u128 { U128 }
+import ./beacon { Emergency, Frame, Offset, Position, Report, pack, unpack }
+import ./checks
+import ./layout
+
+pub fn unpacking_undoes_packing(report: Report) -> Bool {
+  claim succeeds and result
+
+  unpack(pack(report)) == report
+}
+
+// So the only frames that pass are those that a beacon could have sent.
+pub fn packing_undoes_unpacking(frame: Frame) -> Bool {
+  claim result
+
+  report = unpack(frame) catch _ { return true }
+  proof a_report_has_one_frame(report, frame, pack(report))
+  pack(report) == frame
+}
+
+// Bits 127 to 40 are the whole coarse part, with its check.
+pub proof fn offset_leaves_coarse_bits_alone(report: Report, offset: Offset?) {
+  claim pack(Report { ..report, offset }).shr(40) == pack(report).shr(40)
+}
+
+pub proof fn each_field_holds_its_own_value(report: Report) {
+  claim bits(pack(report), 127, 96) == report.vessel
+  claim bits(pack(report), 95, 93) == Int(report.emergency)
+  claim bits(pack(report), 92, 82) == report.cell.row
+  claim bits(pack(report), 81, 70) == report.cell.column
+  claim bits(pack(report), 39, 28) == (report.offset?.north else 4095)
+  claim bits(pack(report), 27, 16) == (report.offset?.east else 4095)
+}
+
+pub fn flipped_bit_fails_its_check(report: Report, bit: Int) -> Bool {
+  require 0 <= bit < 128
+
+  claim result
+
+  frame = pack(report)
+  proof flip_breaks_a_check(frame, bit)
+  if bit < 40 {
+    proof fine_damage_spares_coarse_part(report, frame, flipped(frame, bit))
+  }
+
+  _ = unpack(flipped(frame, bit)) catch damage {
+    return if bit >= 40 { damage is :coarse_check } else { damage is :fine_check(_) }
+  }
+
+  false
+}
+
+pub proof fn reserved_bits_are_sent_as_zero(report: Report) {
+  claim bits(pack(report), 69, 64) == 0
+}
+
+pub fn reserved_bits_are_refused(frame: Frame) -> Bool {
+  require bits(frame, 69, 64) != 0
+
+  claim result
+
+  best_reading(frame) is none
+}
+
+pub fn coarse_fix_survives_any_fine_damage(report: Report, noise: u64) -> Bool {
+  require noise < 1 << 40
+
+  claim result
+
+  frame = pack(report).bit_xor(U128 { low: noise })
+  proof fine_damage_spares_coarse_part(report, pack(report), frame)
+  heard = best_reading(frame) else return false
+  heard.vessel == report.vessel
+    and heard.emergency == report.emergency
+    and heard.cell == report.cell
+}
+
+// From the beacon's position to the shore's search area, whether or not a bit is flipped on the
+// way.
+pub fn search_area_has_the_vessel(
+  vessel: u32,
+  emergency: Emergency,
+  position: Position,
+  flipped_bit: Int?,
+) -> Bool {
+  require flipped_bit is none or flipped_bit is some(bit) and 0 <= bit < 128
+
+  claim result
+
+  report = Report.at(vessel, emergency, position)
+  var frame = pack(report)
+  if flipped_bit is some(bit) {
+    proof flip_breaks_a_check(frame, bit)
+    if bit < 40 {
+      proof fine_damage_spares_coarse_part(report, frame, flipped(frame, bit))
+    }
+
+    frame = flipped(frame, bit)
+  }
+
+  heard = best_reading(frame) else return flipped_bit is not none
+  area = heard.area()
+  area.south <= position.latitude <= area.north and area.west <= position.longitude <= area.east
+}
+
+// All that a receiver can get from a frame.
+fn best_reading(frame: Frame) -> Report? {
+  unpack(frame) catch damage { return damage.coarse_report() }
+}
+
+fn bits(frame: Frame, highest: Int, lowest: Int) -> u64 {
+  require 0 <= lowest <= highest < 128
+
+  frame.shl(127 - highest).shr(127 - highest + lowest).low
+}
+
+fn flipped(frame: Frame, bit: Int) -> Frame {
+  require 0 <= bit < 128
+
+  frame.bit_xor(U128 { low: 1 }.shl(bit))
+}
+
+// The rest of this file is lemmas for the rules above.
+
+proof fn a_report_has_one_frame(report: Report, a: Frame, b: Frame) {
+  require beacon.holds_coarse_fix(a, report), beacon.holds_offset(a, report.offset)
+  require beacon.holds_coarse_fix(b, report), beacon.holds_offset(b, report.offset)
+  require beacon.passes_coarse_check(a), beacon.passes_fine_check(a)
+  require beacon.passes_coarse_check(b), beacon.passes_fine_check(b)
+
+  claim a == b
+
+  prove a.high == b.high
+  prove layout.coarse_check.read(a) == layout.coarse_check.read(b)
+
+  equal_fields_give_equal_bits(a, b)
+  prove layout.under_fine_check.read(a) == layout.under_fine_check.read(b)
+  prove layout.fine_check.read(a) == layout.fine_check.read(b)
+}
+
+proof fn equal_fields_give_equal_bits(a: Frame, b: Frame) {
+  require layout.coarse_check.read(a) == layout.coarse_check.read(b)
+  require layout.north.read(a) == layout.north.read(b), layout.east.read(a) == layout.east.read(b)
+
+  claim layout.under_fine_check.read(a) == layout.under_fine_check.read(b) by bits
+  claim if layout.fine_check.read(a) == layout.fine_check.read(b) { a.low == b.low } by bits
+}
+
+proof fn flip_breaks_a_check(frame: Frame, bit: Int) {
+  require 0 <= bit < 128, beacon.passes_coarse_check(frame), beacon.passes_fine_check(frame)
+
+  claim if bit >= 40 { not beacon.passes_coarse_check(flipped(frame, bit)) }
+  claim if bit < 40 { not beacon.passes_fine_check(flipped(frame, bit)) }
+  claim if bit < 40 { same_coarse_part(frame, flipped(frame, bit)) }
+
+  // The flip changes either a check's message or its stored value, but not both.
+  heard = flipped(frame, bit)
+  message = layout.under_fine_check.read(frame)
+  if bit >= 64 {
+    prove heard.high == frame.high ^ (u64(1) << (bit - 64))
+    prove heard.low == frame.low
+    prove layout.coarse_check.read(heard) == layout.coarse_check.read(frame)
+    checks.crc24_notices_a_flip(frame.high, bit - 64)
+    prove checks.crc24(heard.high) != checks.crc24(frame.high)
+  } else if bit >= 40 {
+    prove heard.high == frame.high
+    prove layout.coarse_check.read(heard) != layout.coarse_check.read(frame)
+  } else if bit >= 16 {
+    prove layout.under_fine_check.read(heard) == message ^ (u64(1) << (bit - 16))
+    prove layout.fine_check.read(heard) == layout.fine_check.read(frame)
+    checks.crc16_notices_a_flip(message, bit - 16)
+  } else {
+    prove layout.under_fine_check.read(heard) == message
+    prove layout.fine_check.read(heard) != layout.fine_check.read(frame)
+  }
+}
+
+proof fn fine_damage_spares_coarse_part(report: Report, sent: Frame, heard: Frame) {
+  require beacon.holds_coarse_fix(sent, report), beacon.passes_coarse_check(sent)
+  require same_coarse_part(sent, heard)
+
+  claim beacon.holds_coarse_fix(heard, report) and beacon.passes_coarse_check(heard)
+}
+
+spec fn same_coarse_part(a: Frame, b: Frame) -> Bool {
+  a.high == b.high and a.low >> 40 == b.low >> 40
+}
