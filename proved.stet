@@ -135,11 +135,8 @@ proof fn a_report_has_one_frame(report: Report, a: Frame, b: Frame) {
   claim a == b
 
   prove a.high == b.high
-  prove layout.coarse_check.read(a) == layout.coarse_check.read(b)
 
   equal_fields_give_equal_bits(a, b)
-  prove layout.under_fine_check.read(a) == layout.under_fine_check.read(b)
-  prove layout.fine_check.read(a) == layout.fine_check.read(b)
 }
 
 proof fn equal_fields_give_equal_bits(a: Frame, b: Frame) {
@@ -162,10 +159,8 @@ proof fn flip_breaks_a_check(frame: Frame, bit: Int) {
   message = layout.under_fine_check.read(frame)
   if bit >= 64 {
     prove heard.high == frame.high ^ (u64(1) << (bit - 64))
-    prove heard.low == frame.low
     prove layout.coarse_check.read(heard) == layout.coarse_check.read(frame)
     checks.crc24_notices_a_flip(frame.high, bit - 64)
-    prove checks.crc24(heard.high) != checks.crc24(frame.high)
   } else if bit >= 40 {
     prove heard.high == frame.high
     prove layout.coarse_check.read(heard) != layout.coarse_check.read(frame)
