@@ -38,26 +38,33 @@ pub type Emergency =
 // A report with no offset has only the coarse fix.
 pub data Report { vessel: u32, emergency: Emergency, cell: Cell, offset: Offset? }
 
-// The first check that a frame failed. They're made in this order. In the last two cases the coarse
-// part has passed, and the case holds its report, with no offset.
+// The first check that a frame failed. They're made in this order. In the last three cases the
+// coarse part has passed, and the case holds its report, with no offset.
 pub type Damage =
+  | wrong_size
   | coarse_check
   | reserved_bits
   | cell_range
+  | cut_short(Report)
   | fine_check(Report)
   | offset_range(Report)
 
 Damage is Shown {
   fn text(self) -> Text {
     match self {
+      :wrong_size => "the frame isn't 16 bytes long"
       :coarse_check => "the coarse check failed"
       :reserved_bits => "a reserved bit is set"
       :cell_range => "the cell isn't on the grid"
+      :cut_short(_) => "the frame was cut short after its coarse part"
       :fine_check(_) => "the fine check failed"
       :offset_range(_) => "the offset isn't inside the cell"
     }
   }
 }
+
+const frame_size = 16
+const coarse_part_size = 11
 
 // Both offset fields hold this when there's only a coarse fix.
 const no_offset: u64 = 0xfff
@@ -65,8 +72,8 @@ const no_offset: u64 = 0xfff
 // Returns what can still be trusted in a damaged frame, which is all but its offset, or nothing.
 pub fn Damage.coarse_report(self) -> Report? {
   match self {
-    :coarse_check | :reserved_bits | :cell_range => none
-    :fine_check(report) | :offset_range(report) => report
+    :wrong_size | :coarse_check | :reserved_bits | :cell_range => none
+    :cut_short(report) | :fine_check(report) | :offset_range(report) => report
   }
 }
 
@@ -86,6 +93,7 @@ pub fn Report.area(self) -> Area {
   if @offset is some(offset) { @cell.square(offset) } else { @cell.area() }
 }
 
+// Returns the frame for a report. Its `be_bytes()` are in the order that they're sent.
 pub fn pack(report: Report) -> Frame {
   claim holds_coarse_fix(result, report) and holds_offset(result, report.offset)
   claim passes_coarse_check(result) and passes_fine_check(result)
@@ -131,6 +139,20 @@ pub fn unpack(frame: Frame) -> Report fails Damage {
   }
 
   Report { ..coarse, offset }
+}
+
+// Unpacks the bytes that a radio received. If they stop after the coarse part, the failure has it.
+pub fn unpack_bytes(bytes: [u8]) -> Report fails Damage {
+  claim if bytes.size != 16 { fails }
+  claim never allocates
+
+  if not coarse_part_size <= bytes.size <= frame_size { fail :wrong_size }
+  high = bytes.load_be64(0)
+  if bytes.size == frame_size { return unpack(Frame { high, low: bytes.load_be64(8) }) }
+
+  // The three bytes of the coarse check end the coarse part, and begin the low word.
+  low = bytes.load_be64(coarse_part_size - 8) <<% 40
+  fail :cut_short(unpack_coarse(Frame { high, low }))
 }
 
 fn unpack_coarse(frame: Frame) -> Report fails Damage {

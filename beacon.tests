@@ -73,12 +73,35 @@ test "a report's area is its square, or its cell if it has no offset" {
 
 test "each kind of damage says which check failed, and what's left" {
   (damage, text, left) = each<(Damage, Str, Report?)>(
+    (:wrong_size, "the frame isn't 16 bytes long", none),
     (:coarse_check, "the coarse check failed", none),
     (:reserved_bits, "a reserved bit is set", none),
     (:cell_range, "the cell isn't on the grid", none),
+    (:cut_short(coarse_sample), "the frame was cut short after its coarse part", coarse_sample),
     (:fine_check(coarse_sample), "the fine check failed", coarse_sample),
     (:offset_range(coarse_sample), "the offset isn't inside the cell", coarse_sample),
   )
 
   expect "{damage}" == text and damage.coarse_report() == left
+}
+
+test "a frame's bytes unpack to its report" (report: Report) {
+  expect unpack_bytes(pack(report).be_bytes()) == report
+}
+
+test "a frame that stops after its coarse part leaves the coarse fix" (report: Report) {
+  coarse = Report { ..report, offset: none }
+  for size in 11..16 {
+    expect unpack_bytes(pack(report).be_bytes()[..size]) fails Damage.cut_short(coarse)
+  }
+}
+
+test "what there is of a short frame is still checked" {
+  expect unpack_bytes(flipped(pack(sample), each(40..128)).be_bytes()[..11]) fails :coarse_check
+  expect unpack_bytes(forged(layout.reserved, 1).be_bytes()[..11]) fails :reserved_bits
+}
+
+test "too few or too many bytes are refused" {
+  bytes = concat([pack(sample).be_bytes(), [0]])
+  expect unpack_bytes(bytes[..each(0, 8, 10, 17)]) fails :wrong_size
 }

@@ -13,6 +13,11 @@ pub fn unpacking_undoes_packing(report: Report) -> Bool {
   unpack(pack(report)) == report
 }
 
+pub proof fn bytes_unpack_as_their_frame_does(frame: Frame) {
+  claim if unpack(frame) returns report { beacon.unpack_bytes(frame.be_bytes()) == report }
+  claim if unpack(frame) fails damage { beacon.unpack_bytes(frame.be_bytes()) fails damage }
+}
+
 // So the only frames that pass are those that a beacon could have sent.
 pub fn packing_undoes_unpacking(frame: Frame) -> Bool {
   claim result
