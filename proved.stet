@@ -2,6 +2,10 @@
 //
 // Bit positions are written out here, and not taken from layout.stet, so that a slip there can't
 // change a rule too.
+
+// beacon.stet's line doesn't reach this file, which it doesn't import.
+must be proved
+
 import u128 { U128 }
 import ./beacon { Emergency, Frame, Offset, Position, Report, pack, unpack }
 import ./checks
