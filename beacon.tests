@@ -1,3 +1,8 @@
+import crc
+
+const library_crc24 = crc.HighCrc.of(0x65b, 24)
+const library_crc16 = crc.HighCrc.of(0x1021, 16)
+
 const sample = Report {
   vessel: 235_009_802,
   emergency: :fire,
@@ -22,6 +27,51 @@ fn overwrite(edit frame: Frame, field: layout.Field, value: u64) {
   frame = frame.bit_xor(U128 { low: field.read(frame) ^ value }.shl(field.lowest_bit))
 }
 
+// A round trip would still pass if pack and unpack shared a mistake, so this follows README.md's
+// table one bit at a time, with the standard library's CRCs.
+fn plain_pack(report: Report) -> [u8; 16] {
+  var bytes = [u8(0); 16], at = 0
+  put_bits(edit bytes, edit at, Int(report.vessel), 32)
+  put_bits(edit bytes, edit at, Int(report.emergency), 3)
+  put_bits(edit bytes, edit at, report.cell.row, 11)
+  put_bits(edit bytes, edit at, report.cell.column, 12)
+  put_bits(edit bytes, edit at, 0, 6)
+  coarse_check = library_crc24.update_raw(0xff_ffff, bytes[..8])
+  put_bits(edit bytes, edit at, Int(coarse_check), 24)
+  put_bits(edit bytes, edit at, report.offset?.north else 4095, 12)
+  put_bits(edit bytes, edit at, report.offset?.east else 4095, 12)
+  fine_check = library_crc16.update_raw(0xffff, bytes[8..14])
+  put_bits(edit bytes, edit at, Int(fine_check), 16)
+  bytes
+}
+
+fn put_bits(edit bytes: [u8], edit at: Int, value: Int, width: Int) {
+  for bit in reverse 0..width {
+    if (value >> bit) & 1 == 1 { bytes[at / 8] |= u8(0x80) >> (at % 8) }
+    at += 1
+  }
+}
+
+test "pack matches a plain version" (report: Report) {
+  expect pack(report).be_bytes() == plain_pack(report)
+}
+
+// These were worked out in Python. If one changes, beacons that are at sea can't be read.
+test "known frames" {
+  lowest = Report.at(0, :unspecified, Position { latitude: -90_000_000, longitude: -180_000_000 })
+  highest =
+    Report.at(0xffff_ffff, :medical, Position { latitude: 90_000_000, longitude: 180_000_000 })
+  expect pack(sample).hex(32) == "0e01f70a55ddb4c02d82a78f4e9cd3ce"
+  expect pack(coarse_sample).hex(32) == "0e01f70a55ddb4c02d82a7ffffff7a3f"
+  expect pack(lowest).hex(32) == "0000000000000000b883f200000046d9"
+  expect pack(highest).hex(32) == "fffffffffc1f83c0ea0554f9ff9f93dd"
+}
+
+test "each emergency keeps its code" {
+  expect Emergency.all
+    == [:unspecified, :sinking, :fire, :collision, :aground, :adrift, :person_overboard, :medical]
+}
+
 test "unpacking undoes packing" (report: Report) { expect unpack(pack(report)) == report }
 
 test "a flipped bit in the coarse part fails the coarse check" {
@@ -32,6 +82,17 @@ test "a flipped bit in the fine part fails the fine check, and leaves the coarse
   expect unpack(flipped(pack(each(sample, coarse_sample)), each(0..40))) fails Damage.fine_check(
     coarse_sample
   )
+}
+
+test "no two or three flipped bits get through" {
+  frame = pack(sample)
+  for first in 0..128 {
+    for second in 0..first {
+      twice = flipped(flipped(frame, first), second)
+      expect unpack(twice) fails _
+      for third in 0..second { expect unpack(flipped(twice, third)) fails _ }
+    }
+  }
 }
 
 test "a frame with reserved bits is refused, even if its checks are right" {
