@@ -2,8 +2,8 @@
 
 ## Open questions
 - **What is "a frame that arrives with only the coarse fix"?** The beacon may have had no fine fix, or
-  the end of the frame may have been damaged on the way. Both can be read. The first is a good frame
-  with no offset. The second fails its check, as any flipped bit must, and the failure carries the
+  the end of the frame may have been damaged or lost on the way. Both can be read. The first is a good
+  frame with no offset. The second fails, as any flipped bit must, and the failure carries the
   vessel, the emergency and the cell.
 - **Is the layout right for the network?** SPEC.md gives no field widths, grid, emergency kinds or
   check codes, so they were chosen here. They can't change once beacons are at sea.
@@ -16,3 +16,9 @@
 5. Damage to the fine offset never costs the shore the vessel, the emergency or the cell.
 6. Rescuers are never sent to an area that the vessel's position is outside.
 7. No frame can crash a receiver, and no report can crash a beacon.
+
+## Other rules
+- A position is rounded south and west to its square, so one on a line belongs to the square north or
+  east of it. 90° N and 180° E belong to the last row and column.
+- 180° E and 180° W are the same meridian, but are sent as the last column and the first.
+- No vessel number is special, not even 0.

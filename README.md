@@ -1,2 +1,90 @@
 # beacon
-Packs a small boat's distress report into a 128-bit frame, and unpacks it on shore.
+Packs a small boat's distress report into a 128-bit frame, and unpacks it on shore. If a frame is
+damaged, it says which check failed, and if only the fine offset was lost, you still get the rest.
+Packing or unpacking takes about 20 ns on a server, and needs no heap or CRC tables.
+
+Add it to your program with `stet add PATH_TO_THIS_FOLDER boats/beacon`. Then:
+
+```stet
+import boats/beacon { Position, Report }
+
+fn main() {
+  // On the beacon. Angles are in millionths of a degree, with north and east positive.
+  position = Position.of(49_957_310, -5_206_480) else return
+  bytes = beacon.pack(Report.at(235_009_802, :fire, position)).be_bytes()
+
+  // On shore. A damaged frame may still say who is in trouble, and roughly where.
+  report = beacon.unpack_bytes(bytes) catch damage {
+    Console.print("damaged: {damage}")
+    damage.coarse_report() else return
+  }
+
+  Console.print("vessel {report.vessel}, {report.emergency}, in {report.area()}")
+}
+```
+
+`stet run demo/main.stet` shows one frame arriving whole, damaged and cut short.
+
+| Call | What it does |
+|-|-|
+| `Position.of(latitude, longitude)` | Returns a position, or none if it's off the globe. |
+| `Report.at(vessel, emergency, position)` | Makes a report with a cell and an offset. |
+| `Report { vessel, emergency, cell: position.cell(), offset: none }` | Makes one with only the coarse fix. |
+| `pack(report)` | Returns the `Frame`, which is a `U128`. Send its `be_bytes()`. |
+| `unpack(frame)`, `unpack_bytes(bytes)` | Return the report, or fail with a `Damage`. |
+| `damage.coarse_report()` | Returns the report without its offset, if the coarse part was sound. |
+| `report.area()` | Returns where to search: the offset's square, or else the whole cell. |
+
+## The frame
+Bit 127 is sent first. A cell is 0.1° on a side (11 km from south to north), and an offset picks a
+square in it that's 0.000025° on a side (under 3 m).
+
+| Bits | Field | Value |
+|-|-|-|
+| 127–96 | Vessel | Any 32-bit number |
+| 95–93 | Emergency | From 0: `unspecified`, `sinking`, `fire`, `collision`, `aground`, `adrift`, `person_overboard`, `medical` |
+| 92–82 | Cell row | 0 to 1799, northward from 90° S |
+| 81–70 | Cell column | 0 to 3599, eastward from 180° W |
+| 69–64 | Reserved | 0 |
+| 63–40 | Coarse check | CRC-24 of bits 127–64, with polynomial 0x00065b |
+| 39–28 | Offset north | 0 to 3999, from the cell's south edge |
+| 27–16 | Offset east | 0 to 3999, from the cell's west edge. With only a coarse fix, both offsets are 4095 |
+| 15–0 | Fine check | CRC-16 of bits 63–16, with polynomial 0x1021 |
+
+Both CRCs start from all ones, and aren't reflected or inverted. They catch noise, and not forgery.
+
+A `Damage` is the first of these that applies:
+
+| Case | Meaning | Has a coarse report |
+|-|-|-|
+| `wrong_size` | Fewer than 11 bytes arrived, or more than 16 | No |
+| `coarse_check` | The coarse check doesn't match | No |
+| `reserved_bits` | A reserved bit is set | No |
+| `cell_range` | The row or the column is off the grid | No |
+| `cut_short` | Only 11 to 15 bytes arrived | Yes |
+| `fine_check` | The fine check doesn't match | Yes |
+| `offset_range` | The offset is outside the cell | Yes |
+
+## What's proved
+These hold for every report and frame. Most are stated in proved.stet.
+- Unpacking a packed report gives the same report, from the frame or from its 16 bytes. No other frame
+  unpacks to that report without failing.
+- Changing or dropping the offset changes none of bits 127–40. The vessel, emergency, row, column and
+  offsets are each at the bits in the table, and no offset's square reaches outside its cell.
+- Flipping any one bit of a packed frame fails the coarse check if it's among bits 127–40, and the fine
+  check if not.
+- Reserved bits are sent as zero. A whole frame with one set gives no report, not even a coarse one.
+- Whatever happens to bits 39–0 of a packed frame, its vessel, emergency and cell can still be read.
+- The area that the shore reads contains the position that the beacon was given, at the poles and the
+  180th meridian too. If a bit is flipped, so does any area that can still be read.
+- The two CRC functions equal the textbook division, bit by bit.
+- No call panics or loops forever, and packing and unpacking don't allocate. If you build a `Position`,
+  `Cell` or `Offset` directly, its ranges are checked in your code, which panics on a bad number. For
+  numbers from outside, use `Position.of`, `Row.of`, `Column.of` or `Steps.of`.
+
+## What's only tested
+- What's read from a frame that's cut short, and which `Damage` names a wrong size, reserved bits or a
+  number that's out of range.
+- That the checks cover the bits in the table, the emergencies' codes, and the grid's origin. Frames
+  are compared with a plain packer and with known frames.
+- That every two or three flipped bits in one sample frame are caught.

@@ -1,0 +1,34 @@
+// A beacon sends one distress call, and a shore station hears it four times, in different states.
+import beacon { Position, Report }
+
+fn main() {
+  position = Position { latitude: 49_957_310, longitude: -5_206_480 }
+  frame = beacon.pack(Report.at(235_009_802, :fire, position))
+  Console.print("sent {frame.hex(32)}")
+
+  sent = frame.be_bytes()
+  receive(sent)
+  receive(with_a_flipped_bit(sent, 13))
+  receive(sent[..12])
+  receive(with_a_flipped_bit(sent, 2))
+}
+
+fn receive(bytes: [u8]) {
+  report = beacon.unpack_bytes(bytes) catch damage {
+    Console.print("damaged: {damage}")
+    damage.coarse_report() else return
+  }
+
+  area = report.area()
+  latitudes = "{degrees(area.south)} to {degrees(area.north)}"
+  longitudes = "{degrees(area.west)} to {degrees(area.east)}"
+  Console.print("vessel {report.vessel}, {report.emergency}: search {latitudes}, {longitudes}")
+}
+
+fn degrees(millionths: Int) -> Text { (F64(millionths) / 1e6).to_fixed(6) }
+
+fn with_a_flipped_bit(bytes: [u8; 16], at: Int) -> [u8; 16] {
+  var damaged = bytes
+  damaged[at] ^= 1
+  damaged
+}
