@@ -158,11 +158,19 @@ test "a frame that stops after its coarse part leaves the coarse fix" (report: R
 }
 
 test "what there is of a short frame is still checked" {
-  expect unpack_bytes(flipped(pack(sample), each(40..128)).be_bytes()[..11]) fails :coarse_check
-  expect unpack_bytes(forged(layout.reserved, 1).be_bytes()[..11]) fails :reserved_bits
+  size = each(11..16)
+  for bit in 40..128 {
+    expect unpack_bytes(flipped(pack(sample), bit).be_bytes()[..size]) fails :coarse_check
+  }
+
+  expect unpack_bytes(forged(layout.reserved, 1).be_bytes()[..size]) fails :reserved_bits
+  expect unpack_bytes(forged(layout.row, 1800).be_bytes()[..size]) fails :cell_range
+  expect unpack_bytes(forged(layout.column, 3600).be_bytes()[..size]) fails :cell_range
 }
 
 test "too few or too many bytes are refused" {
-  bytes = concat([pack(sample).be_bytes(), [0]])
-  expect unpack_bytes(bytes[..each(0, 8, 10, 17)]) fails :wrong_size
+  frame = pack(sample).be_bytes()
+  bytes = concat([frame, each(frame, [u8(0); 16]), frame])
+  for size in 0..11 { expect unpack_bytes(bytes[..size]) fails :wrong_size }
+  for size in 17..=48 { expect unpack_bytes(bytes[..size]) fails :wrong_size }
 }
