@@ -7,7 +7,7 @@
 must be proved
 
 import u128 { U128 }
-import ./beacon { Emergency, Frame, Offset, Position, Report, pack, unpack }
+import ./beacon { Cell, Damage, Emergency, Frame, Offset, Position, Report, pack, unpack }
 import ./checks
 import ./layout
 
@@ -116,6 +116,60 @@ pub fn search_area_has_the_vessel(
   area.south <= position.latitude <= area.north and area.west <= position.longitude <= area.east
 }
 
+// For any frame, whatever mix of faults it has.
+pub proof fn a_frame_fails_its_first_bad_check(frame: Frame) {
+  claim if unpack(frame) fails damage { first_damage(frame, 16) == damage }
+  claim if unpack(frame) succeeds { first_damage(frame, 16) is none }
+
+  fields_are_at_their_bits(frame)
+}
+
+// Any 16 bytes or fewer are the start of some frame. For more, see the claims of `unpack_bytes`.
+pub proof fn bytes_fail_their_first_bad_check(frame: Frame, size: Int) {
+  require 0 <= size <= 16
+
+  spec bytes = frame.be_bytes()[..size]
+  claim if beacon.unpack_bytes(bytes) fails damage { first_damage(frame, size) == damage }
+  claim if beacon.unpack_bytes(bytes) succeeds { first_damage(frame, size) is none }
+
+  fields_are_at_their_bits(frame)
+  if size == 16 {
+    prove bytes == frame.be_bytes()
+    prove bytes.load_be64(0) == frame.high
+    prove bytes.load_be64(8) == frame.low
+    a_frame_fails_its_first_bad_check(frame)
+  } else if size >= 11 {
+    prove bytes.load_be64(0) == frame.high
+    prove bytes.load_be64(3) == frame.be_bytes().load_be64(3)
+    prove (bytes.load_be64(3) <<% 40) >> 40 == frame.low >> 40
+    heard = Frame { high: frame.high, low: bytes.load_be64(3) <<% 40 }
+    prove layout.coarse_check.read(heard) == layout.coarse_check.read(frame)
+  }
+}
+
+// README.md's table of damage, for a frame of which the first `size` bytes arrived. It repeats
+// the code on purpose, so don't merge the two.
+spec fn first_damage(frame: Frame, size: Int) -> Damage? {
+  if size < 11 { return :wrong_size }
+  if bits(frame, 63, 40) != checks.crc24(bits(frame, 127, 64)) { return :coarse_check }
+  if bits(frame, 69, 64) != 0 { return :reserved_bits }
+  if bits(frame, 92, 82) > 1799 or bits(frame, 81, 70) > 3599 { return :cell_range }
+  coarse = Report {
+    vessel: u32(bits(frame, 127, 96)),
+    emergency: Emergency.all[bits(frame, 95, 93)],
+    cell: Cell { row: Int(bits(frame, 92, 82)), column: Int(bits(frame, 81, 70)) },
+    offset: none,
+  }
+
+  if size < 16 { return :cut_short(coarse) }
+  if bits(frame, 15, 0) != checks.crc16(bits(frame, 63, 16)) { return :fine_check(coarse) }
+  north = bits(frame, 39, 28)
+  east = bits(frame, 27, 16)
+  if north == 4095 and east == 4095 { return none }
+  if north > 3999 or east > 3999 { return :offset_range(coarse) }
+  none
+}
+
 // All that a receiver can get from a frame.
 fn best_reading(frame: Frame) -> Report? {
   unpack(frame) catch damage { return damage.coarse_report() }
@@ -134,6 +188,20 @@ fn flipped(frame: Frame, bit: Int) -> Frame {
 }
 
 // The rest of this file is lemmas for the rules above.
+
+proof fn fields_are_at_their_bits(frame: Frame) {
+  claim layout.vessel.read(frame) == bits(frame, 127, 96)
+  claim layout.emergency.read(frame) == bits(frame, 95, 93)
+  claim layout.row.read(frame) == bits(frame, 92, 82)
+  claim layout.column.read(frame) == bits(frame, 81, 70)
+  claim layout.reserved.read(frame) == bits(frame, 69, 64)
+  claim layout.coarse_check.read(frame) == bits(frame, 63, 40)
+  claim layout.north.read(frame) == bits(frame, 39, 28)
+  claim layout.east.read(frame) == bits(frame, 27, 16)
+  claim layout.fine_check.read(frame) == bits(frame, 15, 0)
+  claim frame.high == bits(frame, 127, 64)
+  claim layout.under_fine_check.read(frame) == bits(frame, 63, 16)
+}
 
 proof fn a_report_has_one_frame(report: Report, a: Frame, b: Frame) {
   require beacon.holds_coarse_fix(a, report), beacon.holds_offset(a, report.offset)
