@@ -147,6 +147,76 @@ pub proof fn bytes_fail_their_first_bad_check(frame: Frame, size: Int) {
   }
 }
 
+// A short frame takes its own path through the code, so the rules above are proved again for one.
+
+pub fn flipped_bit_fails_a_short_frame(report: Report, bit: Int, size: Int) -> Bool {
+  require 40 <= bit < 128, 11 <= size < 16
+
+  claim result
+
+  frame = flipped(pack(report), bit)
+  proof flip_breaks_a_check(pack(report), bit)
+  proof bytes_fail_their_first_bad_check(frame, size)
+  proof fields_are_at_their_bits(frame)
+  _ = beacon.unpack_bytes(frame.be_bytes()[..size]) catch damage { return damage is :coarse_check }
+  false
+}
+
+pub fn reserved_bits_are_refused_at_any_size(frame: Frame, size: Int) -> Bool {
+  require bits(frame, 69, 64) != 0, 0 <= size <= 16
+
+  claim result
+
+  proof bytes_fail_their_first_bad_check(frame, size)
+  best_reading_of(frame.be_bytes()[..size]) is none
+}
+
+pub fn coarse_fix_survives_being_cut_short(report: Report, noise: u64, size: Int) -> Bool {
+  require noise < 1 << 40, 11 <= size < 16
+
+  claim result
+
+  frame = pack(report).bit_xor(U128 { low: noise })
+  proof fine_damage_spares_coarse_part(report, pack(report), frame)
+  proof bytes_fail_their_first_bad_check(frame, size)
+  proof fields_are_at_their_bits(frame)
+  best_reading_of(frame.be_bytes()[..size]) == Report { ..report, offset: none }
+}
+
+// Whatever the shore can read is about the right vessel, and sends rescuers to the right place.
+pub fn short_frame_never_misleads(
+  vessel: u32,
+  emergency: Emergency,
+  position: Position,
+  flipped_bit: Int?,
+  size: Int,
+) -> Bool {
+  require flipped_bit is none or flipped_bit is some(bit) and 0 <= bit < 128
+  require 0 <= size < 16
+
+  claim result
+
+  report = Report.at(vessel, emergency, position)
+  var frame = pack(report)
+  if flipped_bit is some(bit) {
+    proof flip_breaks_a_check(frame, bit)
+    if bit < 40 {
+      proof fine_damage_spares_coarse_part(report, frame, flipped(frame, bit))
+    }
+
+    frame = flipped(frame, bit)
+  }
+
+  proof bytes_fail_their_first_bad_check(frame, size)
+  proof fields_are_at_their_bits(frame)
+  heard = best_reading_of(frame.be_bytes()[..size]) else return true
+  area = heard.area()
+  heard.vessel == vessel
+    and heard.emergency == emergency
+    and area.south <= position.latitude <= area.north
+    and area.west <= position.longitude <= area.east
+}
+
 // README.md's table of damage, for a frame of which the first `size` bytes arrived. It repeats
 // the code on purpose, so don't merge the two.
 spec fn first_damage(frame: Frame, size: Int) -> Damage? {
@@ -173,6 +243,10 @@ spec fn first_damage(frame: Frame, size: Int) -> Damage? {
 // All that a receiver can get from a frame.
 fn best_reading(frame: Frame) -> Report? {
   unpack(frame) catch damage { return damage.coarse_report() }
+}
+
+fn best_reading_of(bytes: [u8]) -> Report? {
+  beacon.unpack_bytes(bytes) catch damage { return damage.coarse_report() }
 }
 
 fn bits(frame: Frame, highest: Int, lowest: Int) -> u64 {
