@@ -28,11 +28,17 @@ pub data Area { south: Latitude, north: Latitude, west: Longitude, east: Longitu
 
 // Returns none unless both angles, in millionths of a degree, are on the globe.
 pub fn Position.of(latitude: Int, longitude: Int) -> Position? {
+  claim (result is not none)
+    == (-90_000_000 <= latitude <= 90_000_000 and -180_000_000 <= longitude <= 180_000_000)
+  claim if result is some(position) {
+    position.latitude == latitude and position.longitude == longitude
+  }
+
   Position { latitude: try Latitude.of(latitude), longitude: try Longitude.of(longitude) }
 }
 
 pub fn Position.cell(self) -> Cell {
-  claim result.area().contains(self)
+  claim result.area().contains(self) and result.area().owns(self)
 
   Cell { row: @north_of_origin() / cell_size, column: @east_of_origin() / cell_size }
 }
@@ -40,7 +46,7 @@ pub fn Position.cell(self) -> Cell {
 // Returns where this position is within its cell. It rounds down, because the nearest step could be
 // the first of the next cell.
 pub fn Position.offset(self) -> Offset {
-  claim @cell().square(result).contains(self)
+  claim @cell().square(result).contains(self) and @cell().square(result).owns(self)
 
   Offset {
     north: @north_of_origin() % cell_size / step_size,
@@ -55,6 +61,8 @@ fn Position.east_of_origin(self) -> Int { min(@longitude + 180_000_000, 359_999_
 
 pub fn Cell.area(self) -> Area {
   claim result.north - result.south == 100_000 and result.east - result.west == 100_000
+  claim result.south == -90_000_000 + 100_000 * @row
+  claim result.west == -180_000_000 + 100_000 * @column
 
   south = @row * cell_size - 90_000_000
   west = @column * cell_size - 180_000_000
@@ -64,6 +72,8 @@ pub fn Cell.area(self) -> Area {
 // Returns the part of this cell that an offset picks.
 pub fn Cell.square(self, offset: Offset) -> Area {
   claim result.north - result.south == 25 and result.east - result.west == 25
+  claim result.south == @area().south + 25 * offset.north
+  claim result.west == @area().west + 25 * offset.east
 
   // No offset reaches into a neighboring cell.
   claim @area().south <= result.south and result.north <= @area().north
@@ -76,5 +86,19 @@ pub fn Cell.square(self, offset: Offset) -> Area {
 }
 
 pub fn Area.contains(self, position: Position) -> Bool {
+  claim result
+    == not (position.latitude < @south
+      or position.latitude > @north
+      or position.longitude < @west
+      or position.longitude > @east)
+
   @south <= position.latitude <= @north and @west <= position.longitude <= @east
+}
+
+// Two neighbors both contain the line between them, but the one north or east of it owns it.
+pub spec fn Area.owns(self, position: Position) -> Bool {
+  @south <= position.latitude
+    and @west <= position.longitude
+    and (position.latitude < @north or @north == 90_000_000)
+    and (position.longitude < @east or @east == 180_000_000)
 }

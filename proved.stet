@@ -36,6 +36,17 @@ pub proof fn offset_leaves_coarse_bits_alone(report: Report, offset: Offset?) {
   claim pack(Report { ..report, offset }).shr(40) == pack(report).shr(40)
 }
 
+// The same from a position, which could be a millionth of a degree short of the next cell.
+pub proof fn moving_inside_a_cell_leaves_coarse_bits_alone(report: Report, position: Position) {
+  require report.cell.area().owns(position)
+
+  claim pack(Report.at(report.vessel, report.emergency, position)).shr(40) == pack(report).shr(40)
+
+  prove position.cell() == report.cell
+
+  offset_leaves_coarse_bits_alone(report, position.offset())
+}
+
 pub proof fn each_field_holds_its_own_value(report: Report) {
   claim bits(pack(report), 127, 96) == report.vessel
   claim bits(pack(report), 95, 93) == Int(report.emergency)
