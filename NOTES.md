@@ -7,6 +7,9 @@
   vessel, the emergency and the cell.
 - **Is the layout right for the network?** SPEC.md gives no field widths, grid, emergency kinds or
   check codes, so they were chosen here. They can't change once beacons are at sea.
+- **How much damage must rule 6 survive?** No check catches everything. Four flipped bits in the fine
+  part can pass its CRC, and name the wrong square of the right cell, kilometers from the vessel.
+  Should the shore wait for a second frame before it narrows a search to a square?
 
 ## Rules that must always hold
 1. The shore reads exactly the report that the beacon packed.

@@ -84,15 +84,24 @@ test "a flipped bit in the fine part fails the fine check, and leaves the coarse
   )
 }
 
-test "no two or three flipped bits get through" {
-  frame = pack(sample)
+test "no two or three flipped bits get through, or leave a wrong coarse fix" {
+  frame = pack(each(sample, coarse_sample))
   for first in 0..128 {
+    // The first bit is the highest, so it says whether the coarse part was hit.
+    damage = if first >= 40 { Damage.coarse_check } else { Damage.fine_check(coarse_sample) }
     for second in 0..first {
       twice = flipped(flipped(frame, first), second)
-      expect unpack(twice) fails _
-      for third in 0..second { expect unpack(flipped(twice, third)) fails _ }
+      expect unpack(twice) fails damage
+      for third in 0..second { expect unpack(flipped(twice, third)) fails damage }
     }
   }
+}
+
+// This is the limit that README.md and NOTES.md describe. These bits are the CRC-16's polynomial.
+test "four flipped bits can move the offset unnoticed" {
+  var frame = pack(sample)
+  for bit in [39, 35, 28, 23] { frame = flipped(frame, bit) }
+  expect unpack(frame) == Report { ..sample, offset: Offset { north: 117, east: 3612 } }
 }
 
 test "a frame with reserved bits is refused, even if its checks are right" {
