@@ -71,6 +71,8 @@ const no_offset: u64 = 0xfff
 
 // Returns what can still be trusted in a damaged frame, which is all but its offset, or nothing.
 pub fn Damage.coarse_report(self) -> Report? {
+  claim never allocates
+
   match self {
     :wrong_size | :coarse_check | :reserved_bits | :cell_range => none
     :cut_short(report) | :fine_check(report) | :offset_range(report) => report
@@ -80,6 +82,7 @@ pub fn Damage.coarse_report(self) -> Report? {
 // Returns a report with both the coarse and the fine fix of a position.
 pub fn Report.at(vessel: u32, emergency: Emergency, position: Position) -> Report {
   claim result.vessel == vessel and result.emergency == emergency and result.offset is not none
+  claim never allocates
 
   Report { vessel, emergency, cell: position.cell(), offset: position.offset() }
 }
@@ -89,6 +92,7 @@ pub fn Report.area(self) -> Area {
   spec side = if @offset is none { 100_000 } else { 25 }
 
   claim result.north - result.south == side and result.east - result.west == side
+  claim never allocates
 
   if @offset is some(offset) { @cell.square(offset) } else { @cell.area() }
 }

@@ -34,6 +34,8 @@ pub fn Position.of(latitude: Int, longitude: Int) -> Position? {
     position.latitude == latitude and position.longitude == longitude
   }
 
+  claim never allocates
+
   Position { latitude: try Latitude.of(latitude), longitude: try Longitude.of(longitude) }
 }
 
