@@ -69,22 +69,41 @@ A `Damage` is the first of these that applies:
 These hold for every report and frame. Most are stated in proved.stet.
 - Unpacking a packed report gives the same report, from the frame or from its 16 bytes. No other frame
   unpacks to that report without failing.
-- Changing or dropping the offset changes none of bits 127–40. The vessel, emergency, row, column and
-  offsets are each at the bits in the table, and no offset's square reaches outside its cell.
-- Flipping any one bit of a packed frame fails the coarse check if it's among bits 127–40, and the fine
-  check if not.
-- Reserved bits are sent as zero. A whole frame with one set gives no report, not even a coarse one.
-- Whatever happens to bits 39–0 of a packed frame, its vessel, emergency and cell can still be read.
+- Any frame, and any number of bytes, fails with the first `Damage` in the table that applies, and is
+  accepted if none does. A coarse report has the vessel, emergency and cell that arrived, and no offset.
+- Each field and each check is at the bits in the table, and each check covers the bits that the table
+  says. The two CRC functions equal the textbook division, bit by bit.
+- Changing or dropping the offset changes none of bits 127–40, and nor does moving the position inside
+  its cell. No offset's square reaches outside its cell.
+- Flipping any one bit of a packed frame fails the coarse check if it's among bits 127–40, even if only
+  11 to 15 bytes arrive. Any other fails the fine check, if the whole frame arrives.
+- Reserved bits are sent as zero. A frame with one set gives no report, not even a coarse one, however
+  much of it arrives.
+- Whatever happens to bits 39–0 of a packed frame, and even if they're cut off, its vessel, emergency
+  and cell can still be read.
 - The area that the shore reads contains the position that the beacon was given, at the poles and the
-  180th meridian too. If a bit is flipped, so does any area that can still be read.
-- The two CRC functions equal the textbook division, bit by bit.
-- No call panics or loops forever, and packing and unpacking don't allocate. If you build a `Position`,
-  `Cell` or `Offset` directly, its ranges are checked in your code, which panics on a bad number. For
-  numbers from outside, use `Position.of`, `Row.of`, `Column.of` or `Steps.of`.
+  180th meridian too. If one bit is flipped, or the frame is cut short, or both, so does any area that
+  can still be read.
+- `Position.of` takes just the positions on the globe, and doesn't change them. Cells and squares are
+  counted as the table says. A position on a line goes to the one north or east of it, if there is one.
+- No call panics or loops forever. Making a position or a report, packing, unpacking, and getting a
+  coarse report or an area don't allocate.
+
+Where the proofs stop:
+- They don't say that damage to more than one bit is noticed, and some isn't. Four flipped bits in the
+  fine part can pass its check, and give the wrong square of the right cell.
+- They assume the standard library's claims. Allocation is checked in this package's native build, and
+  not in your program or in JavaScript.
+
+## What's checked at run time
+If you build a `Position`, `Cell` or `Offset` directly, its ranges are checked in your code, which
+panics on a bad number. For numbers from outside, use `Position.of`, `Row.of`, `Column.of` or
+`Steps.of`.
 
 ## What's only tested
-- What's read from a frame that's cut short, and which `Damage` names a wrong size, reserved bits or a
-  number that's out of range.
-- That the checks cover the bits in the table, the emergencies' codes, and the grid's origin. Frames
-  are compared with a plain packer and with known frames.
-- That every two or three flipped bits in one sample frame are caught.
+- Which emergency has which code, and the words that each `Damage` prints.
+- That every two or three flipped bits are caught, and leave the right coarse report or none. That's
+  tried on two frames, one with an offset and one without.
+- That one vessel's offset is refused at the end of another's frame, for one pair of frames.
+- That other implementations agree. The package is compared with four known frames, the standard
+  library's CRCs, a plain packer, and a plain receiver that's given mixes of faults at each size.
