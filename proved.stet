@@ -145,16 +145,9 @@ pub proof fn bytes_fail_their_first_bad_check(frame: Frame, size: Int) {
 
   fields_are_at_their_bits(frame)
   if size == 16 {
-    prove bytes == frame.be_bytes()
-    prove bytes.load_be64(0) == frame.high
-    prove bytes.load_be64(8) == frame.low
     a_frame_fails_its_first_bad_check(frame)
   } else if size >= 11 {
     prove bytes.load_be64(0) == frame.high
-    prove bytes.load_be64(3) == frame.be_bytes().load_be64(3)
-    prove (bytes.load_be64(3) <<% 40) >> 40 == frame.low >> 40
-    heard = Frame { high: frame.high, low: bytes.load_be64(3) <<% 40 }
-    prove layout.coarse_check.read(heard) == layout.coarse_check.read(frame)
   }
 }
 
@@ -211,10 +204,6 @@ pub fn short_frame_never_misleads(
   var frame = pack(report)
   if flipped_bit is some(bit) {
     proof flip_breaks_a_check(frame, bit)
-    if bit < 40 {
-      proof fine_damage_spares_coarse_part(report, frame, flipped(frame, bit))
-    }
-
     frame = flipped(frame, bit)
   }
 
