@@ -71,6 +71,11 @@ const no_offset: u64 = 0xfff
 
 // Returns what can still be trusted in a damaged frame, which is all but its offset, or nothing.
 pub fn Damage.coarse_report(self) -> Report? {
+  claim (result is not none) == (self is :cut_short(_) | :fine_check(_) | :offset_range(_))
+  claim if result is some(report) {
+    self == :cut_short(report) or self == :fine_check(report) or self == :offset_range(report)
+  }
+
   claim never allocates
 
   match self {
