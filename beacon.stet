@@ -87,6 +87,7 @@ pub fn Damage.coarse_report(self) -> Report? {
 // Returns a report with both the coarse and the fine fix of a position.
 pub fn Report.at(vessel: u32, emergency: Emergency, position: Position) -> Report {
   claim result.vessel == vessel and result.emergency == emergency and result.offset is not none
+  claim result.area().contains(position) and result.area().owns(position)
   claim never allocates
 
   Report { vessel, emergency, cell: position.cell(), offset: position.offset() }

@@ -141,6 +141,15 @@ test "a report's area is its square, or its cell if it has no offset" {
   expect coarse_sample.area() == sample.cell.area()
 }
 
+test "a vessel on a line is reported in the square north and east of it" (
+  cell: Cell,
+  offset: Offset,
+) {
+  square = cell.square(offset)
+  corner = Position { latitude: square.south, longitude: square.west }
+  expect Report.at(sample.vessel, sample.emergency, corner) == Report { ..sample, cell, offset }
+}
+
 test "each kind of damage says which check failed, and what's left" {
   (damage, text, left) = each<(Damage, Str, Report?)>(
     (:wrong_size, "the frame isn't 16 bytes long", none),
