@@ -75,23 +75,24 @@ These hold for every report and frame. Most are stated in proved.stet.
   says. The two CRC functions equal the textbook division, bit by bit.
 - Changing or dropping the offset changes none of bits 127–40, and nor does moving the position inside
   its cell. No offset's square reaches outside its cell.
-- Flipping any one bit of a packed frame fails the coarse check if it's among bits 127–40, even if only
-  11 to 15 bytes arrive. Any other fails the fine check, if the whole frame arrives.
+- Flipping any one, two or three bits of a packed frame fails the coarse check if one is among bits
+  127–40, even if only 11 to 15 bytes arrive. Otherwise it fails the fine check, if the whole frame
+  arrives.
 - Reserved bits are sent as zero. A frame with one set gives no report, not even a coarse one, however
   much of it arrives.
 - Whatever happens to bits 39–0 of a packed frame, and even if they're cut off, its vessel, emergency
   and cell can still be read.
 - The area that the shore reads contains the position that the beacon was given, at the poles and the
-  180th meridian too. If one bit is flipped, or the frame is cut short, or both, so does any area that
-  can still be read.
+  180th meridian too. If up to three bits are flipped, or the frame is cut short, or both, so does any
+  area that can still be read.
 - `Position.of` takes just the positions on the globe, and doesn't change them. Cells and squares are
   counted as the table says. A position on a line goes to the one north or east of it, if there is one.
 - No call panics or loops forever. Making a position or a report, packing, unpacking, and getting a
   coarse report or an area don't allocate.
 
 Where the proofs stop:
-- They don't say that damage to more than one bit is noticed, and some isn't. Four flipped bits in the
-  fine part can pass its check, and give the wrong square of the right cell.
+- They don't say that damage to more than three bits is noticed, and some isn't. Four flipped bits in
+  the fine part can pass its check, and give the wrong square of the right cell.
 - They assume the standard library's claims. Allocation is checked in this package's native build, and
   not in your program or in JavaScript.
 
@@ -102,8 +103,6 @@ panics on a bad number. For numbers from outside, use `Position.of`, `Row.of`, `
 
 ## What's only tested
 - Which emergency has which code, and the words that each `Damage` prints.
-- That every two or three flipped bits are caught, and leave the right coarse report or none. That's
-  tried on two frames, one with an offset and one without.
 - That one vessel's offset is refused at the end of another's frame, for one pair of frames.
 - That other implementations agree. The package is compared with four known frames, the standard
   library's CRCs, a plain packer, and a plain receiver that's given mixes of faults at each size.

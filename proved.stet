@@ -217,6 +217,31 @@ pub fn short_frame_never_misleads(
     and area.west <= position.longitude <= area.east
 }
 
+// The first bit is the highest, so it says whether the coarse part was hit. If it was, nothing is
+// read. If not, the shore gets the coarse fix that was sent, and no offset.
+pub proof fn two_or_three_flips_are_caught(
+  report: Report,
+  first: Int,
+  second: Int,
+  third: Int?,
+  size: Int,
+) {
+  require 0 <= second < first < 128, third is none or third is some(bit) and 0 <= bit < second
+  require 11 <= size <= 16
+
+  spec frame = flipped_again(flipped(flipped(pack(report), first), second), third)
+  spec bytes = frame.be_bytes()[..size]
+  spec coarse = Report { ..report, offset: none }
+  claim if first >= 40 { beacon.unpack_bytes(bytes) fails Damage.coarse_check }
+  claim if first < 40 and size < 16 { beacon.unpack_bytes(bytes) fails Damage.cut_short(coarse) }
+  claim if first < 40 and size == 16 { beacon.unpack_bytes(bytes) fails Damage.fine_check(coarse) }
+
+  flips_break_a_check(pack(report), first, second, third)
+  if first < 40 { fine_damage_spares_coarse_part(report, pack(report), frame) }
+  bytes_fail_their_first_bad_check(frame, size)
+  fields_are_at_their_bits(frame)
+}
+
 // README.md's table of damage, for a frame of which the first `size` bytes arrived. It repeats
 // the code on purpose, so don't merge the two.
 spec fn first_damage(frame: Frame, size: Int) -> Damage? {
@@ -259,6 +284,10 @@ fn flipped(frame: Frame, bit: Int) -> Frame {
   require 0 <= bit < 128
 
   frame.bit_xor(U128 { low: 1 }.shl(bit))
+}
+
+spec fn flipped_again(frame: Frame, bit: Int?) -> Frame {
+  if bit is some(at) { flipped(frame, at) } else { frame }
 }
 
 // The rest of this file is lemmas for the rules above.
@@ -323,6 +352,124 @@ proof fn flip_breaks_a_check(frame: Frame, bit: Int) {
     prove layout.under_fine_check.read(heard) == message
     prove layout.fine_check.read(heard) != layout.fine_check.read(frame)
   }
+}
+
+// A flip changes a check's mismatch by a mark that depends only on the bit. No two bits have the
+// same mark, so two can't cancel. Each mark has an odd number of ones, so three can't either.
+proof fn flips_break_a_check(frame: Frame, first: Int, second: Int, third: Int?) {
+  require 0 <= second < first < 128, third is none or third is some(bit) and 0 <= bit < second
+  require beacon.passes_coarse_check(frame), beacon.passes_fine_check(frame)
+
+  spec once = flipped(frame, first)
+  spec twice = flipped(once, second)
+  spec heard = flipped_again(twice, third)
+  claim if first >= 40 { not beacon.passes_coarse_check(heard) }
+  claim if first < 40 {
+    not beacon.passes_fine_check(heard) and same_coarse_part(frame, heard)
+  }
+
+  a_check_passes_with_no_mismatch(frame)
+  a_check_passes_with_no_mismatch(heard)
+  a_flip_adds_its_marks(frame, first)
+  a_flip_adds_its_marks(once, second)
+  prove coarse_mismatch(twice) == coarse_mark(first) ^ coarse_mark(second)
+  prove if first < 40 { fine_mismatch(twice) == fine_mark(first) ^ fine_mark(second) }
+  if third is some(bit) {
+    a_flip_adds_its_marks(twice, bit)
+    three_marks_dont_cancel(first, second, bit)
+  } else {
+    two_marks_dont_cancel(first, second)
+  }
+}
+
+proof fn a_check_passes_with_no_mismatch(frame: Frame) {
+  claim beacon.passes_coarse_check(frame) == (coarse_mismatch(frame) == 0) by bits
+  claim beacon.passes_fine_check(frame) == (fine_mismatch(frame) == 0) by bits
+}
+
+proof fn a_flip_adds_its_marks(frame: Frame, bit: Int) {
+  require 0 <= bit < 128
+
+  claim coarse_mismatch(flipped(frame, bit)) == coarse_mismatch(frame) ^ coarse_mark(bit)
+  claim if bit < 40 {
+    fine_mismatch(flipped(frame, bit)) == fine_mismatch(frame) ^ fine_mark(bit)
+  }
+
+  claim if bit < 40 { same_coarse_part(frame, flipped(frame, bit)) }
+
+  prove every at in 0..128 {
+    coarse_mismatch(flipped(frame, at)) == coarse_mismatch(frame) ^ coarse_mark(at)
+  } by bits
+
+  prove every at in 0..40 {
+    fine_mismatch(flipped(frame, at)) == fine_mismatch(frame) ^ fine_mark(at)
+  } by bits
+}
+
+proof fn two_marks_dont_cancel(first: Int, second: Int) {
+  require 0 <= second < first < 128
+
+  claim if first >= 40 { coarse_mark(first) ^ coarse_mark(second) != 0 } by bits
+  claim if first < 40 { fine_mark(first) ^ fine_mark(second) != 0 } by bits
+}
+
+proof fn three_marks_dont_cancel(first: Int, second: Int, third: Int) {
+  require 0 <= third < second < first < 128
+
+  claim if first >= 40 {
+    coarse_mark(first) ^ coarse_mark(second) ^ coarse_mark(third) != 0
+  }
+
+  claim if first < 40 { fine_mark(first) ^ fine_mark(second) ^ fine_mark(third) != 0 }
+
+  marks_are_odd(first)
+  marks_are_odd(second)
+  marks_are_odd(third)
+  if third >= 40 {
+    three_odd_words_dont_cancel(coarse_mark(first), coarse_mark(second), coarse_mark(third))
+  } else if first < 40 {
+    three_odd_words_dont_cancel(fine_mark(first), fine_mark(second), fine_mark(third))
+  } else {
+    two_marks_dont_cancel(first, second)
+  }
+}
+
+proof fn marks_are_odd(bit: Int) {
+  require 0 <= bit < 128
+
+  claim if bit >= 40 { coarse_mark(bit).count_ones() % 2 == 1 } by bits
+  claim if bit < 40 {
+    coarse_mark(bit) == 0 and fine_mark(bit).count_ones() % 2 == 1
+  } by bits
+}
+
+proof fn three_odd_words_dont_cancel(a: u64, b: u64, c: u64) {
+  require a.count_ones() % 2 == 1, b.count_ones() % 2 == 1, c.count_ones() % 2 == 1
+
+  claim a ^ b ^ c != 0 by bits
+}
+
+// The bits in which a check differs from the one that's right for its frame.
+spec fn coarse_mismatch(frame: Frame) -> u64 {
+  layout.coarse_check.read(frame) ^ checks.crc24(frame.high)
+}
+
+spec fn fine_mismatch(frame: Frame) -> u64 {
+  layout.fine_check.read(frame) ^ u64(checks.crc16(layout.under_fine_check.read(frame)))
+}
+
+spec fn coarse_mark(bit: Int) -> u64 {
+  if bit >= 64 { return checks.crc24(u64(1) << (bit - 64)) ^ checks.crc24(0) }
+  if bit >= 40 { u64(1) << (bit - 40) } else { 0 }
+}
+
+// This is only for the bits of the fine part.
+spec fn fine_mark(bit: Int) -> u64 {
+  if bit >= 16 {
+    return u64(checks.crc16(u64(1) << (bit - 16)) ^ checks.crc16(0))
+  }
+
+  u64(1) << bit
 }
 
 proof fn fine_damage_spares_coarse_part(report: Report, sent: Frame, heard: Frame) {
