@@ -115,10 +115,6 @@ pub fn search_area_has_the_vessel(
   var frame = pack(report)
   if flipped_bit is some(bit) {
     proof flip_breaks_a_check(frame, bit)
-    if bit < 40 {
-      proof fine_damage_spares_coarse_part(report, frame, flipped(frame, bit))
-    }
-
     frame = flipped(frame, bit)
   }
 
@@ -425,6 +421,8 @@ proof fn three_marks_dont_cancel(first: Int, second: Int, third: Int) {
   marks_are_odd(first)
   marks_are_odd(second)
   marks_are_odd(third)
+
+  // Either all three flips are under one check, or at most two of them are under the coarse check.
   if third >= 40 {
     three_odd_words_dont_cancel(coarse_mark(first), coarse_mark(second), coarse_mark(third))
   } else if first < 40 {
