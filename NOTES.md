@@ -7,9 +7,21 @@
   vessel, the emergency and the cell.
 - **Is the layout right for the network?** SPEC.md gives no field widths, grid, emergency kinds or
   check codes, so they were chosen here. They can't change once beacons are at sea.
-- **How much damage must rule 6 survive?** No check catches everything. Four flipped bits in the fine
-  part can pass its CRC, and name the wrong square of the right cell, kilometers from the vessel.
-  Should the shore wait for a second frame before it narrows a search to a square?
+- **How much damage must rule 6 survive?** No check catches everything, and README.md lists what these
+  miss. If no beacon is at sea yet, three changes to the layout would help, and none takes another bit:
+  - Sending each offset plus one would stop a frame that fades to zeros from being read as its cell's
+    southwest corner. Today that happens for one coarse part in 65,536, and then on every such frame,
+    so waiting for a second one doesn't help.
+  - With 0x3d65 as the fine check's polynomial, it would take six flipped bits to move the offset
+    unnoticed. Today it takes four.
+  - Inverting the coarse check would stop 24 ones and then silence from being read as a distress call.
+
+  Heavier noise, or the end of another vessel's frame, would still pass the fine check about one time in
+  65,536. Should the shore wait for a second frame before it narrows a search to a square?
+- **Can a radio deliver more than 16 bytes?** One stray byte after a good frame loses the whole call, as
+  `wrong_size`. The first 16 could be read instead, but that would drop a second frame without a word.
+- **What does the beacon's firmware run on?** Only Stet programs can call this package, and Stet has no
+  target for a microcontroller or a 32-bit processor. Firmware in C on a 64-bit one would need exports.
 
 ## Rules that must always hold
 1. The shore reads exactly the report that the beacon packed.

@@ -31,7 +31,7 @@ fn main() {
 | `Report.at(vessel, emergency, position)` | Makes a report with a cell and an offset. |
 | `Report { vessel, emergency, cell: position.cell(), offset: none }` | Makes one with only the coarse fix. |
 | `pack(report)` | Returns the `Frame`, which is a `U128`. Send its `be_bytes()`. |
-| `unpack(frame)`, `unpack_bytes(bytes)` | Return the report, or fail with a `Damage`. |
+| `unpack(frame)`, `unpack_bytes(bytes)` | Return the report, or fail with a `Damage`. Pass just the bytes that arrived, with no padding. |
 | `damage.coarse_report()` | Returns the report without its offset, if the coarse part was sound. |
 | `report.area()` | Returns where to search: the offset's square, or else the whole cell. |
 
@@ -65,6 +65,14 @@ A `Damage` is the first of these that applies:
 | `fine_check` | The fine check doesn't match | Yes |
 | `offset_range` | The offset is outside the cell | Yes |
 
+## What the checks miss
+Damage to more than three bits can pass as a good frame. tests/limits.tests shows each case.
+- **The wrong square of the right cell,** kilometers from the vessel. Four flipped bits in the fine part
+  can do that, even if the beacon sent no offset. So can a fine part that's replaced, by zeros or by the
+  end of another vessel's frame, for about one frame in 65,536.
+- **The wrong vessel, emergency or cell.** Eight flipped bits in the coarse part can do that.
+- **A call that nobody made.** 24 ones and then zeros leave a coarse report from the South Pole.
+
 ## What's proved
 These hold for every report and frame. Most are stated in proved.stet.
 - Unpacking a packed report gives the same report, from the frame or from its 16 bytes. No other frame
@@ -91,8 +99,7 @@ These hold for every report and frame. Most are stated in proved.stet.
   coarse report or an area don't allocate.
 
 Where the proofs stop:
-- They don't say that damage to more than three bits is noticed, and some isn't. Four flipped bits in
-  the fine part can pass its check, and give the wrong square of the right cell.
+- They don't say that damage to more than three bits is noticed. See "What the checks miss".
 - They assume the standard library's claims. Allocation is checked in this package's native build, and
   not in your program or in JavaScript.
 
@@ -103,6 +110,7 @@ panics on a bad number. For numbers from outside, use `Position.of`, `Row.of`, `
 
 ## What's only tested
 - Which emergency has which code, and the words that each `Damage` prints.
-- That one vessel's offset is refused at the end of another's frame, for one pair of frames.
+- That one vessel's offset is refused at the end of another's frame, for one pair of frames. For a few
+  pairs it isn't.
 - That other implementations agree. The package is compared with four known frames, the standard
   library's CRCs, a plain packer, and a plain receiver that's given mixes of faults at each size.

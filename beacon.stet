@@ -152,6 +152,7 @@ pub fn unpack(frame: Frame) -> Report fails Damage {
 }
 
 // Unpacks the bytes that a radio received. If they stop after the coarse part, the failure has it.
+// Don't pad a short frame, since the padding could pass for an offset.
 pub fn unpack_bytes(bytes: [u8]) -> Report fails Damage {
   claim if bytes.size != 16 { fails }
   claim (fails :wrong_size) == (bytes.size < 11 or bytes.size > 16)

@@ -97,13 +97,6 @@ test "no two or three flipped bits get through, or leave a wrong coarse fix" {
   }
 }
 
-// This is the limit that README.md and NOTES.md describe. These bits are the CRC-16's polynomial.
-test "four flipped bits can move the offset unnoticed" {
-  var frame = pack(sample)
-  for bit in [39, 35, 28, 23] { frame = flipped(frame, bit) }
-  expect unpack(frame) == Report { ..sample, offset: Offset { north: 117, east: 3612 } }
-}
-
 test "a frame with reserved bits is refused, even if its checks are right" {
   expect unpack(forged(layout.reserved, u64(each(1..64)))) fails :reserved_bits
 }
@@ -125,6 +118,7 @@ test "an offset that's outside its cell is refused, and leaves the coarse fix" {
   expect unpack(forged(field, each(4000, 4094, 4095))) fails Damage.offset_range(coarse_sample)
 }
 
+// That isn't so for every pair of frames. See tests/limits.tests.
 test "one vessel's offset isn't accepted at the end of another's frame" {
   other = Report { ..sample, vessel: 7, offset: Offset { north: 1, east: 2 } }
   fine_part = layout.Field { lowest_bit: 0, width: 40 }

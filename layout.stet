@@ -16,8 +16,8 @@ pub const north = Field { lowest_bit: 28, width: 12 }
 pub const east = Field { lowest_bit: 16, width: 12 }
 pub const fine_check = Field { lowest_bit: 0, width: 16 }
 
-// What the fine check covers. That includes the coarse check, which ties an offset to its own cell
-// and vessel, in case the end of one frame is received after the start of another.
+// What the fine check covers. That includes the coarse check, in case the end of one frame is
+// received after the start of another. For about one pair of coarse parts in 65,536, it passes.
 pub const under_fine_check = Field { lowest_bit: 16, width: 48 }
 
 pub inline fn Field.read(self, frame: U128) -> u64 { frame.shr(@lowest_bit).low & @largest() }

@@ -1,0 +1,54 @@
+// Damage that gets past the checks, as README.md and NOTES.md describe it. In each case a beacon
+// could have sent the bits that are read, so only a change to the layout could refuse them. These
+// tests keep those pages true, and such a change is free to replace them.
+import beacon { Cell, Damage, Frame, Offset, Position, Report, pack, unpack, unpack_bytes }
+
+const off_cornwall = Position { latitude: 49_957_310, longitude: -5_206_480 }
+const sample = Report.at(235_009_802, :fire, off_cornwall)
+
+fn flipped(frame: Frame, bits: [Int]) -> Frame {
+  var damaged = frame
+  for bit in bits { damaged = damaged.bit_xor(Frame { low: 1 }.shl(bit)) }
+  damaged
+}
+
+// These bits are the CRC-16's polynomial.
+test "four flipped bits can move the offset unnoticed, or make one up" {
+  bits = [39, 35, 28, 23]
+  expect unpack(flipped(pack(sample), bits))
+    == Report { ..sample, offset: Offset { north: 117, east: 3612 } }
+  expect unpack(flipped(pack(Report { ..sample, offset: none }), bits))
+    == Report { ..sample, offset: Offset { north: 1918, east: 3967 } }
+}
+
+// These bits are the CRC-24's polynomial.
+test "eight flipped bits can change the emergency and the cell unnoticed" {
+  expect unpack(flipped(pack(sample), [94, 80, 79, 76, 74, 73, 71, 70]))
+    == Report { ..sample, emergency: :unspecified, cell: Cell { row: 1399, column: 136 } }
+}
+
+test "a frame that fades to zeros after its coarse part can be read as its cell's corner" {
+  report = Report { ..sample, vessel: 235_060_784 }
+  arrived = pack(report).be_bytes()
+  expect unpack_bytes(concat([arrived[..11], [u8(0); 5]]))
+    == Report { ..report, offset: Offset { north: 0, east: 0 } }
+
+  // A radio that passes on just the bytes that it heard is safe.
+  coarse = Report { ..report, offset: none }
+  expect unpack_bytes(arrived[..11]) fails Damage.cut_short(coarse)
+}
+
+test "one vessel's offset can be accepted at the end of another's frame" {
+  other = Report { ..sample, vessel: 235_037_501, offset: Offset { north: 1, east: 2 } }
+  expect unpack_bytes(concat([pack(sample).be_bytes()[..11], pack(other).be_bytes()[11..]]))
+    == Report { ..sample, offset: other.offset }
+}
+
+test "24 ones and then silence leave a coarse report from the South Pole" {
+  expect unpack(Frame { high: 0xffff_ff00_0000_0000 }) fails Damage.fine_check(Report {
+    vessel: 0xffff_ff00,
+    emergency: :unspecified,
+    cell: Cell { row: 0, column: 0 },
+    offset: none,
+  })
+}
