@@ -118,6 +118,14 @@ test "an offset that's outside its cell is refused, and leaves the coarse fix" {
   expect unpack(forged(field, each(4000, 4094, 4095))) fails Damage.offset_range(coarse_sample)
 }
 
+test "a frame that fades to zeros after its coarse part fails, and leaves the coarse fix" {
+  report = Report { ..sample, vessel: 235_060_784 }
+  coarse = Report { ..report, offset: none }
+  arrived = pack(report).be_bytes()[..11]
+  expect unpack_bytes(concat([arrived, [u8(0); 5]])) fails Damage.offset_range(coarse)
+  expect unpack_bytes(arrived) fails Damage.cut_short(coarse)
+}
+
 // That isn't so for every pair of frames. See tests/limits.tests.
 test "one vessel's offset isn't accepted at the end of another's frame" {
   other = Report { ..sample, vessel: 7, offset: Offset { north: 1, east: 2 } }

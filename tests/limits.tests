@@ -27,17 +27,6 @@ test "eight flipped bits can change the emergency and the cell unnoticed" {
     == Report { ..sample, emergency: :unspecified, cell: Cell { row: 1399, column: 136 } }
 }
 
-test "a frame that fades to zeros after its coarse part can be read as its cell's corner" {
-  report = Report { ..sample, vessel: 235_060_784 }
-  arrived = pack(report).be_bytes()
-  expect unpack_bytes(concat([arrived[..11], [u8(0); 5]]))
-    == Report { ..report, offset: Offset { north: 0, east: 0 } }
-
-  // A radio that passes on just the bytes that it heard is safe.
-  coarse = Report { ..report, offset: none }
-  expect unpack_bytes(arrived[..11]) fails Damage.cut_short(coarse)
-}
-
 test "one vessel's offset can be accepted at the end of another's frame" {
   other = Report { ..sample, vessel: 235_037_501, offset: Offset { north: 1, east: 2 } }
   expect unpack_bytes(concat([pack(sample).be_bytes()[..11], pack(other).be_bytes()[11..]]))
