@@ -238,6 +238,20 @@ pub proof fn two_or_three_flips_are_caught(
   fields_are_at_their_bits(frame)
 }
 
+// It doesn't matter what came before the fade, or whether the checks happen to match.
+pub fn faded_frame_never_names_a_square(frame: Frame, size: Int) -> Bool {
+  require bits(frame, 27, 0) == 0, 0 <= size <= 16
+
+  claim result
+
+  proof bytes_fail_their_first_bad_check(frame, size)
+  _ = beacon.unpack_bytes(frame.be_bytes()[..size]) catch damage {
+    return damage.coarse_report()?.offset is none
+  }
+
+  false
+}
+
 // README.md's table of damage, for a frame of which the first `size` bytes arrived. It repeats
 // the code on purpose, so don't merge the two.
 spec fn first_damage(frame: Frame, size: Int) -> Damage? {
