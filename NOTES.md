@@ -8,10 +8,7 @@
 - **Is the layout right for the network?** SPEC.md gives no field widths, grid, emergency kinds or
   check codes, so they were chosen here. They can't change once beacons are at sea.
 - **How much damage must rule 6 survive?** No check catches everything, and README.md lists what these
-  miss. If no beacon is at sea yet, three changes to the layout would help, and none takes another bit:
-  - Sending each offset plus one would stop a frame that fades to zeros from being read as its cell's
-    southwest corner. Today that happens for one coarse part in 65,536, and then on every such frame,
-    so waiting for a second one doesn't help.
+  miss. If no beacon is at sea yet, two changes to the layout would help, and neither takes another bit:
   - With 0x3d65 as the fine check's polynomial, it would take six flipped bits to move the offset
     unnoticed. Today it takes four.
   - Inverting the coarse check would stop 24 ones and then silence from being read as a distress call.
@@ -31,6 +28,7 @@
 5. Damage to the fine offset never costs the shore the vessel, the emergency or the cell.
 6. Rescuers are never sent to an area that the vessel's position is outside.
 7. No frame can crash a receiver, and no report can crash a beacon.
+8. A frame whose last 28 bits are zeros never names a square.
 
 ## Other rules
 - A position is rounded south and west to its square, so one on a line belongs to the square north or

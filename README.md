@@ -37,7 +37,7 @@ fn main() {
 
 ## The frame
 Bit 127 is sent first. A cell is 0.1° on a side (11 km from south to north), and an offset picks a
-square in it that's 0.000025° on a side (under 3 m).
+square in it that's 0.000025° on a side (under 3 m). Callers see each offset as 0 to 3999.
 
 | Bits | Field | Value |
 |-|-|-|
@@ -47,8 +47,8 @@ square in it that's 0.000025° on a side (under 3 m).
 | 81–70 | Cell column | 0 to 3599, eastward from 180° W |
 | 69–64 | Reserved | 0 |
 | 63–40 | Coarse check | CRC-24 of bits 127–64, with polynomial 0x00065b |
-| 39–28 | Offset north | 0 to 3999, from the cell's south edge |
-| 27–16 | Offset east | 0 to 3999, from the cell's west edge. With only a coarse fix, both offsets are 4095 |
+| 39–28 | Offset north | 1 to 4000: the offset from the cell's south edge, plus one |
+| 27–16 | Offset east | 1 to 4000: the offset from the cell's west edge, plus one. With only a coarse fix, both fields are 4095 |
 | 15–0 | Fine check | CRC-16 of bits 63–16, with polynomial 0x1021 |
 
 Both CRCs start from all ones, and aren't reflected or inverted. They catch noise, and not forgery.
@@ -63,12 +63,12 @@ A `Damage` is the first of these that applies:
 | `cell_range` | The row or the column is off the grid | No |
 | `cut_short` | Only 11 to 15 bytes arrived | Yes |
 | `fine_check` | The fine check doesn't match | Yes |
-| `offset_range` | The offset is outside the cell | Yes |
+| `offset_range` | An offset's field is outside 1 to 4000, unless both are 4095 | Yes |
 
 ## What the checks miss
 Damage to more than three bits can pass as a good frame. tests/limits.tests shows each case.
 - **The wrong square of the right cell,** kilometers from the vessel. Four flipped bits in the fine part
-  can do that, even if the beacon sent no offset. So can a fine part that's replaced, by zeros or by the
+  can do that, even if the beacon sent no offset. So can a fade that begins after bit 27, or the
   end of another vessel's frame, for about one frame in 65,536.
 - **The wrong vessel, emergency or cell.** Eight flipped bits in the coarse part can do that.
 - **A call that nobody made.** 24 ones and then zeros leave a coarse report from the South Pole.
@@ -90,6 +90,7 @@ These hold for every report and frame. Most are stated in proved.stet.
   much of it arrives.
 - Whatever happens to bits 39–0 of a packed frame, and even if they're cut off, its vessel, emergency
   and cell can still be read.
+- A frame whose last 28 bits are zeros always fails, and never names a square.
 - The area that the shore reads contains the position that the beacon was given, at the poles and the
   180th meridian too. If up to three bits are flipped, or the frame is cut short, or both, so does any
   area that can still be read.

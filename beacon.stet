@@ -116,8 +116,9 @@ pub fn pack(report: Report) -> Frame {
   layout.column.write(edit frame, u64(report.cell.column))
   layout.coarse_check.write(edit frame, coarse_check_for(frame))
 
+  // Each offset is sent plus one, so that the zeros that a fade leaves aren't a place in the cell.
   (north, east) = if report.offset is some(offset) {
-    (u64(offset.north), u64(offset.east))
+    (u64(offset.north + 1), u64(offset.east + 1))
   } else {
     (no_offset, no_offset)
   }
@@ -144,15 +145,15 @@ pub fn unpack(frame: Frame) -> Report fails Damage {
   east = layout.east.read(frame)
   if north == no_offset and east == no_offset { return coarse }
   offset = Offset {
-    north: Steps.of(Int(north)) else fail :offset_range(coarse),
-    east: Steps.of(Int(east)) else fail :offset_range(coarse),
+    north: Steps.of(Int(north) - 1) else fail :offset_range(coarse),
+    east: Steps.of(Int(east) - 1) else fail :offset_range(coarse),
   }
 
   Report { ..coarse, offset }
 }
 
 // Unpacks the bytes that a radio received. If they stop after the coarse part, the failure has it.
-// Don't pad a short frame, since the padding could pass for an offset.
+// Don't pad a short frame, since the padding could pass for bits that were sent.
 pub fn unpack_bytes(bytes: [u8]) -> Report fails Damage {
   claim if bytes.size != 16 { fails }
   claim (fails :wrong_size) == (bytes.size < 11 or bytes.size > 16)
@@ -202,6 +203,8 @@ pub spec fn holds_coarse_fix(frame: Frame, report: Report) -> Bool {
 }
 
 pub spec fn holds_offset(frame: Frame, offset: Offset?) -> Bool {
-  layout.north.read(frame) == (offset?.north else 4095)
-    and layout.east.read(frame) == (offset?.east else 4095)
+  north = layout.north.read(frame)
+  east = layout.east.read(frame)
+  steps = offset else return north == 4095 and east == 4095
+  north == steps.north + 1 and east == steps.east + 1
 }

@@ -38,8 +38,8 @@ fn plain_pack(report: Report) -> [u8; 16] {
   put_bits(edit bytes, edit at, 0, 6)
   coarse_check = library_crc24.update_raw(0xff_ffff, bytes[..8])
   put_bits(edit bytes, edit at, Int(coarse_check), 24)
-  put_bits(edit bytes, edit at, report.offset?.north else 4095, 12)
-  put_bits(edit bytes, edit at, report.offset?.east else 4095, 12)
+  put_bits(edit bytes, edit at, report.offset.map(offset => offset.north + 1) else 4095, 12)
+  put_bits(edit bytes, edit at, report.offset.map(offset => offset.east + 1) else 4095, 12)
   fine_check = library_crc16.update_raw(0xffff, bytes[8..14])
   put_bits(edit bytes, edit at, Int(fine_check), 16)
   bytes
@@ -61,10 +61,10 @@ test "known frames" {
   lowest = Report.at(0, :unspecified, Position { latitude: -90_000_000, longitude: -180_000_000 })
   highest =
     Report.at(0xffff_ffff, :medical, Position { latitude: 90_000_000, longitude: 180_000_000 })
-  expect pack(sample).hex(32) == "0e01f70a55ddb4c02d82a78f4e9cd3ce"
+  expect pack(sample).hex(32) == "0e01f70a55ddb4c02d82a78f5e9dc09c"
   expect pack(coarse_sample).hex(32) == "0e01f70a55ddb4c02d82a7ffffff7a3f"
-  expect pack(lowest).hex(32) == "0000000000000000b883f200000046d9"
-  expect pack(highest).hex(32) == "fffffffffc1f83c0ea0554f9ff9f93dd"
+  expect pack(lowest).hex(32) == "0000000000000000b883f2001001558b"
+  expect pack(highest).hex(32) == "fffffffffc1f83c0ea0554fa0fa01ef0"
 }
 
 test "each emergency keeps its code" {
@@ -114,8 +114,8 @@ test "silence and a stuck transmitter aren't reports" {
 
 test "an offset that's outside its cell is refused, and leaves the coarse fix" {
   field = each(layout.north, layout.east)
-  expect unpack(forged(field, 3999)).cell == sample.cell
-  expect unpack(forged(field, each(4000, 4094, 4095))) fails Damage.offset_range(coarse_sample)
+  expect unpack(forged(field, each(1, 4000))).cell == sample.cell
+  expect unpack(forged(field, each(0, 4001, 4094, 4095))) fails Damage.offset_range(coarse_sample)
 }
 
 test "a frame that fades to zeros after its coarse part fails, and leaves the coarse fix" {

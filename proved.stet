@@ -52,8 +52,8 @@ pub proof fn each_field_holds_its_own_value(report: Report) {
   claim bits(pack(report), 95, 93) == Int(report.emergency)
   claim bits(pack(report), 92, 82) == report.cell.row
   claim bits(pack(report), 81, 70) == report.cell.column
-  claim bits(pack(report), 39, 28) == (report.offset?.north else 4095)
-  claim bits(pack(report), 27, 16) == (report.offset?.east else 4095)
+  claim bits(pack(report), 39, 28) == (report.offset.map(offset => offset.north + 1) else 4095)
+  claim bits(pack(report), 27, 16) == (report.offset.map(offset => offset.east + 1) else 4095)
 }
 
 pub fn flipped_bit_fails_its_check(report: Report, bit: Int) -> Bool {
@@ -271,7 +271,7 @@ spec fn first_damage(frame: Frame, size: Int) -> Damage? {
   north = bits(frame, 39, 28)
   east = bits(frame, 27, 16)
   if north == 4095 and east == 4095 { return none }
-  if north > 3999 or east > 3999 { return :offset_range(coarse) }
+  if not (1 <= north <= 4000 and 1 <= east <= 4000) { return :offset_range(coarse) }
   none
 }
 

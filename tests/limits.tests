@@ -16,9 +16,9 @@ fn flipped(frame: Frame, bits: [Int]) -> Frame {
 test "four flipped bits can move the offset unnoticed, or make one up" {
   bits = [39, 35, 28, 23]
   expect unpack(flipped(pack(sample), bits))
-    == Report { ..sample, offset: Offset { north: 117, east: 3612 } }
+    == Report { ..sample, offset: Offset { north: 115, east: 3612 } }
   expect unpack(flipped(pack(Report { ..sample, offset: none }), bits))
-    == Report { ..sample, offset: Offset { north: 1918, east: 3967 } }
+    == Report { ..sample, offset: Offset { north: 1917, east: 3966 } }
 }
 
 // These bits are the CRC-24's polynomial.

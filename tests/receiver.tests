@@ -16,8 +16,8 @@ data Fields {
   column: Bits12 = 1747,
   reserved: Bits6 = 0,
   coarse_noise: u16 = 0,
-  north: Bits12 = 2292,
-  east: Bits12 = 3740,
+  north: Bits12 = 2293,
+  east: Bits12 = 3741,
   fine_noise: u16 = 0,
 }
 
@@ -40,7 +40,7 @@ test "a frame with several faults is named for the first in README.md's table" {
     row: 1800,
     column: 3600,
     fine_noise: 1,
-    east: 4000,
+    east: 4001,
   }
 
   expect heard(sent(fields)[..10]) == :damaged(:wrong_size)
@@ -55,7 +55,7 @@ test "a frame with several faults is named for the first in README.md's table" {
   expect heard(sent(fields)) == :damaged(:fine_check(coarse))
   fields.fine_noise = 0
   expect heard(sent(fields)) == :damaged(:offset_range(coarse))
-  fields.east = 3999
+  fields.east = 4000
   expect heard(sent(fields))
     == :sound(Report { ..coarse, offset: Offset { north: 2292, east: 3999 } })
 }
@@ -66,8 +66,8 @@ test "every mix of faults is read as the plain receiver reads it" {
     column: each(3599, 3600),
     reserved: each(0, 1, 32),
     coarse_noise: each(0, 1),
-    north: each(3999, 4000, 4095),
-    east: each(3999, 4000, 4095),
+    north: each(0, 1, 4000, 4001, 4095),
+    east: each(0, 1, 4000, 4001, 4095),
     fine_noise: each(0, 1),
   })
 }
@@ -119,8 +119,8 @@ fn plain_reading(bytes: [u8]) -> Outcome {
   north = get_bits(bytes, 39, 28)
   east = get_bits(bytes, 27, 16)
   if north == 4095 and east == 4095 { return :sound(coarse) }
-  if north > 3999 or east > 3999 { return :damaged(:offset_range(coarse)) }
-  :sound(Report { ..coarse, offset: Offset { north, east } })
+  if min(north, east) < 1 or max(north, east) > 4000 { return :damaged(:offset_range(coarse)) }
+  :sound(Report { ..coarse, offset: Offset { north: north - 1, east: east - 1 } })
 }
 
 fn sent(fields: Fields) -> [u8; 16] {
