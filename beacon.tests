@@ -97,6 +97,12 @@ test "no two or three flipped bits get through, or leave a wrong coarse fix" {
   }
 }
 
+test "four flipped bits in the fine part fail the fine check, and leave the coarse fix" {
+  var frame = pack(each(sample, coarse_sample))
+  for bit in [39, 35, 28, 23] { frame = flipped(frame, bit) }
+  expect unpack(frame) fails Damage.fine_check(coarse_sample)
+}
+
 test "a frame with reserved bits is refused, even if its checks are right" {
   expect unpack(forged(layout.reserved, u64(each(1..64)))) fails :reserved_bits
 }

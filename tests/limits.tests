@@ -12,15 +12,6 @@ fn flipped(frame: Frame, bits: [Int]) -> Frame {
   damaged
 }
 
-// These bits are the CRC-16's polynomial.
-test "four flipped bits can move the offset unnoticed, or make one up" {
-  bits = [39, 35, 28, 23]
-  expect unpack(flipped(pack(sample), bits))
-    == Report { ..sample, offset: Offset { north: 115, east: 3612 } }
-  expect unpack(flipped(pack(Report { ..sample, offset: none }), bits))
-    == Report { ..sample, offset: Offset { north: 1917, east: 3966 } }
-}
-
 // These bits are the CRC-24's polynomial.
 test "eight flipped bits can change the emergency and the cell unnoticed" {
   expect unpack(flipped(pack(sample), [94, 80, 79, 76, 74, 73, 71, 70]))
