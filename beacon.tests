@@ -103,6 +103,19 @@ test "four flipped bits in the fine part fail the fine check, and leave the coar
   expect unpack(frame) fails Damage.fine_check(coarse_sample)
 }
 
+test "no one to five flipped bits in the fine part get through" {
+  expect_flips_to_be_caught(pack(each(sample, coarse_sample)), 40, 5)
+}
+
+// Tries each way to flip from one to `most` of the bits that are lower than `below`.
+fn expect_flips_to_be_caught(frame: Frame, below: Int, most: Int) {
+  for bit in 0..below {
+    heard = flipped(frame, bit)
+    expect unpack(heard) fails Damage.fine_check(coarse_sample)
+    if most > 1 { expect_flips_to_be_caught(heard, bit, most - 1) }
+  }
+}
+
 test "a frame with reserved bits is refused, even if its checks are right" {
   expect unpack(forged(layout.reserved, u64(each(1..64)))) fails :reserved_bits
 }

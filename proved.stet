@@ -11,6 +11,8 @@ import ./beacon { Cell, Damage, Emergency, Frame, Offset, Position, Report, pack
 import ./checks
 import ./layout
 
+pub type Bit = Int where 0 <= it < 128
+
 pub fn unpacking_undoes_packing(report: Report) -> Bool {
   claim succeeds and result
 
@@ -183,59 +185,52 @@ pub fn coarse_fix_survives_being_cut_short(report: Report, noise: u64, size: Int
   best_reading_of(frame.be_bytes()[..size]) == Report { ..report, offset: none }
 }
 
+// `flips` has the highest bit first, so that one says whether the coarse part was hit. If it was,
+// nothing is read. If not, the shore gets the coarse fix that was sent, and no offset.
+pub proof fn up_to_five_flips_are_caught(report: Report, flips: [Bit], size: Int) {
+  require is_descending(flips), 1 <= flips.size <= 5, 11 <= size <= 16
+
+  spec frame = with_flips(pack(report), flips)
+  spec bytes = frame.be_bytes()[..size]
+  spec coarse = Report { ..report, offset: none }
+  claim if flips[0] >= 40 { beacon.unpack_bytes(bytes) fails Damage.coarse_check }
+  claim if flips[0] < 40 and size < 16 { beacon.unpack_bytes(bytes) fails Damage.cut_short(coarse) }
+  claim if flips[0] < 40 and size == 16 {
+    beacon.unpack_bytes(bytes) fails Damage.fine_check(coarse)
+  }
+
+  flips_break_a_check(pack(report), flips)
+  if flips[0] < 40 { fine_damage_spares_coarse_part(report, pack(report), frame) }
+  bytes_fail_their_first_bad_check(frame, size)
+  fields_are_at_their_bits(frame)
+}
+
 // Whatever the shore can read is about the right vessel, and sends rescuers to the right place.
-pub fn short_frame_never_misleads(
+pub proof fn light_damage_never_misleads(
   vessel: u32,
   emergency: Emergency,
   position: Position,
-  flipped_bit: Int?,
-  size: Int,
-) -> Bool {
-  require flipped_bit is none or flipped_bit is some(bit) and 0 <= bit < 128
-  require 0 <= size < 16
-
-  claim result
-
-  report = Report.at(vessel, emergency, position)
-  var frame = pack(report)
-  if flipped_bit is some(bit) {
-    proof flip_breaks_a_check(frame, bit)
-    frame = flipped(frame, bit)
-  }
-
-  proof bytes_fail_their_first_bad_check(frame, size)
-  proof fields_are_at_their_bits(frame)
-  heard = best_reading_of(frame.be_bytes()[..size]) else return true
-  area = heard.area()
-  heard.vessel == vessel
-    and heard.emergency == emergency
-    and area.south <= position.latitude <= area.north
-    and area.west <= position.longitude <= area.east
-}
-
-// The first bit is the highest, so it says whether the coarse part was hit. If it was, nothing is
-// read. If not, the shore gets the coarse fix that was sent, and no offset.
-pub proof fn two_or_three_flips_are_caught(
-  report: Report,
-  first: Int,
-  second: Int,
-  third: Int?,
+  flips: [Bit],
   size: Int,
 ) {
-  require 0 <= second < first < 128, third is none or third is some(bit) and 0 <= bit < second
-  require 11 <= size <= 16
+  require is_descending(flips), flips.size <= 5, 0 <= size <= 16
 
-  spec frame = flipped_again(flipped(flipped(pack(report), first), second), third)
-  spec bytes = frame.be_bytes()[..size]
-  spec coarse = Report { ..report, offset: none }
-  claim if first >= 40 { beacon.unpack_bytes(bytes) fails Damage.coarse_check }
-  claim if first < 40 and size < 16 { beacon.unpack_bytes(bytes) fails Damage.cut_short(coarse) }
-  claim if first < 40 and size == 16 { beacon.unpack_bytes(bytes) fails Damage.fine_check(coarse) }
+  spec report = Report.at(vessel, emergency, position)
+  spec frame = with_flips(pack(report), flips)
+  claim if best_reading_of(frame.be_bytes()[..size]) is some(heard) {
+    heard.vessel == vessel
+      and heard.emergency == emergency
+      and heard.area().south <= position.latitude <= heard.area().north
+      and heard.area().west <= position.longitude <= heard.area().east
+  }
 
-  flips_break_a_check(pack(report), first, second, third)
-  if first < 40 { fine_damage_spares_coarse_part(report, pack(report), frame) }
-  bytes_fail_their_first_bad_check(frame, size)
-  fields_are_at_their_bits(frame)
+  if size >= 11 and flips.size > 0 {
+    up_to_five_flips_are_caught(report, flips, size)
+  } else {
+    bytes_fail_their_first_bad_check(frame, size)
+    bytes_unpack_as_their_frame_does(frame)
+    fields_are_at_their_bits(frame)
+  }
 }
 
 // It doesn't matter what came before the fade, or whether the checks happen to match.
@@ -296,8 +291,14 @@ fn flipped(frame: Frame, bit: Int) -> Frame {
   frame.bit_xor(U128 { low: 1 }.shl(bit))
 }
 
-spec fn flipped_again(frame: Frame, bit: Int?) -> Frame {
-  if bit is some(at) { flipped(frame, at) } else { frame }
+// Any set of a frame's bits can be listed this way: each one once, from the highest down.
+spec fn is_descending(flips: [Bit]) -> Bool {
+  every i in 1..flips.size { flips[i] < flips[i - 1] }
+}
+
+spec fn with_flips(frame: Frame, flips: [Bit]) -> Frame {
+  last = flips.last() else return frame
+  flipped(with_flips(frame, flips[..flips.size - 1]), last)
 }
 
 // The rest of this file is lemmas for the rules above.
@@ -364,31 +365,26 @@ proof fn flip_breaks_a_check(frame: Frame, bit: Int) {
   }
 }
 
-// A flip changes a check's mismatch by a mark that depends only on the bit. No two bits have the
-// same mark, so two can't cancel. Each mark has an odd number of ones, so three can't either.
-proof fn flips_break_a_check(frame: Frame, first: Int, second: Int, third: Int?) {
-  require 0 <= second < first < 128, third is none or third is some(bit) and 0 <= bit < second
+// A flip changes a check's mismatch by a mark that depends only on the bit, so flips go unnoticed
+// only if their marks cancel.
+proof fn flips_break_a_check(frame: Frame, flips: [Bit]) {
+  require is_descending(flips), 1 <= flips.size <= 5
   require beacon.passes_coarse_check(frame), beacon.passes_fine_check(frame)
 
-  spec once = flipped(frame, first)
-  spec twice = flipped(once, second)
-  spec heard = flipped_again(twice, third)
-  claim if first >= 40 { not beacon.passes_coarse_check(heard) }
-  claim if first < 40 {
+  spec heard = with_flips(frame, flips)
+  claim if flips[0] >= 40 { not beacon.passes_coarse_check(heard) }
+  claim if flips[0] < 40 {
     not beacon.passes_fine_check(heard) and same_coarse_part(frame, heard)
   }
 
   a_check_passes_with_no_mismatch(frame)
   a_check_passes_with_no_mismatch(heard)
-  a_flip_adds_its_marks(frame, first)
-  a_flip_adds_its_marks(once, second)
-  prove coarse_mismatch(twice) == coarse_mark(first) ^ coarse_mark(second)
-  prove if first < 40 { fine_mismatch(twice) == fine_mark(first) ^ fine_mark(second) }
-  if third is some(bit) {
-    a_flip_adds_its_marks(twice, bit)
-    three_marks_dont_cancel(first, second, bit)
+  if flips[0] >= 40 {
+    flips_add_their_coarse_marks(frame, flips)
+    coarse_marks_dont_cancel(flips)
   } else {
-    two_marks_dont_cancel(first, second)
+    flips_add_their_fine_marks(frame, flips)
+    fine_marks_dont_cancel(flips)
   }
 }
 
@@ -416,6 +412,66 @@ proof fn a_flip_adds_its_marks(frame: Frame, bit: Int) {
   } by bits
 }
 
+proof fn flips_add_their_coarse_marks(frame: Frame, flips: [Bit]) {
+  claim coarse_mismatch(with_flips(frame, flips)) == coarse_mismatch(frame) ^ coarse_marks(flips)
+
+  if flips.last() is some(last) {
+    rest = flips[..flips.size - 1]
+    flips_add_their_coarse_marks(frame, rest)
+    a_flip_adds_its_marks(with_flips(frame, rest), last)
+    xor_is_associative(coarse_mismatch(frame), coarse_marks(rest), coarse_mark(last))
+  }
+}
+
+proof fn flips_add_their_fine_marks(frame: Frame, flips: [Bit]) {
+  require every bit in flips { bit < 40 }
+
+  claim fine_mismatch(with_flips(frame, flips)) == fine_mismatch(frame) ^ fine_marks(flips)
+  claim same_coarse_part(frame, with_flips(frame, flips))
+
+  if flips.last() is some(last) {
+    rest = flips[..flips.size - 1]
+    flips_add_their_fine_marks(frame, rest)
+    a_flip_adds_its_marks(with_flips(frame, rest), last)
+    xor_is_associative(fine_mismatch(frame), fine_marks(rest), fine_mark(last))
+  }
+}
+
+// Without this, the two proofs above need a long search.
+proof fn xor_is_associative(a: u64, b: u64, c: u64) { claim (a ^ b) ^ c == a ^ (b ^ c) by bits }
+
+// Each mark has an odd number of ones, so an odd number of marks can't cancel. That leaves two and
+// four. A flip in the fine part has no coarse mark, so it doesn't count.
+proof fn coarse_marks_dont_cancel(flips: [Bit]) {
+  require is_descending(flips), 1 <= flips.size <= 5, flips[0] >= 40
+
+  claim coarse_marks(flips) != 0
+
+  if flips[flips.size - 1] < 40 {
+    coarse_marks_dont_cancel(flips[..flips.size - 1])
+  } else if flips.size == 2 {
+    two_marks_dont_cancel(flips[0], flips[1])
+  } else if flips.size == 4 {
+    four_coarse_marks_dont_cancel(flips[0], flips[1], flips[2], flips[3])
+  } else {
+    each_mark_changes_parity(flips)
+  }
+}
+
+proof fn fine_marks_dont_cancel(flips: [Bit]) {
+  require is_descending(flips), 1 <= flips.size <= 5, flips[0] < 40
+
+  claim fine_marks(flips) != 0
+
+  if flips.size == 2 {
+    two_marks_dont_cancel(flips[0], flips[1])
+  } else if flips.size == 4 {
+    four_fine_marks_dont_cancel(flips[0], flips[1], flips[2], flips[3])
+  } else {
+    each_mark_changes_parity(flips)
+  }
+}
+
 proof fn two_marks_dont_cancel(first: Int, second: Int) {
   require 0 <= second < first < 128
 
@@ -423,26 +479,66 @@ proof fn two_marks_dont_cancel(first: Int, second: Int) {
   claim if first < 40 { fine_mark(first) ^ fine_mark(second) != 0 } by bits
 }
 
-proof fn three_marks_dont_cancel(first: Int, second: Int, third: Int) {
-  require 0 <= third < second < first < 128
+proof fn four_fine_marks_dont_cancel(a: Int, b: Int, c: Int, d: Int) {
+  require 0 <= d < c < b < a < 40
 
-  claim if first >= 40 {
-    coarse_mark(first) ^ coarse_mark(second) ^ coarse_mark(third) != 0
+  claim fine_mark(a) ^ fine_mark(b) ^ fine_mark(c) ^ fine_mark(d) != 0 by bits
+}
+
+// There are too many sets of four to try by bits. But marks that cancel still do if each flip moves
+// up a bit, so it's enough to try the sets that begin at bit 127.
+proof fn four_coarse_marks_dont_cancel(a: Int, b: Int, c: Int, d: Int) {
+  require 40 <= d < c < b < a < 128
+  decreases 127 - a
+
+  claim coarse_mark(a) ^ coarse_mark(b) ^ coarse_mark(c) ^ coarse_mark(d) != 0
+
+  if a == 127 {
+    no_three_marks_cancel_the_top_one(b, c, d)
+  } else {
+    four_coarse_marks_dont_cancel(a + 1, b + 1, c + 1, d + 1)
+    next_mark_is_one_step_on(a)
+    next_mark_is_one_step_on(b)
+    next_mark_is_one_step_on(c)
+    next_mark_is_one_step_on(d)
+    words_still_cancel_after_a_step(coarse_mark(a), coarse_mark(b), coarse_mark(c), coarse_mark(d))
+  }
+}
+
+proof fn no_three_marks_cancel_the_top_one(b: Int, c: Int, d: Int) {
+  require 40 <= d < c < b < 127
+
+  claim coarse_mark(127) ^ coarse_mark(b) ^ coarse_mark(c) ^ coarse_mark(d) != 0 by bits
+}
+
+proof fn next_mark_is_one_step_on(bit: Int) {
+  require 40 <= bit < 127
+
+  claim coarse_mark(bit + 1) == division_step(coarse_mark(bit)) by bits
+}
+
+proof fn words_still_cancel_after_a_step(a: u64, b: u64, c: u64, d: u64) {
+  claim if a ^ b ^ c ^ d == 0 {
+    division_step(a) ^ division_step(b) ^ division_step(c) ^ division_step(d) == 0
+  } by bits
+}
+
+proof fn each_mark_changes_parity(flips: [Bit]) {
+  claim if every bit in flips { bit >= 40 } {
+    coarse_marks(flips).count_ones() % 2 == flips.size % 2
   }
 
-  claim if first < 40 { fine_mark(first) ^ fine_mark(second) ^ fine_mark(third) != 0 }
+  claim if every bit in flips { bit < 40 } { fine_marks(flips).count_ones() % 2 == flips.size % 2 }
 
-  marks_are_odd(first)
-  marks_are_odd(second)
-  marks_are_odd(third)
-
-  // Either all three flips are under one check, or at most two of them are under the coarse check.
-  if third >= 40 {
-    three_odd_words_dont_cancel(coarse_mark(first), coarse_mark(second), coarse_mark(third))
-  } else if first < 40 {
-    three_odd_words_dont_cancel(fine_mark(first), fine_mark(second), fine_mark(third))
-  } else {
-    two_marks_dont_cancel(first, second)
+  if flips.last() is some(last) {
+    rest = flips[..flips.size - 1]
+    each_mark_changes_parity(rest)
+    marks_are_odd(last)
+    if last >= 40 {
+      an_odd_word_changes_parity(coarse_marks(rest), coarse_mark(last))
+    } else {
+      an_odd_word_changes_parity(fine_marks(rest), fine_mark(last))
+    }
   }
 }
 
@@ -450,23 +546,23 @@ proof fn marks_are_odd(bit: Int) {
   require 0 <= bit < 128
 
   claim if bit >= 40 { coarse_mark(bit).count_ones() % 2 == 1 } by bits
-  claim if bit < 40 {
-    coarse_mark(bit) == 0 and fine_mark(bit).count_ones() % 2 == 1
-  } by bits
+  claim if bit < 40 { fine_mark(bit).count_ones() % 2 == 1 } by bits
 }
 
-proof fn three_odd_words_dont_cancel(a: u64, b: u64, c: u64) {
-  require a.count_ones() % 2 == 1, b.count_ones() % 2 == 1, c.count_ones() % 2 == 1
+proof fn an_odd_word_changes_parity(word: u64, odd: u64) {
+  require odd.count_ones() % 2 == 1
 
-  claim a ^ b ^ c != 0 by bits
+  claim (word ^ odd).count_ones() % 2 != word.count_ones() % 2 by bits
 }
 
 // The bits in which a check differs from the one that's right for its frame.
 spec fn coarse_mismatch(frame: Frame) -> u64 {
+  opaque
   layout.coarse_check.read(frame) ^ checks.crc24(frame.high)
 }
 
 spec fn fine_mismatch(frame: Frame) -> u64 {
+  opaque
   layout.fine_check.read(frame) ^ u64(checks.crc16(layout.under_fine_check.read(frame)))
 }
 
@@ -475,13 +571,29 @@ spec fn coarse_mark(bit: Int) -> u64 {
   if bit >= 40 { u64(1) << (bit - 40) } else { 0 }
 }
 
-// This is only for the bits of the fine part.
+// Once the coarse part is hit, the fine check doesn't matter, so only fine bits get this mark.
 spec fn fine_mark(bit: Int) -> u64 {
+  if bit >= 40 { return 0 }
   if bit >= 16 {
     return u64(checks.crc16(u64(1) << (bit - 16)) ^ checks.crc16(0))
   }
 
   u64(1) << bit
+}
+
+spec fn coarse_marks(flips: [Bit]) -> u64 {
+  last = flips.last() else return 0
+  coarse_marks(flips[..flips.size - 1]) ^ coarse_mark(last)
+}
+
+spec fn fine_marks(flips: [Bit]) -> u64 {
+  last = flips.last() else return 0
+  fine_marks(flips[..flips.size - 1]) ^ fine_mark(last)
+}
+
+// What the coarse check's register does with a bit of zero.
+spec fn division_step(register: u64) -> u64 {
+  ((register <<% 1) & 0xff_ffff) ^ (if (register >> 23) & 1 == 1 { 0x65b } else { 0 })
 }
 
 proof fn fine_damage_spares_coarse_part(report: Report, sent: Frame, heard: Frame) {
