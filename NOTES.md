@@ -8,9 +8,7 @@
 - **Is the layout right for the network?** SPEC.md gives no field widths, grid, emergency kinds or
   check codes, so they were chosen here. They can't change once beacons are at sea.
 - **How much damage must rule 6 survive?** No check catches everything, and README.md lists what these
-  miss. If no beacon is at sea yet, two changes to the layout would help, and neither takes another bit:
-  - With 0x3d65 as the fine check's polynomial, it would take six flipped bits to move the offset
-    unnoticed. Today it takes four.
+  miss. If no beacon is at sea yet, a change to the layout would help, and it takes no other bit:
   - Inverting the coarse check would stop 24 ones and then silence from being read as a distress call.
 
   Heavier noise, or the end of another vessel's frame, would still pass the fine check about one time in
@@ -23,7 +21,7 @@
 ## Rules that must always hold
 1. The shore reads exactly the report that the beacon packed.
 2. A fine offset never changes the coarse cell's bits, even at the cell's edge.
-3. A frame with any one bit flipped fails, and the failure names the check that covers that bit.
+3. A frame with one to five flipped bits fails, and the failure names the first check that covers one.
 4. Reserved bits are sent as zero, and nothing is read from a frame that has one set.
 5. Damage to the fine offset never costs the shore the vessel, the emergency or the cell.
 6. Rescuers are never sent to an area that the vessel's position is outside.

@@ -49,7 +49,7 @@ square in it that's 0.000025° on a side (under 3 m). Callers see each offset as
 | 63–40 | Coarse check | CRC-24 of bits 127–64, with polynomial 0x00065b |
 | 39–28 | Offset north | 1 to 4000: the offset from the cell's south edge, plus one |
 | 27–16 | Offset east | 1 to 4000: the offset from the cell's west edge, plus one. With only a coarse fix, both fields are 4095 |
-| 15–0 | Fine check | CRC-16 of bits 63–16, with polynomial 0x1021 |
+| 15–0 | Fine check | CRC-16 of bits 63–16, with polynomial 0x3d65 |
 
 Both CRCs start from all ones, and aren't reflected or inverted. They catch noise, and not forgery.
 
@@ -66,10 +66,10 @@ A `Damage` is the first of these that applies:
 | `offset_range` | An offset's field is outside 1 to 4000, unless both are 4095 | Yes |
 
 ## What the checks miss
-Damage to more than three bits can pass as a good frame. tests/limits.tests shows each case.
-- **The wrong square of the right cell,** kilometers from the vessel. Four flipped bits in the fine part
-  can do that, even if the beacon sent no offset. So can a fade that begins after bit 27, or the
-  end of another vessel's frame, for about one frame in 65,536.
+Damage to more than five bits can pass as a good frame. tests/limits.tests shows each case.
+- **The wrong square of the right cell,** kilometers from the vessel. Six flipped bits in the fine part
+  can do that. So can a fade that begins after bit 27, or the end of another vessel's frame, for about
+  one frame in 65,536.
 - **The wrong vessel, emergency or cell.** Eight flipped bits in the coarse part can do that.
 - **A call that nobody made.** 24 ones and then zeros leave a coarse report from the South Pole.
 
@@ -83,7 +83,7 @@ These hold for every report and frame. Most are stated in proved.stet.
   says. The two CRC functions equal the textbook division, bit by bit.
 - Changing or dropping the offset changes none of bits 127–40, and nor does moving the position inside
   its cell. No offset's square reaches outside its cell.
-- Flipping any one, two or three bits of a packed frame fails the coarse check if one is among bits
+- Flipping any one to five bits of a packed frame fails the coarse check if one is among bits
   127–40, even if only 11 to 15 bytes arrive. Otherwise it fails the fine check, if the whole frame
   arrives.
 - Reserved bits are sent as zero. A frame with one set gives no report, not even a coarse one, however
@@ -92,7 +92,7 @@ These hold for every report and frame. Most are stated in proved.stet.
   and cell can still be read.
 - A frame whose last 28 bits are zeros always fails, and never names a square.
 - The area that the shore reads contains the position that the beacon was given, at the poles and the
-  180th meridian too. If up to three bits are flipped, or the frame is cut short, or both, so does any
+  180th meridian too. If up to five bits are flipped, or the frame is cut short, or both, so does any
   area that can still be read.
 - `Position.of` takes just the positions on the globe, and doesn't change them. Cells and squares are
   counted as the table says. A position on a line goes to the one north or east of it, if there is one.
@@ -100,7 +100,7 @@ These hold for every report and frame. Most are stated in proved.stet.
   coarse report or an area don't allocate.
 
 Where the proofs stop:
-- They don't say that damage to more than three bits is noticed. See "What the checks miss".
+- They don't say that damage to more than five bits is noticed. See "What the checks miss".
 - They assume the standard library's claims. Allocation is checked in this package's native build, and
   not in your program or in JavaScript.
 

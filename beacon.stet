@@ -125,6 +125,8 @@ pub fn pack(report: Report) -> Frame {
 
   layout.north.write(edit frame, north)
   layout.east.write(edit frame, east)
+  prove passes_coarse_check(frame)
+  proof fine_check_is_apart(frame, fine_check_for(frame))
   layout.fine_check.write(edit frame, fine_check_for(frame))
   frame
 }
@@ -207,4 +209,16 @@ pub spec fn holds_offset(frame: Frame, offset: Offset?) -> Bool {
   east = layout.east.read(frame)
   steps = offset else return north == 4095 and east == 4095
   north == steps.north + 1 and east == steps.east + 1
+}
+
+// This holds for any value, which saves the proof of `pack` from looking inside the CRC.
+proof fn fine_check_is_apart(frame: Frame, check: u64) {
+  require layout.fine_check.read(frame) == 0, check <= 0xffff
+
+  spec filled = frame.bit_or(U128 { low: check })
+  claim layout.fine_check.read(filled) == check
+  claim layout.under_fine_check.read(filled) == layout.under_fine_check.read(frame)
+  claim layout.coarse_check.read(filled) == layout.coarse_check.read(frame)
+  claim layout.north.read(filled) == layout.north.read(frame)
+  claim layout.east.read(filled) == layout.east.read(frame)
 }

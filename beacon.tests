@@ -1,7 +1,7 @@
 import crc
 
 const library_crc24 = crc.HighCrc.of(0x65b, 24)
-const library_crc16 = crc.HighCrc.of(0x1021, 16)
+const library_crc16 = crc.HighCrc.of(0x3d65, 16)
 
 const sample = Report {
   vessel: 235_009_802,
@@ -61,10 +61,10 @@ test "known frames" {
   lowest = Report.at(0, :unspecified, Position { latitude: -90_000_000, longitude: -180_000_000 })
   highest =
     Report.at(0xffff_ffff, :medical, Position { latitude: 90_000_000, longitude: 180_000_000 })
-  expect pack(sample).hex(32) == "0e01f70a55ddb4c02d82a78f5e9dc09c"
-  expect pack(coarse_sample).hex(32) == "0e01f70a55ddb4c02d82a7ffffff7a3f"
-  expect pack(lowest).hex(32) == "0000000000000000b883f2001001558b"
-  expect pack(highest).hex(32) == "fffffffffc1f83c0ea0554fa0fa01ef0"
+  expect pack(sample).hex(32) == "0e01f70a55ddb4c02d82a78f5e9de5b0"
+  expect pack(coarse_sample).hex(32) == "0e01f70a55ddb4c02d82a7ffffff632f"
+  expect pack(lowest).hex(32) == "0000000000000000b883f20010015a95"
+  expect pack(highest).hex(32) == "fffffffffc1f83c0ea0554fa0fa04253"
 }
 
 test "each emergency keeps its code" {
@@ -141,7 +141,7 @@ test "a frame that fades to zeros after its coarse part fails, and leaves the co
   report = Report { ..sample, vessel: 235_060_784 }
   coarse = Report { ..report, offset: none }
   arrived = pack(report).be_bytes()[..11]
-  expect unpack_bytes(concat([arrived, [u8(0); 5]])) fails Damage.offset_range(coarse)
+  expect unpack_bytes(concat([arrived, [u8(0); 5]])) fails Damage.fine_check(coarse)
   expect unpack_bytes(arrived) fails Damage.cut_short(coarse)
 }
 

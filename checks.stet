@@ -21,16 +21,23 @@ pub fn crc24(message: u64) -> Bits24 {
   (q ^ (q <<% 1) ^ (q <<% 3) ^ (q <<% 4) ^ (q <<% 6) ^ (q <<% 9) ^ (q <<% 10)) & 0xff_ffff
 }
 
-// The CRC of six bytes, by the polynomial x^16 + x^12 + x^5 + 1.
+// The CRC of six bytes, by the polynomial
+// x^16 + x^13 + x^12 + x^11 + x^10 + x^8 + x^6 + x^5 + x^2 + 1.
+//
+// With so many terms, the rounds above would take 36 shifts, and nearly double the time to pack a
+// frame. These factors were found by a search, and have the same products in the bits that count.
 pub fn crc16(message: Bits48) -> u16 {
-  claim result == divide_bit_by_bit(message, 48, 0x1021, 16) by bits
+  claim result == divide_bit_by_bit(message, 48, 0x3d65, 16) by bits
 
   var q = message ^ 0xffff_0000_0000
-  q ^= (q >> 4) ^ (q >> 11) ^ (q >> 16)
-  q ^= (q >> 8) ^ (q >> 22) ^ (q >> 32)
-  q ^= (q >> 16) ^ (q >> 44)
-  q ^= q >> 32
-  u16.wrap(q ^ (q <<% 5) ^ (q <<% 12))
+  q ^= (q >> 3) ^ (q >> 10) ^ (q >> 32)
+  q ^= (q >> 4) ^ (q >> 7) ^ (q >> 41)
+  q ^= (q >> 5) ^ (q >> 10) ^ (q >> 29)
+  q ^= (q >> 8) ^ (q >> 12) ^ (q >> 24)
+
+  // The quotient is multiplied by the polynomial one factor at a time.
+  partial = q ^ (q <<% 2) ^ (q <<% 5)
+  u16.wrap(partial ^ (partial <<% 6) ^ (partial <<% 10) ^ (partial <<% 13))
 }
 
 pub proof fn crc24_notices_a_flip(message: u64, bit: Int) {

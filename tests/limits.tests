@@ -12,6 +12,11 @@ fn flipped(frame: Frame, bits: [Int]) -> Frame {
   damaged
 }
 
+test "six flipped bits can move the offset unnoticed" {
+  expect unpack(flipped(pack(sample), [39, 36, 21, 7, 5, 4]))
+    == Report { ..sample, offset: Offset { north: 500, east: 3772 } }
+}
+
 // These bits are the CRC-24's polynomial.
 test "eight flipped bits can change the emergency and the cell unnoticed" {
   expect unpack(flipped(pack(sample), [94, 80, 79, 76, 74, 73, 71, 70]))
@@ -19,7 +24,7 @@ test "eight flipped bits can change the emergency and the cell unnoticed" {
 }
 
 test "one vessel's offset can be accepted at the end of another's frame" {
-  other = Report { ..sample, vessel: 235_037_501, offset: Offset { north: 1, east: 2 } }
+  other = Report { ..sample, vessel: 235_092_299, offset: Offset { north: 1, east: 2 } }
   expect unpack_bytes(concat([pack(sample).be_bytes()[..11], pack(other).be_bytes()[11..]]))
     == Report { ..sample, offset: other.offset }
 }

@@ -4,7 +4,7 @@ import beacon { Cell, Damage, Emergency, Frame, Offset, Report }
 import crc
 
 const library_crc24 = crc.HighCrc.of(0x65b, 24)
-const library_crc16 = crc.HighCrc.of(0x1021, 16)
+const library_crc16 = crc.HighCrc.of(0x3d65, 16)
 
 type Outcome = sound(Report) | damaged(Damage)
 
