@@ -131,6 +131,12 @@ test "silence and a stuck transmitter aren't reports" {
   expect unpack(each(u128.zero, u128.max_value)) fails :coarse_check
 }
 
+test "24 ones and then silence aren't a report" {
+  frame = Frame { high: 0xffff_ff00_0000_0000 }
+  expect unpack(frame) fails :coarse_check
+  expect unpack_bytes(frame.be_bytes()[..11]) fails :coarse_check
+}
+
 test "an offset that's outside its cell is refused, and leaves the coarse fix" {
   field = each(layout.north, layout.east)
   expect unpack(forged(field, each(1, 4000))).cell == sample.cell

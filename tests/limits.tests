@@ -28,12 +28,3 @@ test "one vessel's offset can be accepted at the end of another's frame" {
   expect unpack_bytes(concat([pack(sample).be_bytes()[..11], pack(other).be_bytes()[11..]]))
     == Report { ..sample, offset: other.offset }
 }
-
-test "24 ones and then silence leave a coarse report from the South Pole" {
-  expect unpack(Frame { high: 0xffff_ff00_0000_0000 }) fails Damage.fine_check(Report {
-    vessel: 0xffff_ff00,
-    emergency: :unspecified,
-    cell: Cell { row: 0, column: 0 },
-    offset: none,
-  })
-}
