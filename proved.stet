@@ -247,6 +247,19 @@ pub fn faded_frame_never_names_a_square(frame: Frame, size: Int) -> Bool {
   false
 }
 
+// A run of zeros and then one of ones, or the other way around. Either may be empty.
+pub proof fn two_runs_are_never_a_report(first_run: Int, ones_first: Bool, size: Int) {
+  require 0 <= first_run <= 128, 0 <= size <= 16
+
+  spec zeros_then_ones = u128.max_value.shr(first_run)
+  spec frame = if ones_first { zeros_then_ones.bit_not() } else { zeros_then_ones }
+  claim best_reading_of(frame.be_bytes()[..size]) is none
+
+  two_runs_fail_the_coarse_check(first_run)
+  bytes_fail_their_first_bad_check(frame, size)
+  fields_are_at_their_bits(frame)
+}
+
 // README.md's table of damage, for a frame of which the first `size` bytes arrived. It repeats
 // the code on purpose, so don't merge the two.
 spec fn first_damage(frame: Frame, size: Int) -> Damage? {
@@ -315,6 +328,13 @@ proof fn fields_are_at_their_bits(frame: Frame) {
   claim layout.fine_check.read(frame) == bits(frame, 15, 0)
   claim frame.high == bits(frame, 127, 64)
   claim layout.under_fine_check.read(frame) == bits(frame, 63, 16)
+}
+
+proof fn two_runs_fail_the_coarse_check(first_run: Int) {
+  require 0 <= first_run <= 128
+
+  claim not beacon.passes_coarse_check(u128.max_value.shr(first_run)) by bits
+  claim not beacon.passes_coarse_check(u128.max_value.shr(first_run).bit_not()) by bits
 }
 
 proof fn a_report_has_one_frame(report: Report, a: Frame, b: Frame) {
