@@ -8,10 +8,7 @@
 - **Is the layout right for the network?** SPEC.md gives no field widths, grid, emergency kinds or
   check codes, so they were chosen here. They can't change once beacons are at sea.
 - **How much damage must rule 6 survive?** No check catches everything, and README.md lists what these
-  miss. If no beacon is at sea yet, a change to the layout would help, and it takes no other bit:
-  - Inverting the coarse check would stop 24 ones and then silence from being read as a distress call.
-
-  Heavier noise, or the end of another vessel's frame, would still pass the fine check about one time in
+  miss. Heavier noise, or the end of another vessel's frame, can pass the fine check about one time in
   65,536. Should the shore wait for a second frame before it narrows a search to a square?
 - **Can a radio deliver more than 16 bytes?** One stray byte after a good frame loses the whole call, as
   `wrong_size`. The first 16 could be read instead, but that would drop a second frame without a word.
@@ -27,6 +24,7 @@
 6. Rescuers are never sent to an area that the vessel's position is outside.
 7. No frame can crash a receiver, and no report can crash a beacon.
 8. A frame whose last 28 bits are zeros never names a square.
+9. Ones followed by zeros, or zeros followed by ones, never give a report, not even a coarse one.
 
 ## Other rules
 - A position is rounded south and west to its square, so one on a line belongs to the square north or

@@ -46,12 +46,13 @@ square in it that's 0.000025° on a side (under 3 m). Callers see each offset as
 | 92–82 | Cell row | 0 to 1799, northward from 90° S |
 | 81–70 | Cell column | 0 to 3599, eastward from 180° W |
 | 69–64 | Reserved | 0 |
-| 63–40 | Coarse check | CRC-24 of bits 127–64, with polynomial 0x00065b |
+| 63–40 | Coarse check | CRC-24 of bits 127–64, with polynomial 0x00065b, and all 24 bits inverted |
 | 39–28 | Offset north | 1 to 4000: the offset from the cell's south edge, plus one |
 | 27–16 | Offset east | 1 to 4000: the offset from the cell's west edge, plus one. With only a coarse fix, both fields are 4095 |
-| 15–0 | Fine check | CRC-16 of bits 63–16, with polynomial 0x3d65 |
+| 15–0 | Fine check | CRC-16 of bits 63–16 as they're sent, with polynomial 0x3d65 |
 
-Both CRCs start from all ones, and aren't reflected or inverted. They catch noise, and not forgery.
+Both CRCs start from all ones, and aren't reflected. Only the coarse check is inverted. They catch
+noise, and not forgery.
 
 A `Damage` is the first of these that applies:
 
@@ -71,7 +72,6 @@ Damage to more than five bits can pass as a good frame. tests/limits.tests shows
   can do that. So can a fade that begins after bit 27, or the end of another vessel's frame, for about
   one frame in 65,536.
 - **The wrong vessel, emergency or cell.** Eight flipped bits in the coarse part can do that.
-- **A call that nobody made.** 24 ones and then zeros leave a coarse report from the South Pole.
 
 ## What's proved
 These hold for every report and frame. Most are stated in proved.stet.
@@ -91,6 +91,8 @@ These hold for every report and frame. Most are stated in proved.stet.
 - Whatever happens to bits 39–0 of a packed frame, and even if they're cut off, its vessel, emergency
   and cell can still be read.
 - A frame whose last 28 bits are zeros always fails, and never names a square.
+- Ones followed by zeros, or zeros followed by ones, give no report, not even a coarse one. Either run
+  may have any length, or be empty.
 - The area that the shore reads contains the position that the beacon was given, at the poles and the
   180th meridian too. If up to five bits are flipped, or the frame is cut short, or both, so does any
   area that can still be read.

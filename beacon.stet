@@ -114,6 +114,10 @@ pub fn pack(report: Report) -> Frame {
   layout.emergency.write(edit frame, u64(Int(report.emergency)))
   layout.row.write(edit frame, u64(report.cell.row))
   layout.column.write(edit frame, u64(report.cell.column))
+
+  // Saying this before the checks are written makes the proof much quicker.
+  prove holds_coarse_fix(frame, report)
+
   layout.coarse_check.write(edit frame, coarse_check_for(frame))
 
   // Each offset is sent plus one, so that the zeros that a fade leaves aren't a place in the cell.
@@ -125,8 +129,9 @@ pub fn pack(report: Report) -> Frame {
 
   layout.north.write(edit frame, north)
   layout.east.write(edit frame, east)
-  prove passes_coarse_check(frame)
-  proof fine_check_is_apart(frame, fine_check_for(frame))
+
+  spec coarse = coarse_check_for(frame)
+  proof low_fields_are_apart(frame.high, coarse, north, east, fine_check_for(frame))
   layout.fine_check.write(edit frame, fine_check_for(frame))
   frame
 }
@@ -183,7 +188,10 @@ fn unpack_coarse(frame: Frame) -> Report fails Damage {
   }
 }
 
-fn coarse_check_for(frame: Frame) -> u64 { checks.crc24(frame.high) }
+// If it weren't inverted, 24 ones would cancel the CRC's starting value, and silence after them
+// would pass.
+fn coarse_check_for(frame: Frame) -> u64 { checks.crc24(frame.high) ^ 0xff_ffff }
+
 fn fine_check_for(frame: Frame) -> u64 { checks.crc16(layout.under_fine_check.read(frame)) }
 
 // The claims are written in terms of these definitions, which are never compiled.
@@ -211,14 +219,14 @@ pub spec fn holds_offset(frame: Frame, offset: Offset?) -> Bool {
   north == steps.north + 1 and east == steps.east + 1
 }
 
-// This holds for any value, which saves the proof of `pack` from looking inside the CRC.
-proof fn fine_check_is_apart(frame: Frame, check: u64) {
-  require layout.fine_check.read(frame) == 0, check <= 0xffff
+// This holds for any values, which saves the proof of `pack` from looking inside the CRCs.
+proof fn low_fields_are_apart(high: u64, coarse: u64, north: u64, east: u64, fine: u64) {
+  require coarse < 1 << 24, north < 1 << 12, east < 1 << 12, fine < 1 << 16
 
-  spec filled = frame.bit_or(U128 { low: check })
-  claim layout.fine_check.read(filled) == check
-  claim layout.under_fine_check.read(filled) == layout.under_fine_check.read(frame)
-  claim layout.coarse_check.read(filled) == layout.coarse_check.read(frame)
-  claim layout.north.read(filled) == layout.north.read(frame)
-  claim layout.east.read(filled) == layout.east.read(frame)
+  spec covered = (coarse << 40) | (north << 28) | (east << 16)
+  spec frame = Frame { high, low: covered | fine }
+  claim layout.coarse_check.read(frame) == coarse and layout.fine_check.read(frame) == fine
+  claim layout.north.read(frame) == north and layout.east.read(frame) == east
+  claim layout.under_fine_check.read(frame)
+    == layout.under_fine_check.read(Frame { high, low: covered })
 }

@@ -36,7 +36,7 @@ fn plain_pack(report: Report) -> [u8; 16] {
   put_bits(edit bytes, edit at, report.cell.row, 11)
   put_bits(edit bytes, edit at, report.cell.column, 12)
   put_bits(edit bytes, edit at, 0, 6)
-  coarse_check = library_crc24.update_raw(0xff_ffff, bytes[..8])
+  coarse_check = library_crc24.update_raw(0xff_ffff, bytes[..8]) ^ 0xff_ffff
   put_bits(edit bytes, edit at, Int(coarse_check), 24)
   put_bits(edit bytes, edit at, report.offset.map(offset => offset.north + 1) else 4095, 12)
   put_bits(edit bytes, edit at, report.offset.map(offset => offset.east + 1) else 4095, 12)
@@ -61,10 +61,10 @@ test "known frames" {
   lowest = Report.at(0, :unspecified, Position { latitude: -90_000_000, longitude: -180_000_000 })
   highest =
     Report.at(0xffff_ffff, :medical, Position { latitude: 90_000_000, longitude: 180_000_000 })
-  expect pack(sample).hex(32) == "0e01f70a55ddb4c02d82a78f5e9de5b0"
-  expect pack(coarse_sample).hex(32) == "0e01f70a55ddb4c02d82a7ffffff632f"
-  expect pack(lowest).hex(32) == "0000000000000000b883f20010015a95"
-  expect pack(highest).hex(32) == "fffffffffc1f83c0ea0554fa0fa04253"
+  expect pack(sample).hex(32) == "0e01f70a55ddb4c0d27d588f5e9da2b5"
+  expect pack(coarse_sample).hex(32) == "0e01f70a55ddb4c0d27d58ffffff242a"
+  expect pack(lowest).hex(32) == "0000000000000000477c0d0010011d90"
+  expect pack(highest).hex(32) == "fffffffffc1f83c015faabfa0fa00556"
 }
 
 test "each emergency keeps its code" {

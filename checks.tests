@@ -11,5 +11,7 @@ test "crc16 agrees with the standard library" (message: Bits48) {
   expect crc16(message) == library_crc16.update_raw(0xffff, message.be_bytes()[2..])
 }
 
-// An all-zero frame is what a receiver makes of silence.
-test "a message of zeros doesn't have a check of zeros" { expect crc24(0) != 0 and crc16(0) != 0 }
+// An all-zero frame is what a receiver makes of silence. The coarse check is sent inverted.
+test "a message of zeros doesn't have a check of zeros" {
+  expect crc24(0) != 0 and crc24(0) != 0xff_ffff and crc16(0) != 0
+}

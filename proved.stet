@@ -56,6 +56,8 @@ pub proof fn each_field_holds_its_own_value(report: Report) {
   claim bits(pack(report), 81, 70) == report.cell.column
   claim bits(pack(report), 39, 28) == (report.offset.map(offset => offset.north + 1) else 4095)
   claim bits(pack(report), 27, 16) == (report.offset.map(offset => offset.east + 1) else 4095)
+
+  fields_are_at_their_bits(pack(report))
 }
 
 pub fn flipped_bit_fails_its_check(report: Report, bit: Int) -> Bool {
@@ -264,7 +266,7 @@ pub proof fn two_runs_are_never_a_report(first_run: Int, ones_first: Bool, size:
 // the code on purpose, so don't merge the two.
 spec fn first_damage(frame: Frame, size: Int) -> Damage? {
   if size < 11 { return :wrong_size }
-  if bits(frame, 63, 40) != checks.crc24(bits(frame, 127, 64)) { return :coarse_check }
+  if bits(frame, 63, 40) != checks.crc24(bits(frame, 127, 64)) ^ 0xff_ffff { return :coarse_check }
   if bits(frame, 69, 64) != 0 { return :reserved_bits }
   if bits(frame, 92, 82) > 1799 or bits(frame, 81, 70) > 3599 { return :cell_range }
   coarse = Report {
@@ -372,6 +374,7 @@ proof fn flip_breaks_a_check(frame: Frame, bit: Int) {
     prove heard.high == frame.high ^ (u64(1) << (bit - 64))
     prove layout.coarse_check.read(heard) == layout.coarse_check.read(frame)
     checks.crc24_notices_a_flip(frame.high, bit - 64)
+    inverted_words_still_differ(checks.crc24(heard.high), checks.crc24(frame.high))
   } else if bit >= 40 {
     prove heard.high == frame.high
     prove layout.coarse_check.read(heard) != layout.coarse_check.read(frame)
@@ -383,6 +386,10 @@ proof fn flip_breaks_a_check(frame: Frame, bit: Int) {
     prove layout.under_fine_check.read(heard) == message
     prove layout.fine_check.read(heard) != layout.fine_check.read(frame)
   }
+}
+
+proof fn inverted_words_still_differ(a: u64, b: u64) {
+  claim if a != b { a ^ 0xff_ffff != b ^ 0xff_ffff } by bits
 }
 
 // A flip changes a check's mismatch by a mark that depends only on the bit, so flips go unnoticed
@@ -409,9 +416,16 @@ proof fn flips_break_a_check(frame: Frame, flips: [Bit]) {
 }
 
 proof fn a_check_passes_with_no_mismatch(frame: Frame) {
-  claim beacon.passes_coarse_check(frame) == (coarse_mismatch(frame) == 0) by bits
-  claim beacon.passes_fine_check(frame) == (fine_mismatch(frame) == 0) by bits
+  claim beacon.passes_coarse_check(frame) == (coarse_mismatch(frame) == 0)
+  claim beacon.passes_fine_check(frame) == (fine_mismatch(frame) == 0)
+
+  // These keep the prover from looking inside the CRCs, which is slow.
+  only_equal_words_cancel(layout.coarse_check.read(frame), checks.crc24(frame.high) ^ 0xff_ffff)
+  message = layout.under_fine_check.read(frame)
+  only_equal_words_cancel(layout.fine_check.read(frame), u64(checks.crc16(message)))
 }
+
+proof fn only_equal_words_cancel(a: u64, b: u64) { claim (a ^ b == 0) == (a == b) by bits }
 
 proof fn a_flip_adds_its_marks(frame: Frame, bit: Int) {
   require 0 <= bit < 128
@@ -577,12 +591,10 @@ proof fn an_odd_word_changes_parity(word: u64, odd: u64) {
 
 // The bits in which a check differs from the one that's right for its frame.
 spec fn coarse_mismatch(frame: Frame) -> u64 {
-  opaque
-  layout.coarse_check.read(frame) ^ checks.crc24(frame.high)
+  layout.coarse_check.read(frame) ^ (checks.crc24(frame.high) ^ 0xff_ffff)
 }
 
 spec fn fine_mismatch(frame: Frame) -> u64 {
-  opaque
   layout.fine_check.read(frame) ^ u64(checks.crc16(layout.under_fine_check.read(frame)))
 }
 

@@ -4,7 +4,7 @@ test "the shore reads as much as each frame allows" {
   var stdout = FakeStdout.new()
   with Console = edit stdout { main() }
   expect stdout.out.utf8_lossy().lines() == [
-    "sent 0e01f70a55ddb4c02d82a78f5e9de5b0",
+    "sent 0e01f70a55ddb4c0d27d588f5e9da2b5",
     "vessel 235009802, fire: search 49.957300 to 49.957325, -5.206500 to -5.206475",
     "damaged: the fine check failed",
     "vessel 235009802, fire: search 49.900000 to 50.000000, -5.300000 to -5.200000",

@@ -137,7 +137,10 @@ fn sent(fields: Fields) -> [u8; 16] {
   bytes
 }
 
-fn coarse_check(bytes: [u8]) -> Int { Int(library_crc24.update_raw(0xff_ffff, bytes[..8])) }
+fn coarse_check(bytes: [u8]) -> Int {
+  Int(library_crc24.update_raw(0xff_ffff, bytes[..8]) ^ 0xff_ffff)
+}
+
 fn fine_check(bytes: [u8]) -> Int { Int(library_crc16.update_raw(0xffff, bytes[8..14])) }
 
 fn get_bits(bytes: [u8], highest: Int, lowest: Int) -> Int {
