@@ -1,19 +1,9 @@
 # Notes
 
 ## Open questions
-- **What is "a frame that arrives with only the coarse fix"?** The beacon may have had no fine fix, or
-  the end of the frame may have been damaged or lost on the way. Both can be read. The first is a good
-  frame with no offset. The second fails, as any flipped bit must, and the failure carries the
-  vessel, the emergency and the cell.
-- **Is the layout right for the network?** SPEC.md gives no field widths, grid, emergency kinds or
-  check codes, so they were chosen here. They can't change once beacons are at sea.
-- **How much damage must rule 6 survive?** No check catches everything, and README.md lists what these
-  miss. Heavier noise, or the end of another vessel's frame, can pass the fine check about one time in
-  65,536. Should the shore wait for a second frame before it narrows a search to a square?
-- **Can a radio deliver more than 16 bytes?** One stray byte after a good frame loses the whole call, as
-  `wrong_size`. The first 16 could be read instead, but that would drop a second frame without a word.
-- **What does the beacon's firmware run on?** Only Stet programs can call this package, and Stet has no
-  target for a microcontroller or a 32-bit processor. Firmware in C on a 64-bit one would need exports.
+- **May a fade that begins in the coarse part leave the wrong cell?** About one in 17 million does, as
+  README.md shows. It's taken to be heavier damage than rule 6 covers. A beacon could have sent those
+  same 11 bytes, so refusing them would break rule 1.
 
 ## Rules that must always hold
 1. The shore reads exactly the report that the beacon packed.
@@ -21,12 +11,18 @@
 3. A frame with one to five flipped bits fails, and the failure names the first check that covers one.
 4. Reserved bits are sent as zero, and nothing is read from a frame that has one set.
 5. Damage to the fine offset never costs the shore the vessel, the emergency or the cell.
-6. Rescuers are never sent to an area that the vessel's position is outside.
+6. Any area that's read from a frame contains the vessel, if the frame is whole, is cut short, has up
+   to five flipped bits, or is both cut short and flipped. README.md says what else may pass.
 7. No frame can crash a receiver, and no report can crash a beacon.
 8. A frame whose last 28 bits are zeros never names a square.
 9. Ones followed by zeros, or zeros followed by ones, never give a report, not even a coarse one.
 
 ## Other rules
+- A frame "with only the coarse fix" is either a good frame with no offset, or one whose end was damaged
+  or lost. The second fails, and the failure carries the vessel, the emergency and the cell.
+- One sound frame gives its square. The shore doesn't wait for a second.
+- The layout in README.md is the network's, and can't change once beacons are at sea.
+- The firmware imports the package as it is, so there are no exports.
 - A position is rounded south and west to its square, so one on a line belongs to the square north or
   east of it. 90° N and 180° E belong to the last row and column.
 - 180° E and 180° W are the same meridian, but are sent as the last column and the first.

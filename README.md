@@ -67,11 +67,18 @@ A `Damage` is the first of these that applies:
 | `offset_range` | An offset's field is outside 1 to 4000, unless both are 4095 | Yes |
 
 ## What the checks miss
-Damage to more than five bits can pass as a good frame. tests/limits.tests shows each case.
-- **The wrong square of the right cell,** kilometers from the vessel. Six flipped bits in the fine part
-  can do that. So can a fade that begins after bit 27, or the end of another vessel's frame, for about
-  one frame in 65,536.
-- **The wrong vessel, emergency or cell.** Eight flipped bits in the coarse part can do that.
+No check catches everything. The shore is never misled by a frame that's whole, cut short, has up to
+five flipped bits, or is both cut short and flipped. Other damage may pass. In these examples the call
+is a fire at latitude 49,957,310 and longitude -5,206,480, and tests/limits.tests shows each one.
+- **Heavier noise.** Flipping the six bits 39, 36, 21, 7, 5 and 4 of vessel 235009802's frame moves its
+  square 5 km. Flipping the eight bits 94, 80, 79, 76, 74, 73, 71 and 70 changes its emergency and cell.
+- **A fade that begins after bit 27.** If the last 27 bits of vessel 235035182's frame arrive as zeros,
+  it's accepted with a square 3 km to the west.
+- **The end of another vessel's frame.** Vessel 235009802's first 11 bytes and vessel 235092299's last
+  five are accepted, with the second one's offset. That's so for about one pair in 65,536.
+- **A fade that begins in the coarse part.** It never names a square, but about one in 17 million
+  leaves a wrong coarse report. If vessel 237322128's last ten bytes arrive as zeros, that report has
+  the wrong cell.
 
 ## What's proved
 These hold for every report and frame. Most are stated in proved.stet.
@@ -83,9 +90,8 @@ These hold for every report and frame. Most are stated in proved.stet.
   says. The two CRC functions equal the textbook division, bit by bit.
 - Changing or dropping the offset changes none of bits 127–40, and nor does moving the position inside
   its cell. No offset's square reaches outside its cell.
-- Flipping any one to five bits of a packed frame fails the coarse check if one is among bits
-  127–40, even if only 11 to 15 bytes arrive. Otherwise it fails the fine check, if the whole frame
-  arrives.
+- Flipping any one to five bits of a packed frame fails the coarse check if one is among bits 127–40,
+  even if only 11 to 15 bytes arrive. Otherwise it fails the fine check, if the whole frame arrives.
 - Reserved bits are sent as zero. A frame with one set gives no report, not even a coarse one, however
   much of it arrives.
 - Whatever happens to bits 39–0 of a packed frame, and even if they're cut off, its vessel, emergency
@@ -102,7 +108,7 @@ These hold for every report and frame. Most are stated in proved.stet.
   coarse report or an area don't allocate.
 
 Where the proofs stop:
-- They don't say that damage to more than five bits is noticed. See "What the checks miss".
+- They don't say that any other damage is noticed. See "What the checks miss".
 - They assume the standard library's claims. Allocation is checked in this package's native build, and
   not in your program or in JavaScript.
 

@@ -1,3 +1,4 @@
+import codec
 import crc
 
 const library_crc24 = crc.HighCrc.of(0x65b, 24)
@@ -13,6 +14,8 @@ const sample = Report {
 const coarse_sample = Report { ..sample, offset: none }
 
 fn flipped(frame: Frame, bit: Int) -> Frame { frame.bit_xor(U128 { low: 1 }.shl(bit)) }
+
+fn from_hex(hex: Str) -> List<u8> { codec.from_hex(hex) else panic("a test's frame isn't hex") }
 
 // Returns the sample's frame with one field replaced, and checks that are right for it.
 fn forged(field: layout.Field, value: u64) -> Frame {
@@ -61,10 +64,21 @@ test "known frames" {
   lowest = Report.at(0, :unspecified, Position { latitude: -90_000_000, longitude: -180_000_000 })
   highest =
     Report.at(0xffff_ffff, :medical, Position { latitude: 90_000_000, longitude: 180_000_000 })
-  expect pack(sample).hex(32) == "0e01f70a55ddb4c0d27d588f5e9da2b5"
-  expect pack(coarse_sample).hex(32) == "0e01f70a55ddb4c0d27d58ffffff242a"
-  expect pack(lowest).hex(32) == "0000000000000000477c0d0010011d90"
-  expect pack(highest).hex(32) == "fffffffffc1f83c015faabfa0fa00556"
+  expect lowest.offset == Offset { north: 0, east: 0 }
+  expect highest.offset == Offset { north: 3999, east: 3999 }
+  (report, hex) = each<(Report, Str)>(
+    (sample, "0e01f70a55ddb4c0d27d588f5e9da2b5"),
+    (coarse_sample, "0e01f70a55ddb4c0d27d58ffffff242a"),
+    (lowest, "0000000000000000477c0d0010011d90"),
+    (highest, "fffffffffc1f83c015faabfa0fa00556"),
+  )
+
+  expect pack(report).hex(32) == hex
+  expect unpack_bytes(from_hex(hex)) == report
+}
+
+test "a frame with a coarse check that isn't inverted is refused" {
+  expect unpack_bytes(from_hex("0e01f70a55ddb4c02d82a78f4e9cd3ce")) fails :coarse_check
 }
 
 test "each emergency keeps its code" {
@@ -146,9 +160,18 @@ test "an offset that's outside its cell is refused, and leaves the coarse fix" {
 test "a frame that fades to zeros after its coarse part fails, and leaves the coarse fix" {
   report = Report { ..sample, vessel: 235_060_784 }
   coarse = Report { ..report, offset: none }
-  arrived = pack(report).be_bytes()[..11]
-  expect unpack_bytes(concat([arrived, [u8(0); 5]])) fails Damage.fine_check(coarse)
-  expect unpack_bytes(arrived) fails Damage.cut_short(coarse)
+  faded = from_hex("0e02be3055ddb4c01762290000000000")
+  expect faded[..11] == pack(report).be_bytes()[..11]
+  expect unpack_bytes(faded) fails Damage.fine_check(coarse)
+  expect unpack_bytes(faded[..11]) fails Damage.cut_short(coarse)
+}
+
+test "a faded frame fails even if its fine check happens to match" {
+  report = Report { ..sample, vessel: 235_000_069 }
+  coarse = Report { ..report, offset: none }
+  faded = from_hex("0e01d10555ddb4c08e70370000000000")
+  expect faded[..11] == pack(report).be_bytes()[..11]
+  expect unpack_bytes(faded) fails Damage.offset_range(coarse)
 }
 
 // That isn't so for every pair of frames. See tests/limits.tests.

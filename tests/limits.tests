@@ -1,6 +1,6 @@
-// Damage that gets past the checks, as README.md and NOTES.md describe it. In each case a beacon
-// could have sent the bits that are read, so only a change to the layout could refuse them. These
-// tests keep those pages true, and such a change is free to replace them.
+// Damage that gets past the checks, as README.md describes it. In each case a beacon could have
+// sent the bits that are read, so only a change to the layout could refuse them. These tests keep
+// that page true.
 import beacon { Cell, Damage, Frame, Offset, Position, Report, pack, unpack, unpack_bytes }
 
 const off_cornwall = Position { latitude: 49_957_310, longitude: -5_206_480 }
@@ -21,6 +21,18 @@ test "six flipped bits can move the offset unnoticed" {
 test "eight flipped bits can change the emergency and the cell unnoticed" {
   expect unpack(flipped(pack(sample), [94, 80, 79, 76, 74, 73, 71, 70]))
     == Report { ..sample, emergency: :unspecified, cell: Cell { row: 1399, column: 136 } }
+}
+
+test "a fade that begins after bit 27 can move the offset" {
+  report = Report { ..sample, vessel: 235_035_182 }
+  expect unpack(pack(report).shr(27).shl(27))
+    == Report { ..report, offset: Offset { north: 2292, east: 2047 } }
+}
+
+test "a fade that begins in the coarse part can leave a coarse report of the wrong cell" {
+  report = Report { ..sample, vessel: 237_322_128 }
+  wrong = Report { ..report, cell: Cell { row: 1399, column: 1024 }, offset: none }
+  expect unpack(pack(report).shr(80).shl(80)) fails Damage.fine_check(wrong)
 }
 
 test "one vessel's offset can be accepted at the end of another's frame" {
