@@ -419,10 +419,8 @@ proof fn a_check_passes_with_no_mismatch(frame: Frame) {
   claim beacon.passes_coarse_check(frame) == (coarse_mismatch(frame) == 0)
   claim beacon.passes_fine_check(frame) == (fine_mismatch(frame) == 0)
 
-  // These keep the prover from looking inside the CRCs, which is slow.
+  // This keeps the prover from looking inside the CRC, which is slow.
   only_equal_words_cancel(layout.coarse_check.read(frame), checks.crc24(frame.high) ^ 0xff_ffff)
-  message = layout.under_fine_check.read(frame)
-  only_equal_words_cancel(layout.fine_check.read(frame), u64(checks.crc16(message)))
 }
 
 proof fn only_equal_words_cancel(a: u64, b: u64) { claim (a ^ b == 0) == (a == b) by bits }
@@ -531,6 +529,8 @@ proof fn four_coarse_marks_dont_cancel(a: Int, b: Int, c: Int, d: Int) {
     no_three_marks_cancel_the_top_one(b, c, d)
   } else {
     four_coarse_marks_dont_cancel(a + 1, b + 1, c + 1, d + 1)
+
+    // The same step moves each of the four marks.
     next_mark_is_one_step_on(a)
     next_mark_is_one_step_on(b)
     next_mark_is_one_step_on(c)
