@@ -1,26 +1,38 @@
 # Notes
 
 ## Open questions
-- **May a fade that begins in the coarse part leave the wrong cell?** About one in 17 million does, as
-  README.md shows. It's taken to be heavier damage than rule 6 covers. A beacon could have sent those
-  same 11 bytes, so refusing them would break rule 1.
+- **Does rule 4 bar a copy that fails its coarse check and has a reserved bit set?** It's taken not to.
+  Only a copy that fails as `reserved_bits` is set aside, and with a failed check the bit may be noise,
+  like any other. So such a copy votes, and may give its fine part. Rule 4 holds of the frame that's put
+  together from the copies.
 
 ## Rules that must always hold
 1. The shore reads exactly the report that the beacon packed.
 2. A fine offset never changes the coarse cell's bits, even at the cell's edge.
-3. A frame with one to five flipped bits fails, and the failure names the first check that covers one.
+3. A frame that's read alone fails if it has one to five flipped bits, and the failure names the first
+   check that covers one.
 4. Reserved bits are sent as zero, and nothing is read from a frame that has one set.
 5. Damage to the fine offset never costs the shore the vessel, the emergency or the cell.
-6. Any area that's read from a frame contains the vessel, if the frame is whole, is cut short, has up
-   to five flipped bits, or is both cut short and flipped. README.md says what else may pass.
-7. No frame can crash a receiver, and no report can crash a beacon.
+6. Any area that's read from a frame alone contains the vessel, if the frame is whole, is cut short,
+   has up to five flipped bits, or is both cut short and flipped. README.md says what else may pass.
+7. No frame or list of copies can crash a receiver, and no report can crash a beacon.
 8. A frame whose last 28 bits are zeros never names a square.
 9. Ones followed by zeros, or zeros followed by ones, never give a report, not even a coarse one.
+10. Given copies of one frame, each with at most five flipped bits and perhaps cut short, any area
+    that's read contains the vessel, so long as each vote that's taken has at most five bits that are
+    tied or wrong. If it has no wrong bit and at most five ties, a vote finds the part that was sent.
+11. Unless it fails as `different_calls`, reading together keeps any coarse report that one copy gives
+    alone, and succeeds if one copy would. A single copy gives just the report or coarse report that it
+    gives alone.
+12. Adding a copy that's set aside, anywhere in the list, never changes the answer.
+13. Reading copies together needs no heap, and its time grows only in step with their number.
 
 ## Other rules
 - A frame "with only the coarse fix" is either a good frame with no offset, or one whose end was damaged
   or lost. The second fails, and the failure carries the vessel, the emergency and the cell.
 - One sound frame gives its square. The shore doesn't wait for a second.
+- The latest sound copy gives the fine part even if it has only the coarse fix, and an earlier one has
+  an offset.
 - The layout in README.md is the network's, and can't change once beacons are at sea.
 - The firmware imports the package as it is, so there are no exports.
 - A position is rounded south and west to its square, so one on a line belongs to the square north or
