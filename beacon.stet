@@ -3,6 +3,8 @@
 
 pub module
 
+part copies
+
 must be proved
 must not panic
 must terminate

@@ -1,0 +1,131 @@
+// Reads several copies of one call together. README.md has the steps.
+
+part of beacon
+
+// A report that was read from copies of a call, and how it was got.
+pub data Reading { report: Report, how: How }
+
+pub type How =
+  | whole   // A copy was sound alone.
+  | joined  // Each part arrived sound, but in different copies.
+
+// Why copies gave no report. The last case holds the coarse part's report, with no offset.
+pub type Loss = different_calls | coarse_lost | fine_lost(Report)
+
+Loss is Shown {
+  fn text(self) -> Text {
+    match self {
+      :different_calls => "the copies are of different calls"
+      :coarse_lost => "the coarse part couldn't be read from the copies"
+      :fine_lost(_) => "the fine part couldn't be read from the copies"
+    }
+  }
+}
+
+// The fine part is this many of a frame's lowest bits, and the coarse part is the rest.
+const fine_part_bits = 8 * (frame_size - coarse_part_size)
+
+// Returns what can still be trusted in the copies, which is all but the offset, or nothing.
+pub fn Loss.coarse_report(self) -> Report? {
+  claim (result is not none) == (self is :fine_lost(_))
+  claim if result is some(report) { self == :fine_lost(report) }
+  claim never allocates
+
+  match self {
+    :different_calls | :coarse_lost => none
+    :fine_lost(report) => report
+  }
+}
+
+// Reads copies of one call together. Give them oldest first, each as the bytes that arrived. After
+// `different_calls`, read each copy alone. After any other failure, try `Loss.coarse_report`.
+pub fn unpack_copies(copies: [[u8]]) -> Reading fails Loss {
+  claim never allocates
+
+  coarse = sound_coarse_part(copies) else fail :coarse_lost
+  if latest_whole(copies) is some(report) { return Reading { report, how: :whole } }
+  report = latest_joined(copies, coarse) else fail :fine_lost(coarse)
+  Reading { report, how: :joined }
+}
+
+// A copy that's set aside has no sound coarse part, so this and `latest_whole` needn't skip it.
+fn sound_coarse_part(copies: [[u8]]) -> Report? fails Loss {
+  var settled: Report? = none
+  for bytes in copies {
+    coarse = coarse_alone(bytes) else continue
+    if settled is some(earlier) and earlier != coarse { fail :different_calls }
+    settled = coarse
+  }
+
+  settled
+}
+
+fn latest_whole(copies: [[u8]]) -> Report? {
+  for bytes in reverse copies {
+    if whole_alone(bytes) is some(report) { return report }
+  }
+
+  none
+}
+
+fn latest_joined(copies: [[u8]], coarse: Report) -> Report? {
+  for bytes in reverse copies {
+    if joined_with(coarse, bytes) is some(report) { return report }
+  }
+
+  none
+}
+
+fn whole_alone(bytes: [u8]) -> Report? {
+  unpack_bytes(bytes) catch _ { return none }
+}
+
+fn coarse_alone(bytes: [u8]) -> Report? {
+  report = unpack_bytes(bytes) catch damage { return damage.coarse_report() }
+  Report { ..report, offset: none }
+}
+
+fn joined_with(coarse: Report, bytes: [u8]) -> Report? {
+  if bytes.size != frame_size or is_set_aside(bytes) { return none }
+  with_fine_part(coarse, padded(bytes))
+}
+
+// Returns the report if the fine part of `frame` makes a sound frame with the coarse part.
+fn with_fine_part(coarse: Report, frame: Frame) -> Report? {
+  start = pack(coarse)
+  fine_mask = (u64(1) << fine_part_bits) - 1
+  low = (start.low & ~fine_mask) | (frame.low & fine_mask)
+  unpack(Frame { high: start.high, low }) catch _ { return none }
+}
+
+fn is_set_aside(bytes: [u8]) -> Bool {
+  _ = unpack_bytes(bytes) catch damage {
+    return match damage {
+      :wrong_size | :reserved_bits | :cell_range => true
+      :coarse_check => is_dead_air(bytes)  // Dead air never passes that check.
+      :cut_short(_) | :fine_check(_) | :offset_range(_) => false
+    }
+  }
+
+  false
+}
+
+// Dead air is ones and then zeros, or zeros and then ones. Either run may be empty.
+fn is_dead_air(bytes: [u8]) -> Bool {
+  require coarse_part_size <= bytes.size <= frame_size
+
+  frame = padded(bytes)
+  zeros_first = if bytes[0] < 0x80 { frame } else { frame.bit_not() }
+  arrived = zeros_first.shr(8 * (frame_size - bytes.size))
+
+  // Adding one carries through the last run of ones, and leaves any other ones as they are.
+  arrived.bit_and(arrived.wrapping_add(U128 { low: 1 })) == u128.zero
+}
+
+// Returns a frame that has zeros for the bits that didn't arrive.
+fn padded(bytes: [u8]) -> Frame {
+  require coarse_part_size <= bytes.size <= frame_size
+
+  low = bytes.load_be64(bytes.size - 8) <<% (8 * (frame_size - bytes.size))
+  Frame { high: bytes.load_be64(0), low }
+}

@@ -1,0 +1,122 @@
+// Reading copies of a call together, case by case.
+import beacon { Cell, How, Loss, Offset, Reading, Report, pack, unpack_bytes, unpack_copies }
+import codec
+
+const sample = Report {
+  vessel: 235_009_802,
+  emergency: :fire,
+  cell: Cell { row: 1399, column: 1747 },
+  offset: Offset { north: 2292, east: 3740 },
+}
+
+const coarse_sample = Report { ..sample, offset: none }
+const moved_sample = Report { ..sample, offset: Offset { north: 2293, east: 3740 } }
+
+const sent = from_hex("0e01f70a55ddb4c0d27d588f5e9da2b5")
+const moved = from_hex("0e01f70a55ddb4c0d27d588f6e9dd8af")
+const other_vessel = from_hex("0e02be3055ddb4c0176229")
+
+// These two were sent with checks that are right for them.
+const reserved = from_hex("0e01f70a55ddb4c1d27b038f5e9d8da8")
+const off_the_grid = from_hex("0e01f70a5c21b4c04ed9e78f5e9d0c9f")
+
+const zeros = List.filled(16, u8(0))
+const ones = List.filled(16, u8(0xff))
+
+fn from_hex(hex: Str) -> List<u8> { codec.from_hex(hex) else panic("a test's frame isn't hex") }
+
+fn flipped(frame: [u8], bits: [Int]) -> List<u8> {
+  var bytes = copy frame
+  for bit in bits { bytes[15 - bit / 8] ^= u8(1) << (bit % 8) }
+  bytes
+}
+
+fn sample_as(how: How) -> Reading { Reading { report: sample, how } }
+
+test "a copy that's sound alone is read whole" {
+  noisy = flipped(sent, [120, 30])
+  expect unpack_copies([sent]) == sample_as(:whole)
+  expect unpack_copies([noisy, noisy, sent]) == sample_as(:whole)
+}
+
+test "one copy's coarse part is joined to another's fine part" {
+  noisy = flipped(sent, [127, 100, 70])
+  faded = concat([sent[..11], zeros[11..]])
+  expect unpack_copies([sent[..11], noisy]) == sample_as(:joined)
+  expect unpack_copies([noisy, sent[..11]]) == sample_as(:joined)
+  expect unpack_copies([faded, faded, noisy]) == sample_as(:joined)
+}
+
+test "the latest sound fine part is used, but a whole copy comes before a joined one" {
+  expect unpack_copies([sent, moved]) == Reading { report: moved_sample, how: :whole }
+  expect unpack_copies([moved, sent]) == sample_as(:whole)
+  expect unpack_copies([sent, flipped(moved, [100])]) == sample_as(:whole)
+  expect unpack_copies([sent[..11], flipped(sent, [90]), flipped(moved, [100])])
+    == Reading { report: moved_sample, how: :joined }
+}
+
+test "the latest sound copy is used even if it has only the coarse fix" {
+  expect unpack_copies([sent, pack(coarse_sample).be_bytes()])
+    == Reading { report: coarse_sample, how: :whole }
+}
+
+test "sound coarse parts that differ are different calls" {
+  expect unpack_copies([sent, sent, other_vessel]) fails :different_calls
+  other = each(
+    Report { ..sample, vessel: 7 },
+    Report { ..sample, emergency: :sinking },
+    Report { ..sample, cell: Cell { row: 1399, column: 1748 } },
+  )
+
+  expect unpack_copies([pack(other).be_bytes(), flipped(sent, [100]), sent]) fails :different_calls
+}
+
+test "a lost fine part leaves the coarse report" {
+  noisy = flipped(sent, [20])
+  expect unpack_copies([noisy, noisy]) fails Loss.fine_lost(coarse_sample)
+  expect unpack_copies([sent[..each(11..16)]]) fails Loss.fine_lost(coarse_sample)
+}
+
+test "no copies, or only copies that are set aside, give nothing" {
+  ones_then_zeros = from_hex("ffffff00000000000000000000000000")
+  zeros_then_ones = from_hex("0000000000000000ffffffffffffffff")
+  expect unpack_copies([]) fails :coarse_lost
+  expect unpack_copies([ones_then_zeros, zeros_then_ones, ones]) fails :coarse_lost
+  expect unpack_copies([concat([sent, zeros[..1]]), sent[..10]]) fails :coarse_lost
+}
+
+test "a refused copy isn't a different call" {
+  expect unpack_bytes(reserved) fails :reserved_bits
+  expect unpack_bytes(off_the_grid) fails :cell_range
+  expect unpack_copies([each(reserved, off_the_grid), sent]) == sample_as(:whole)
+}
+
+test "a refused copy's fine part isn't used" {
+  refused = concat([each(reserved, off_the_grid)[..11], sent[11..]])
+  expect unpack_copies([sent[..11], refused]) fails Loss.fine_lost(coarse_sample)
+}
+
+// For one vessel in 65,536, 40 ones are a sound fine part.
+test "dead air's fine part isn't used" {
+  coarse = Report { ..coarse_sample, vessel: 235_108_445 }
+  frame = pack(coarse).be_bytes()
+  expect frame[11..] == ones[11..]
+  expect unpack_copies([frame[..11], ones]) fails Loss.fine_lost(coarse)
+}
+
+test "a short copy isn't padded to make a fine part" {
+  report = Report { ..sample, offset: Offset { north: 2292, east: 71 } }
+  frame = pack(report).be_bytes()
+  expect frame[15] == 0
+  expect unpack_copies([frame[..15]]) fails Loss.fine_lost(coarse_sample)
+}
+
+test "each kind of loss says what was lost, and what's left" {
+  (loss, text, left) = each<(Loss, Str, Report?)>(
+    (:different_calls, "the copies are of different calls", none),
+    (:coarse_lost, "the coarse part couldn't be read from the copies", none),
+    (:fine_lost(coarse_sample), "the fine part couldn't be read from the copies", coarse_sample),
+  )
+
+  expect "{loss}" == text and loss.coarse_report() == left
+}
