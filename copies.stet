@@ -8,6 +8,7 @@ pub data Reading { report: Report, how: How }
 pub type How =
   | whole   // A copy was sound alone.
   | joined  // Each part arrived sound, but in different copies.
+  | voted   // At least one part came from a vote.
 
 // Why copies gave no report. The last case holds the coarse part's report, with no offset.
 pub type Loss = different_calls | coarse_lost | fine_lost(Report)
@@ -24,6 +25,15 @@ Loss is Shown {
 
 // The fine part is this many of a frame's lowest bits, and the coarse part is the rest.
 const fine_part_bits = 8 * (frame_size - coarse_part_size)
+
+// Two sound parts differ in at least six bits, so at most one way of filling five ties is sound.
+const max_ties = 5
+
+// What a vote is on. A fine part can only be checked once the coarse part has been settled.
+type Part = coarse | fine(Report)
+
+// For each bit of a frame, how many more copies give it as one than as zero. A lead of 0 is a tie.
+type Leads = [Int; 128]
 
 // Returns what can still be trusted in the copies, which is all but the offset, or nothing.
 pub fn Loss.coarse_report(self) -> Report? {
@@ -42,10 +52,15 @@ pub fn Loss.coarse_report(self) -> Report? {
 pub fn unpack_copies(copies: [[u8]]) -> Reading fails Loss {
   claim never allocates
 
-  coarse = sound_coarse_part(copies) else fail :coarse_lost
+  arrived = sound_coarse_part(copies)
+  coarse = arrived else vote(count_votes(copies), :coarse) else fail :coarse_lost
   if latest_whole(copies) is some(report) { return Reading { report, how: :whole } }
-  report = latest_joined(copies, coarse) else fail :fine_lost(coarse)
-  Reading { report, how: :joined }
+  if latest_joined(copies, coarse) is some(report) {
+    return Reading { report, how: if arrived is none { :voted } else { :joined } }
+  }
+
+  report = vote(count_votes(copies), :fine(coarse)) else fail :fine_lost(coarse)
+  Reading { report, how: :voted }
 }
 
 // A copy that's set aside has no sound coarse part, so this and `latest_whole` needn't skip it.
@@ -74,6 +89,64 @@ fn latest_joined(copies: [[u8]], coarse: Report) -> Report? {
   }
 
   none
+}
+
+fn count_votes(copies: [[u8]]) -> Leads {
+  var leads = [0; 128]
+  for at, bytes in copies {
+    invariant every bit in 0..128 { -at <= leads[bit] <= at }
+
+    if not is_set_aside(bytes) { add_votes(edit leads, bytes) }
+  }
+
+  leads
+}
+
+fn add_votes(edit leads: Leads, bytes: [u8]) {
+  require coarse_part_size <= bytes.size <= frame_size
+
+  frame = padded(bytes)
+  for bit in 8 * (frame_size - bytes.size)..128 {
+    leads[bit] += if frame.shr(bit).low & 1 == 1 { 1 } else { -1 }
+  }
+}
+
+fn vote(leads: Leads, part: Part) -> Report? {
+  ties = leads[part.start()..part.end()].count(lead => lead == 0)
+  if ties > max_ties { return none }
+  for filling in 0..1 << ties {
+    if part.read(filled(leads, part, filling)) is some(report) { return report }
+  }
+
+  none
+}
+
+// Returns a frame with the part that most copies give. Its ties take the bits of `filling` in turn.
+fn filled(leads: Leads, part: Part, filling: Size) -> Frame {
+  var frame = u128.zero, rest = filling
+  for bit in part.start()..part.end() {
+    is_one = if leads[bit] == 0 { rest % 2 == 1 } else { leads[bit] > 0 }
+    if leads[bit] == 0 { rest /= 2 }
+    if is_one { frame = frame.bit_or(U128 { low: 1 }.shl(bit)) }
+  }
+
+  frame
+}
+
+fn Part.start(self) -> Int {
+  if self is :coarse { fine_part_bits } else { 0 }
+}
+
+fn Part.end(self) -> Int {
+  if self is :coarse { 128 } else { fine_part_bits }
+}
+
+// Returns the report if this part of `frame` is sound.
+fn Part.read(self, frame: Frame) -> Report? {
+  match self {
+    :coarse => unpack_coarse(frame) catch _ { return none }
+    :fine(coarse) => with_fine_part(coarse, frame)
+  }
 }
 
 fn whole_alone(bytes: [u8]) -> Report? {

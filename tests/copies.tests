@@ -111,6 +111,88 @@ test "a short copy isn't padded to make a fine part" {
   expect unpack_copies([frame[..15]]) fails Loss.fine_lost(coarse_sample)
 }
 
+test "copies with different flips outvote each other" {
+  expect unpack_copies([flipped(sent, [120, 30]), flipped(sent, [66, 12]), flipped(sent, [90, 3])])
+    == sample_as(:voted)
+}
+
+test "a reading is voted if just one of its parts is" {
+  expect unpack_copies([flipped(sent, [120]), flipped(sent, [90])]) == sample_as(:voted)
+  expect unpack_copies([flipped(sent, [30]), flipped(sent, [3])]) == sample_as(:voted)
+}
+
+test "a vote fills five ties in each part, but not six" {
+  first = flipped(sent, [127, 110, 90, 39, 30, 20])
+  second = flipped(sent, [70, 40, 10, 0])
+  expect unpack_copies([first, second]) == sample_as(:voted)
+  expect unpack_copies([first, flipped(second, [5])]) fails Loss.fine_lost(coarse_sample)
+  expect unpack_copies([first, flipped(second, [50])]) fails :coarse_lost
+}
+
+test "a short copy votes on the bits that it has" {
+  first = flipped(sent, [39, 30, 29, 28, 27, 26])
+  second = flipped(sent, [3])
+  expect unpack_copies([first, second]) fails Loss.fine_lost(coarse_sample)
+  expect unpack_copies([first, second, sent[..13]]) == sample_as(:voted)
+}
+
+test "a bit that no copy reaches is a tie" {
+  expect unpack_copies([
+    flipped(sent, [100])[..15],
+    flipped(sent, [90])[..15],
+  ]) fails Loss.fine_lost(coarse_sample)
+}
+
+test "a copy that's given twice votes twice" {
+  (twice, once) = (flipped(sent, [120]), flipped(sent, [90]))
+  expect unpack_copies([twice, once, twice]) fails :coarse_lost
+}
+
+test "a copy that's set aside doesn't vote" {
+  long = concat([reserved, zeros[..1]])
+  aside = each<List<u8>>(zeros, ones, copy zeros[..11], reserved, off_the_grid, long)
+  expect unpack_copies([aside, aside, aside, flipped(sent, [120]), flipped(sent, [90])])
+    == sample_as(:voted)
+}
+
+// See the open question in NOTES.md.
+test "a copy takes part if noise has set a reserved bit" {
+  expect unpack_copies([flipped(sent, [66]), flipped(sent, [90])]) == sample_as(:voted)
+  expect unpack_copies([sent[..11], flipped(sent, [66])]) == sample_as(:joined)
+}
+
+test "a vote doesn't accept what a frame would be refused for" {
+  refused = each(reserved, off_the_grid)
+  expect unpack_copies([
+    flipped(refused, [100]),
+    flipped(refused, [90]),
+    flipped(refused, [80]),
+  ]) fails :coarse_lost
+}
+
+// This vessel's fine check is zero when both offset fields are.
+test "copies that fade to zeros don't vote for a square" {
+  coarse = Report { ..coarse_sample, vessel: 235_000_069 }
+  faded = from_hex("0e01d10555ddb4c08e70370000000000")
+  expect unpack_copies([
+    flipped(faded, [120]),
+    flipped(faded, [90]),
+    flipped(faded, [30]),
+  ]) fails Loss.fine_lost(coarse)
+}
+
+test "a vote doesn't overrule a part that arrived sound" {
+  other = pack(Report { ..sample, vessel: 7 }).be_bytes()
+  (a, b, c) = (flipped(other, [120]), flipped(other, [90]), flipped(other, [80]))
+  expect unpack_copies([sent[..11], a, b, c]) fails Loss.fine_lost(coarse_sample)
+  expect unpack_copies([
+    flipped(sent, [100]),
+    flipped(moved, [30]),
+    flipped(moved, [20]),
+    moved[..14],
+  ]) == sample_as(:joined)
+}
+
 test "each kind of loss says what was lost, and what's left" {
   (loss, text, left) = each<(Loss, Str, Report?)>(
     (:different_calls, "the copies are of different calls", none),
