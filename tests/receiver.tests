@@ -6,10 +6,10 @@ import crc
 const library_crc24 = crc.HighCrc.of(0x65b, 24)
 const library_crc16 = crc.HighCrc.of(0x3d65, 16)
 
-type Outcome = sound(Report) | damaged(Damage)
+pub type Outcome = sound(Report) | damaged(Damage)
 
 // What a faulty beacon could put in a frame. Each check is sent with its noise added.
-data Fields {
+pub data Fields {
   vessel: u32 = 235_009_802,
   emergency: Emergency = :fire,
   row: Bits11 = 1399,
@@ -21,9 +21,9 @@ data Fields {
   fine_noise: u16 = 0,
 }
 
-type Bits6 = Int where 0 <= it < 64
-type Bits11 = Int where 0 <= it < 2048
-type Bits12 = Int where 0 <= it < 4096
+pub type Bits6 = Int where 0 <= it < 64
+pub type Bits11 = Int where 0 <= it < 2048
+pub type Bits12 = Int where 0 <= it < 4096
 
 test "a frame with several faults is named for the first in README.md's table" {
   coarse = Report {
@@ -100,7 +100,7 @@ fn unpacked(frame: Frame) -> Outcome {
   :sound(beacon.unpack(frame) catch damage { return :damaged(damage) })
 }
 
-fn plain_reading(bytes: [u8]) -> Outcome {
+pub fn plain_reading(bytes: [u8]) -> Outcome {
   if bytes.size < 11 or bytes.size > 16 { return :damaged(:wrong_size) }
   if get_bits(bytes, 63, 40) != coarse_check(bytes) { return :damaged(:coarse_check) }
   if get_bits(bytes, 69, 64) != 0 { return :damaged(:reserved_bits) }
@@ -123,7 +123,7 @@ fn plain_reading(bytes: [u8]) -> Outcome {
   :sound(Report { ..coarse, offset: Offset { north: north - 1, east: east - 1 } })
 }
 
-fn sent(fields: Fields) -> [u8; 16] {
+pub fn sent(fields: Fields) -> [u8; 16] {
   var bytes = [u8(0); 16]
   set_bits(edit bytes, 127, 96, fields.vessel)
   set_bits(edit bytes, 95, 93, Int(fields.emergency))
