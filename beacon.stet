@@ -9,6 +9,7 @@ must be proved
 must not panic
 must terminate
 
+import cost
 import u128 { U128 }
 import ./checks
 import ./grid

@@ -33,7 +33,7 @@ const max_ties = 5
 type Part = coarse | fine(Report)
 
 // For each bit of a frame, how many more copies give it as one than as zero. A lead of 0 is a tie.
-type Leads = [Int; 128]
+internal type Leads = [Int; 128]
 
 // Returns what can still be trusted in the copies, which is all but the offset, or nothing.
 pub fn Loss.coarse_report(self) -> Report? {
@@ -51,6 +51,7 @@ pub fn Loss.coarse_report(self) -> Report? {
 // `different_calls`, read each copy alone. After any other failure, try `Loss.coarse_report`.
 pub fn unpack_copies(copies: [[u8]]) -> Reading fails Loss {
   claim never allocates
+  claim cost.steps() <= 300 * copies.size + 7000
 
   arrived = sound_coarse_part(copies)
   coarse = arrived else vote(count_votes(copies), :coarse) else fail :coarse_lost
@@ -91,9 +92,12 @@ fn latest_joined(copies: [[u8]], coarse: Report) -> Report? {
   none
 }
 
-fn count_votes(copies: [[u8]]) -> Leads {
+internal fn count_votes(copies: [[u8]]) -> Leads {
+  claim every bit in 0..128 { result[bit] == lead(copies, bit) }
+
   var leads = [0; 128]
   for at, bytes in copies {
+    invariant every bit in 0..128 { leads[bit] == lead(copies[..at], bit) }
     invariant every bit in 0..128 { -at <= leads[bit] <= at }
 
     if not is_set_aside(bytes) { add_votes(edit leads, bytes) }
@@ -104,10 +108,16 @@ fn count_votes(copies: [[u8]]) -> Leads {
 
 fn add_votes(edit leads: Leads, bytes: [u8]) {
   require coarse_part_size <= bytes.size <= frame_size
+  proved require every bit in 0..128 { Int.min_value() < leads[bit] < Int.max_value() }
+
+  claim every bit in 0..128 { leads[bit] == (old leads)[bit] + ballot(bytes, bit) }
 
   frame = padded(bytes)
   for bit in 8 * (frame_size - bytes.size)..128 {
-    leads[bit] += if frame.shr(bit).low & 1 == 1 { 1 } else { -1 }
+    invariant every done in 0..bit { leads[done] == (old leads)[done] + ballot(bytes, done) }
+    invariant every left in bit..128 { leads[left] == (old leads)[left] }
+
+    leads[bit] += if is_one(frame, bit) { 1 } else { -1 }
   }
 }
 
@@ -125,9 +135,9 @@ fn vote(leads: Leads, part: Part) -> Report? {
 fn filled(leads: Leads, part: Part, filling: Size) -> Frame {
   var frame = u128.zero, rest = filling
   for bit in part.start()..part.end() {
-    is_one = if leads[bit] == 0 { rest % 2 == 1 } else { leads[bit] > 0 }
+    value = if leads[bit] == 0 { rest % 2 == 1 } else { leads[bit] > 0 }
     if leads[bit] == 0 { rest /= 2 }
-    if is_one { frame = frame.bit_or(U128 { low: 1 }.shl(bit)) }
+    if value { frame = frame.bit_or(U128 { low: 1 }.shl(bit)) }
   }
 
   frame
@@ -171,7 +181,10 @@ fn with_fine_part(coarse: Report, frame: Frame) -> Report? {
   unpack(Frame { high: start.high, low }) catch _ { return none }
 }
 
-fn is_set_aside(bytes: [u8]) -> Bool {
+internal fn is_set_aside(bytes: [u8]) -> Bool {
+  claim result or coarse_part_size <= bytes.size <= frame_size
+  claim never panics
+
   _ = unpack_bytes(bytes) catch damage {
     return match damage {
       :wrong_size | :reserved_bits | :cell_range => true
@@ -196,9 +209,31 @@ fn is_dead_air(bytes: [u8]) -> Bool {
 }
 
 // Returns a frame that has zeros for the bits that didn't arrive.
-fn padded(bytes: [u8]) -> Frame {
+internal fn padded(bytes: [u8]) -> Frame {
   require coarse_part_size <= bytes.size <= frame_size
+
+  claim result.be_bytes()[..bytes.size] == bytes
 
   low = bytes.load_be64(bytes.size - 8) <<% (8 * (frame_size - bytes.size))
   Frame { high: bytes.load_be64(0), low }
+}
+
+internal fn is_one(frame: Frame, bit: Int) -> Bool {
+  require 0 <= bit < 128
+
+  frame.shr(bit).low & 1 == 1
+}
+
+// The claims are written in terms of these definitions, which are never compiled.
+
+// What a copy gives a bit: 1 for a one, -1 for a zero, or 0 if it doesn't reach that far.
+internal spec fn ballot(bytes: [u8], bit: Int) -> Int {
+  if not (11 <= bytes.size <= 16 and 128 - 8 * bytes.size <= bit < 128) { return 0 }
+  if is_one(padded(bytes), bit) { 1 } else { -1 }
+}
+
+internal spec fn takes_part(bytes: [u8]) -> Bool { bytes.size <= 16 and not is_set_aside(bytes) }
+
+internal spec fn lead(copies: [[u8]], bit: Int) -> Int {
+  copies.sum(bytes => if takes_part(bytes) { ballot(bytes, bit) } else { 0 })
 }
