@@ -30,7 +30,7 @@ const fine_part_bits = 8 * (frame_size - coarse_part_size)
 const max_ties = 5
 
 // What a vote is on. A fine part can only be checked once the coarse part has been settled.
-type Part = coarse | fine(Report)
+internal type Part = coarse | fine(Report)
 
 // For each bit of a frame, how many more copies give it as one than as zero. A lead of 0 is a tie.
 internal type Leads = [Int; 128]
@@ -65,9 +65,15 @@ pub fn unpack_copies(copies: [[u8]]) -> Reading fails Loss {
 }
 
 // A copy that's set aside has no sound coarse part, so this and `latest_whole` needn't skip it.
-fn sound_coarse_part(copies: [[u8]]) -> Report? fails Loss {
+internal fn sound_coarse_part(copies: [[u8]]) -> Report? fails Loss {
+  claim fails == has_different_calls(copies)
+  claim if fails { fails :different_calls }
+  claim if succeeds { is_only_coarse_part(copies, result) }
+
   var settled: Report? = none
-  for bytes in copies {
+  for at, bytes in copies {
+    invariant is_only_coarse_part(copies[..at], settled)
+
     coarse = coarse_alone(bytes) else continue
     if settled is some(earlier) and earlier != coarse { fail :different_calls }
     settled = coarse
@@ -76,16 +82,24 @@ fn sound_coarse_part(copies: [[u8]]) -> Report? fails Loss {
   settled
 }
 
-fn latest_whole(copies: [[u8]]) -> Report? {
-  for bytes in reverse copies {
+internal fn latest_whole(copies: [[u8]]) -> Report? {
+  claim result == last_whole(copies)
+
+  for at, bytes in reverse copies {
+    invariant last_whole(copies) == last_whole(copies[..at])
+
     if whole_alone(bytes) is some(report) { return report }
   }
 
   none
 }
 
-fn latest_joined(copies: [[u8]], coarse: Report) -> Report? {
-  for bytes in reverse copies {
+internal fn latest_joined(copies: [[u8]], coarse: Report) -> Report? {
+  claim result == last_joined(copies, coarse)
+
+  for at, bytes in reverse copies {
+    invariant last_joined(copies, coarse) == last_joined(copies[..at], coarse)
+
     if joined_with(coarse, bytes) is some(report) { return report }
   }
 
@@ -121,7 +135,11 @@ fn add_votes(edit leads: Leads, bytes: [u8]) {
   }
 }
 
-fn vote(leads: Leads, part: Part) -> Report? {
+internal fn vote(leads: Leads, part: Part) -> Report? {
+  claim if result is some(report) {
+    any frame: Frame { part.read(frame) == report }
+  }
+
   ties = leads[part.start()..part.end()].count(lead => lead == 0)
   if ties > max_ties { return none }
   for filling in 0..1 << ties {
@@ -143,38 +161,40 @@ fn filled(leads: Leads, part: Part, filling: Size) -> Frame {
   frame
 }
 
-fn Part.start(self) -> Int {
+internal fn Part.start(self) -> Int {
   if self is :coarse { fine_part_bits } else { 0 }
 }
 
-fn Part.end(self) -> Int {
+internal fn Part.end(self) -> Int {
   if self is :coarse { 128 } else { fine_part_bits }
 }
 
 // Returns the report if this part of `frame` is sound.
-fn Part.read(self, frame: Frame) -> Report? {
+internal fn Part.read(self, frame: Frame) -> Report? {
   match self {
     :coarse => unpack_coarse(frame) catch _ { return none }
     :fine(coarse) => with_fine_part(coarse, frame)
   }
 }
 
-fn whole_alone(bytes: [u8]) -> Report? {
+internal fn whole_alone(bytes: [u8]) -> Report? {
   unpack_bytes(bytes) catch _ { return none }
 }
 
-fn coarse_alone(bytes: [u8]) -> Report? {
+internal fn coarse_alone(bytes: [u8]) -> Report? {
   report = unpack_bytes(bytes) catch damage { return damage.coarse_report() }
   Report { ..report, offset: none }
 }
 
-fn joined_with(coarse: Report, bytes: [u8]) -> Report? {
+internal fn joined_with(coarse: Report, bytes: [u8]) -> Report? {
   if bytes.size != frame_size or is_set_aside(bytes) { return none }
   with_fine_part(coarse, padded(bytes))
 }
 
 // Returns the report if the fine part of `frame` makes a sound frame with the coarse part.
-fn with_fine_part(coarse: Report, frame: Frame) -> Report? {
+internal fn with_fine_part(coarse: Report, frame: Frame) -> Report? {
+  claim if result is some(report) { Report { ..report, offset: coarse.offset } == coarse }
+
   start = pack(coarse)
   fine_mask = (u64(1) << fine_part_bits) - 1
   low = (start.low & ~fine_mask) | (frame.low & fine_mask)
@@ -197,15 +217,17 @@ internal fn is_set_aside(bytes: [u8]) -> Bool {
 }
 
 // Dead air is ones and then zeros, or zeros and then ones. Either run may be empty.
-fn is_dead_air(bytes: [u8]) -> Bool {
+internal fn is_dead_air(bytes: [u8]) -> Bool {
   require coarse_part_size <= bytes.size <= frame_size
 
   frame = padded(bytes)
-  zeros_first = if bytes[0] < 0x80 { frame } else { frame.bit_not() }
-  arrived = zeros_first.shr(8 * (frame_size - bytes.size))
+  missing = 8 * (frame_size - bytes.size)
+  is_zeros_then_ones(frame.shr(missing)) or is_zeros_then_ones(frame.bit_not().shr(missing))
+}
 
-  // Adding one carries through the last run of ones, and leaves any other ones as they are.
-  arrived.bit_and(arrived.wrapping_add(U128 { low: 1 })) == u128.zero
+// Adding one carries through the last run of ones, and leaves any other ones as they are.
+internal fn is_zeros_then_ones(word: U128) -> Bool {
+  word.bit_and(word.wrapping_add(U128 { low: 1 })) == u128.zero
 }
 
 // Returns a frame that has zeros for the bits that didn't arrive.
@@ -236,4 +258,46 @@ internal spec fn takes_part(bytes: [u8]) -> Bool { bytes.size <= 16 and not is_s
 
 internal spec fn lead(copies: [[u8]], bit: Int) -> Int {
   copies.sum(bytes => if takes_part(bytes) { ballot(bytes, bit) } else { 0 })
+}
+
+internal spec fn has_different_calls(copies: [[u8]]) -> Bool {
+  any a in copies {
+    any b in copies {
+      gives_coarse(a) is some(first) and gives_coarse(b) is some(second) and first != second
+    }
+  }
+}
+
+// It's none if no copy has a sound coarse part.
+internal spec fn is_only_coarse_part(copies: [[u8]], coarse: Report?) -> Bool {
+  (every bytes in copies { gives_coarse(bytes) is none or gives_coarse(bytes) == coarse })
+    and (coarse is none or any bytes in copies { gives_coarse(bytes) == coarse })
+}
+
+internal spec fn gives_coarse(bytes: [u8]) -> Report? {
+  if bytes.size <= 16 { coarse_alone(bytes) } else { none }
+}
+
+internal spec fn gives_whole(bytes: [u8]) -> Report? {
+  if bytes.size <= 16 { whole_alone(bytes) } else { none }
+}
+
+internal spec fn gives_joined(coarse: Report, bytes: [u8]) -> Report? {
+  if bytes.size <= 16 { joined_with(coarse, bytes) } else { none }
+}
+
+internal spec fn last_whole(copies: [[u8]]) -> Report? {
+  claim (result is none) == every bytes in copies { gives_whole(bytes) is none }
+  claim result is none or any bytes in copies { gives_whole(bytes) == result }
+
+  last = copies.last() else return none
+  gives_whole(last) else last_whole(copies[..copies.size - 1])
+}
+
+internal spec fn last_joined(copies: [[u8]], coarse: Report) -> Report? {
+  claim (result is none) == every bytes in copies { gives_joined(coarse, bytes) is none }
+  claim result is none or any bytes in copies { gives_joined(coarse, bytes) == result }
+
+  last = copies.last() else return none
+  gives_joined(coarse, last) else last_joined(copies[..copies.size - 1], coarse)
 }

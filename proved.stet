@@ -6,8 +6,10 @@
 // beacon.stet's line doesn't reach this file, which it doesn't import.
 must be proved
 
+part proved_copies
+
 import u128 { U128 }
-import ./beacon { Cell, Damage, Emergency, Frame, Offset, Position, Report, pack, unpack }
+import ./beacon { Cell, Damage, Emergency, Frame, Loss, Offset, Position, Report, pack, unpack }
 import ./checks
 import ./layout
 
