@@ -137,13 +137,29 @@ fn add_votes(edit leads: Leads, bytes: [u8]) {
 
 internal fn vote(leads: Leads, part: Part) -> Report? {
   claim if result is some(report) {
-    any frame: Frame { part.read(frame) == report }
+    any frame: Frame { follows(frame, leads, part) and part.read(frame) == report }
+  }
+
+  claim if count_ties(leads, part.start(), part.end()) > 5 {
+    result is none
+  } else if result is none {
+    every frame: Frame {
+      if follows(frame, leads, part) { part.read(frame) is none }
+    }
   }
 
   ties = leads[part.start()..part.end()].count(lead => lead == 0)
   if ties > max_ties { return none }
   for filling in 0..1 << ties {
+    invariant every tried in 0..filling { part.read(filled(leads, part, tried)) is none }
+
     if part.read(filled(leads, part, filling)) is some(report) { return report }
+  }
+
+  prove every frame: Frame {
+    if follows(frame, leads, part) { part.read(frame) is none }
+  } by {
+    some_filling_gives(frame, leads, part)
   }
 
   none
@@ -151,11 +167,32 @@ internal fn vote(leads: Leads, part: Part) -> Report? {
 
 // Returns a frame with the part that most copies give. Its ties take the bits of `filling` in turn.
 fn filled(leads: Leads, part: Part, filling: Size) -> Frame {
+  claim follows(result, leads, part)
+  claim every wanted: Frame {
+    if follows(wanted, leads, part)
+        and filling == filling_for(wanted, leads, part.start(), part.end()) {
+      agree(result, wanted, part.start(), part.end())
+    }
+  }
+
   var frame = u128.zero, rest = filling
   for bit in part.start()..part.end() {
+    invariant every left in bit..128 { not is_one(frame, left) }
+    invariant every done in part.start()..bit {
+      leads[done] == 0 or is_one(frame, done) == (leads[done] > 0)
+    }
+
+    invariant every wanted: Frame {
+      if follows(wanted, leads, part)
+          and filling == filling_for(wanted, leads, part.start(), part.end()) {
+        agree(frame, wanted, part.start(), bit)
+          and rest == filling_for(wanted, leads, bit, part.end())
+      }
+    }
+
     value = if leads[bit] == 0 { rest % 2 == 1 } else { leads[bit] > 0 }
     if leads[bit] == 0 { rest /= 2 }
-    if value { frame = frame.bit_or(U128 { low: 1 }.shl(bit)) }
+    if value { frame = with_one(frame, bit) }
   }
 
   frame
@@ -246,6 +283,14 @@ internal fn is_one(frame: Frame, bit: Int) -> Bool {
   frame.shr(bit).low & 1 == 1
 }
 
+fn with_one(frame: Frame, bit: Int) -> Frame {
+  require 0 <= bit < 128
+
+  claim every at in 0..128 { is_one(result, at) == (at == bit or is_one(frame, at)) }
+
+  frame.bit_or(U128 { low: 1 }.shl(bit))
+}
+
 // The claims are written in terms of these definitions, which are never compiled.
 
 // What a copy gives a bit: 1 for a one, -1 for a zero, or 0 if it doesn't reach that far.
@@ -300,4 +345,64 @@ internal spec fn last_joined(copies: [[u8]], coarse: Report) -> Report? {
 
   last = copies.last() else return none
   gives_joined(coarse, last) else last_joined(copies[..copies.size - 1], coarse)
+}
+
+// Whether a frame's part has the value that most copies give, at each bit that isn't tied.
+internal spec fn follows(frame: Frame, leads: Leads, part: Part) -> Bool {
+  every bit in part.start()..part.end() {
+    leads[bit] == 0 or is_one(frame, bit) == (leads[bit] > 0)
+  }
+}
+
+internal spec fn agree(a: Frame, b: Frame, start: Int, end: Int) -> Bool {
+  require 0 <= start <= end <= 128
+
+  every bit in start..end { is_one(a, bit) == is_one(b, bit) }
+}
+
+internal spec fn count_ties(leads: Leads, start: Int, end: Int) -> Int {
+  require 0 <= start <= end <= 128
+
+  leads[start..end].count(lead => lead == 0)
+}
+
+// The filling that gives each tie the value that it has in `frame`.
+spec fn filling_for(frame: Frame, leads: Leads, start: Int, end: Int) -> Int {
+  require 0 <= start <= end <= 128
+  decreases end - start
+
+  claim 0 <= result < 1 << count_ties(leads, start, end)
+
+  if start == end { return 0 }
+  rest = filling_for(frame, leads, start + 1, end)
+  if leads[start] == 0 { 2 * rest + Int(is_one(frame, start)) } else { rest }
+}
+
+proof fn some_filling_gives(frame: Frame, leads: Leads, part: Part) {
+  require follows(frame, leads, part), count_ties(leads, part.start(), part.end()) <= 5
+
+  spec filling = filling_for(frame, leads, part.start(), part.end())
+  claim 0 <= filling < 1 << count_ties(leads, part.start(), part.end())
+  claim part.read(filled(leads, part, filling)) == part.read(frame)
+
+  only_its_bits_are_read(part, filled(leads, part, filling), frame)
+}
+
+internal proof fn only_its_bits_are_read(part: Part, a: Frame, b: Frame) {
+  require agree(a, b, part.start(), part.end())
+
+  claim part.read(a) == part.read(b)
+
+  agreeing_bits_are_equal(a, b)
+}
+
+internal proof fn agreeing_bits_are_equal(a: Frame, b: Frame) {
+  claim agree(a, b, 40, 128) == (a.high == b.high and a.low >> 40 == b.low >> 40)
+  claim agree(a, b, 0, 40) == (a.low & 0xff_ffff_ffff == b.low & 0xff_ffff_ffff)
+
+  prove (every bit in 64..128 { is_one(a, bit) == is_one(b, bit) }) == (a.high == b.high) by bits
+  prove (every bit in 40..64 { is_one(a, bit) == is_one(b, bit) })
+    == (a.low >> 40 == b.low >> 40) by bits
+  prove (every bit in 0..40 { is_one(a, bit) == is_one(b, bit) })
+    == (a.low & 0xff_ffff_ffff == b.low & 0xff_ffff_ffff) by bits
 }
