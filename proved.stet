@@ -9,7 +9,9 @@ must be proved
 part proved_copies
 
 import u128 { U128 }
-import ./beacon { Cell, Damage, Emergency, Frame, Loss, Offset, Position, Report, pack, unpack }
+import ./beacon {
+  Cell, Damage, Emergency, Frame, Loss, Offset, Part, Position, Report, pack, unpack,
+}
 import ./checks
 import ./layout
 

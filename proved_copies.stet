@@ -2,6 +2,79 @@
 
 part of proved
 
+// A part needs a vote only if it arrived intact in no copy, and only then are its doubtful bits
+// limited.
+pub proof fn lightly_damaged_copies_never_mislead(
+  vessel: u32,
+  emergency: Emergency,
+  position: Position,
+  copies: [[u8]],
+) {
+  spec report = Report.at(vessel, emergency, position)
+  spec sent = pack(report)
+
+  require every bytes in copies { is_light_copy(bytes, sent) }
+  require has_intact_part(copies, sent, 40, 128) or doubtful_bits(copies, sent, 40, 128) <= 5
+  require has_intact_part(copies, sent, 0, 40) or doubtful_bits(copies, sent, 0, 40) <= 5
+
+  claim if best_reading_together(copies) is some(heard) {
+    heard.vessel == vessel
+      and heard.emergency == emergency
+      and heard.area().south <= position.latitude <= heard.area().north
+      and heard.area().west <= position.longitude <= heard.area().east
+  }
+
+  light_copies_give_what_was_sent(report, copies)
+}
+
+// The coarse report is right however the vote on the fine part goes.
+pub proof fn light_copies_give_what_was_sent(report: Report, copies: [[u8]]) {
+  spec sent = pack(report)
+
+  require every bytes in copies { is_light_copy(bytes, sent) }
+  require has_intact_part(copies, sent, 40, 128) or doubtful_bits(copies, sent, 40, 128) <= 5
+
+  claim not (beacon.unpack_copies(copies) fails Loss.different_calls)
+  claim if best_reading_together(copies) is some(heard) {
+    without_offset(heard) == without_offset(report)
+  }
+
+  claim if has_intact_part(copies, sent, 0, 40) or doubtful_bits(copies, sent, 0, 40) <= 5 {
+    if beacon.unpack_copies(copies) returns reading { reading.report == report }
+  }
+
+  claim if beacon.unpack_copies(copies) fails loss { loss.coarse_report()?.offset is none }
+
+  sound_parts_are_what_was_sent(report, copies)
+  a_close_vote_is_never_wrong(report, copies, :coarse)
+  a_close_vote_is_never_wrong(report, copies, :fine(without_offset(report)))
+}
+
+// This holds however badly each copy is damaged.
+pub proof fn a_clear_vote_finds_the_part_that_was_sent(report: Report, copies: [[u8]]) {
+  spec sent = pack(report)
+  spec leads = beacon.count_votes(copies)
+  spec coarse = without_offset(report)
+  claim if is_clear_vote(copies, sent, 40, 128) { beacon.vote(leads, :coarse) == coarse }
+  claim if is_clear_vote(copies, sent, 0, 40) { beacon.vote(leads, :fine(coarse)) == report }
+
+  a_clear_vote_is_right(report, copies, :coarse)
+  a_clear_vote_is_right(report, copies, :fine(coarse))
+}
+
+pub proof fn light_copies_are_read_if_their_votes_are_clear(report: Report, copies: [[u8]]) {
+  spec sent = pack(report)
+
+  require every bytes in copies { is_light_copy(bytes, sent) }
+  require has_intact_part(copies, sent, 40, 128) or is_clear_vote(copies, sent, 40, 128)
+  require has_intact_part(copies, sent, 0, 40) or is_clear_vote(copies, sent, 0, 40)
+
+  claim beacon.unpack_copies(copies).report == report
+
+  sound_parts_are_what_was_sent(report, copies)
+  a_clear_vote_finds_the_part_that_was_sent(report, copies)
+}
+
 // Any 16 bytes or fewer are the start of some frame.
 pub proof fn just_refused_copies_and_dead_air_are_set_aside(frame: Frame, size: Int) {
   require 0 <= size <= 16
@@ -77,6 +150,53 @@ pub proof fn only_differing_coarse_parts_are_different_calls(copies: [[u8]]) {
   }
 }
 
+// At most five of the bits that arrived are flipped. It doesn't matter what a copy of the wrong
+// size holds.
+spec fn is_light_copy(bytes: [u8], sent: Frame) -> Bool {
+  if 11 <= bytes.size <= 16 {
+    distance(beacon.padded(bytes), sent, 128 - 8 * bytes.size, 128) <= 5
+  } else {
+    true
+  }
+}
+
+// Whether a copy isn't set aside, and has all of the bits in `start..end` as they were sent.
+spec fn is_intact(bytes: [u8], sent: Frame, start: Int, end: Int) -> Bool {
+  require 0 <= start <= end <= 128
+
+  beacon.takes_part(bytes)
+    and 128 - 8 * bytes.size <= start
+    and beacon.agree(beacon.padded(bytes), sent, start, end)
+}
+
+spec fn has_intact_part(copies: [[u8]], sent: Frame, start: Int, end: Int) -> Bool {
+  require 0 <= start <= end <= 128
+
+  any bytes in copies { is_intact(bytes, sent, start, end) }
+}
+
+// How many more copies have a bit right than wrong. It's 0 for a tie.
+spec fn support(copies: [[u8]], sent: Frame, bit: Int) -> Int {
+  if has_one(sent, bit) { beacon.lead(copies, bit) } else { -beacon.lead(copies, bit) }
+}
+
+// How many bits of a vote are tied or wrong.
+spec fn doubtful_bits(copies: [[u8]], sent: Frame, start: Int, end: Int) -> Int {
+  range_list(start, end).count(bit => support(copies, sent, bit) <= 0)
+}
+
+// Whether a vote has no wrong bit, and at most five ties.
+spec fn is_clear_vote(copies: [[u8]], sent: Frame, start: Int, end: Int) -> Bool {
+  (every bit in start..end { support(copies, sent, bit) >= 0 })
+    and doubtful_bits(copies, sent, start, end) <= 5
+}
+
+spec fn distance(a: Frame, b: Frame, start: Int, end: Int) -> Int {
+  range_list(start, end).count(bit => has_one(a, bit) != has_one(b, bit))
+}
+
+spec fn has_one(frame: Frame, bit: Int) -> Bool { 0 <= bit < 128 and beacon.is_one(frame, bit) }
+
 // Whether the first `size` bytes are zeros and then ones, or ones and then zeros.
 spec fn is_two_runs(frame: Frame, size: Int) -> Bool {
   missing = 128 - 8 * size
@@ -95,6 +215,260 @@ fn best_reading_together(copies: [[u8]]) -> Report? {
 spec fn without_offset(report: Report) -> Report { Report { ..report, offset: none } }
 
 // The rest of this file is lemmas for the rules above.
+
+proof fn sound_parts_are_what_was_sent(report: Report, copies: [[u8]]) {
+  spec sent = pack(report)
+  spec coarse = without_offset(report)
+
+  require every bytes in copies { is_light_copy(bytes, sent) }
+
+  spec has_coarse = has_intact_part(copies, sent, 40, 128)
+  spec has_fine = has_intact_part(copies, sent, 0, 40)
+  claim beacon.sound_coarse_part(copies) == if has_coarse { coarse } else { none }
+  claim beacon.last_joined(copies, coarse) == if has_fine { report } else { none }
+  claim beacon.last_whole(copies) is none or has_fine and beacon.last_whole(copies) == report
+
+  prove every bytes in copies { gives_what_was_sent(bytes, report) } by {
+    a_light_copy_gives_what_was_sent(bytes, report)
+  }
+}
+
+// Each part that arrived intact is read, and no other part is.
+spec fn gives_what_was_sent(bytes: [u8], report: Report) -> Bool {
+  coarse = without_offset(report)
+  has_coarse = is_intact(bytes, pack(report), 40, 128)
+  has_fine = is_intact(bytes, pack(report), 0, 40)
+  beacon.gives_coarse(bytes) == (if has_coarse { coarse } else { none })
+    and beacon.gives_joined(coarse, bytes) == (if has_fine { report } else { none })
+    and (beacon.gives_whole(bytes) is none or has_fine and beacon.gives_whole(bytes) == report)
+}
+
+proof fn a_light_copy_gives_what_was_sent(bytes: [u8], report: Report) {
+  require is_light_copy(bytes, pack(report))
+
+  claim gives_what_was_sent(bytes, report)
+
+  if beacon.takes_part(bytes) {
+    frame = beacon.padded(bytes)
+    coarse = without_offset(report)
+    a_copy_is_read_by_its_parts(bytes)
+    distances_add_up(frame, pack(report), 128 - 8 * bytes.size, 40, 128)
+    a_close_part_is_right_or_unsound(report, frame, :coarse)
+    a_close_part_is_right_or_unsound(report, frame, :fine(coarse))
+  } else {
+    set_aside_gives_nothing(bytes)
+  }
+}
+
+proof fn a_copy_is_read_by_its_parts(bytes: [u8]) {
+  require 11 <= bytes.size <= 16
+
+  spec frame = beacon.padded(bytes)
+  claim beacon.gives_coarse(bytes) == Part.coarse.read(frame)
+  claim if bytes.size < 16 {
+    beacon.gives_whole(bytes) is none
+  } else if beacon.gives_coarse(bytes) is some(coarse) {
+    beacon.gives_whole(bytes) == Part.fine(coarse).read(frame)
+  } else {
+    beacon.gives_whole(bytes) is none
+  }
+
+  bytes_fail_their_first_bad_check(frame, bytes.size)
+  fields_are_at_their_bits(frame)
+  if Part.coarse.read(frame) is some(coarse) {
+    a_report_has_one_coarse_part(coarse, frame, pack(coarse))
+    joining_a_frame_to_its_own_coarse_part(coarse, frame)
+  }
+}
+
+proof fn a_report_has_one_coarse_part(report: Report, a: Frame, b: Frame) {
+  require beacon.holds_coarse_fix(a, report), beacon.passes_coarse_check(a)
+  require beacon.holds_coarse_fix(b, report), beacon.passes_coarse_check(b)
+
+  claim same_coarse_part(a, b)
+
+  prove a.high == b.high
+  prove layout.coarse_check.read(a) == layout.coarse_check.read(b)
+  prove a.low >> 40 == layout.coarse_check.read(a) by bits
+  prove b.low >> 40 == layout.coarse_check.read(b) by bits
+}
+
+proof fn joining_a_frame_to_its_own_coarse_part(coarse: Report, frame: Frame) {
+  require same_coarse_part(frame, pack(coarse))
+
+  claim if unpack(frame) returns report { beacon.with_fine_part(coarse, frame) == report }
+  claim if unpack(frame) fails { beacon.with_fine_part(coarse, frame) is none }
+
+  low_word_is_rejoined(pack(coarse).low, frame.low)
+}
+
+proof fn low_word_is_rejoined(start: u64, low: u64) {
+  spec fine_mask = u64(0xff_ffff_ffff)
+  claim if start >> 40 == low >> 40 { (start & ~fine_mask) | (low & fine_mask) == low } by bits
+}
+
+proof fn a_close_vote_is_never_wrong(report: Report, copies: [[u8]], part: Part) {
+  require is_part_of(part, report)
+
+  spec found = beacon.vote(beacon.count_votes(copies), part)
+  claim if doubtful_bits(copies, pack(report), part.start(), part.end()) <= 5 {
+    found is none or found == sent_in(part, report)
+  }
+
+  leads = beacon.count_votes(copies)
+  if doubtful_bits(copies, pack(report), part.start(), part.end()) <= 5 {
+    prove every frame: Frame {
+      if beacon.follows(frame, leads, part) {
+        part.read(frame) is none or part.read(frame) == sent_in(part, report)
+      }
+    } by {
+      only_doubtful_bits_differ(copies, frame, pack(report), part.start(), part.end())
+      a_close_part_is_right_or_unsound(report, frame, part)
+    }
+  }
+}
+
+proof fn a_clear_vote_is_right(report: Report, copies: [[u8]], part: Part) {
+  require is_part_of(part, report)
+
+  claim if is_clear_vote(copies, pack(report), part.start(), part.end()) {
+    beacon.vote(beacon.count_votes(copies), part) == sent_in(part, report)
+  }
+
+  leads = beacon.count_votes(copies)
+  if is_clear_vote(copies, pack(report), part.start(), part.end()) {
+    a_close_vote_is_never_wrong(report, copies, part)
+    ties_are_doubtful(copies, pack(report), part.start(), part.end())
+    an_intact_part_is_read(report, pack(report), part)
+    prove beacon.follows(pack(report), leads, part)
+  }
+}
+
+proof fn only_doubtful_bits_differ(
+  copies: [[u8]],
+  frame: Frame,
+  sent: Frame,
+  start: Int,
+  end: Int,
+) {
+  require 0 <= start <= end <= 128
+  require every bit in start..end { support(copies, frame, bit) >= 0 }
+  decreases end - start
+
+  claim distance(frame, sent, start, end) <= doubtful_bits(copies, sent, start, end)
+
+  if start < end {
+    only_doubtful_bits_differ(copies, frame, sent, start, end - 1)
+  }
+}
+
+proof fn ties_are_doubtful(copies: [[u8]], sent: Frame, start: Int, end: Int) {
+  require 0 <= start <= end <= 128
+  decreases end - start
+
+  claim beacon.count_ties(beacon.count_votes(copies), start, end)
+    <= doubtful_bits(copies, sent, start, end)
+
+  if start < end { ties_are_doubtful(copies, sent, start, end - 1) }
+}
+
+proof fn distances_add_up(a: Frame, b: Frame, start: Int, middle: Int, end: Int) {
+  require start <= middle <= end
+
+  claim distance(a, b, start, end) == distance(a, b, start, middle) + distance(a, b, middle, end)
+}
+
+proof fn an_intact_part_is_read(report: Report, frame: Frame, part: Part) {
+  require is_part_of(part, report)
+
+  claim if beacon.agree(frame, pack(report), part.start(), part.end()) {
+    part.read(frame) == sent_in(part, report)
+  }
+
+  if beacon.agree(frame, pack(report), part.start(), part.end()) {
+    beacon.only_its_bits_are_read(part, frame, pack(report))
+    a_report_has_one_coarse_part(report, pack(report), pack(without_offset(report)))
+    joining_a_frame_to_its_own_coarse_part(without_offset(report), pack(report))
+    prove unpack(pack(report)) == report
+  }
+}
+
+// The bits that differ are a list of flips, and one to five of those always break a check.
+proof fn a_close_part_is_right_or_unsound(report: Report, frame: Frame, part: Part) {
+  require is_part_of(part, report)
+
+  spec is_as_sent = beacon.agree(frame, pack(report), part.start(), part.end())
+  claim if distance(frame, pack(report), part.start(), part.end()) <= 5 {
+    part.read(frame) == if is_as_sent { sent_in(part, report) } else { none }
+  }
+
+  sent = pack(report)
+  flips = differences(frame, sent, part.start(), part.end())
+  differences_are_flips(frame, sent, part.start(), part.end())
+  if flips.size == 0 {
+    an_intact_part_is_read(report, frame, part)
+  } else if flips.size <= 5 {
+    flips_make_a_part_unsound(report, flips, part)
+    beacon.only_its_bits_are_read(part, frame, with_flips(sent, flips))
+  }
+}
+
+proof fn flips_make_a_part_unsound(report: Report, flips: [Bit], part: Part) {
+  require is_part_of(part, report), is_descending(flips), 1 <= flips.size <= 5
+  require part.start() <= flips[0] < part.end()
+
+  claim part.read(with_flips(pack(report), flips)) is none
+
+  flips_break_a_check(pack(report), flips)
+  if part is :fine(coarse) {
+    a_report_has_one_coarse_part(report, pack(report), pack(coarse))
+    joining_a_frame_to_its_own_coarse_part(coarse, with_flips(pack(report), flips))
+  }
+}
+
+proof fn differences_are_flips(frame: Frame, sent: Frame, start: Int, end: Int) {
+  require 0 <= start <= end <= 128
+  decreases end - start
+
+  spec flips = differences(frame, sent, start, end)
+  claim flips.size == distance(frame, sent, start, end)
+  claim beacon.agree(with_flips(sent, flips), frame, start, end)
+  claim beacon.agree(with_flips(sent, flips), sent, 0, start)
+
+  if start < end {
+    differences_are_flips(frame, sent, start + 1, end)
+    distances_add_up(frame, sent, start, start + 1, end)
+    a_flip_changes_one_bit(with_flips(sent, differences(frame, sent, start + 1, end)), start)
+  }
+}
+
+proof fn a_flip_changes_one_bit(frame: Frame, bit: Int) {
+  require 0 <= bit < 128
+
+  claim every at in 0..128 {
+    beacon.is_one(flipped(frame, bit), at) == (beacon.is_one(frame, at) != (at == bit))
+  }
+}
+
+spec fn differences(a: Frame, b: Frame, start: Int, end: Int) -> [Bit] {
+  require 0 <= start <= end <= 128
+  decreases end - start
+
+  claim is_descending(result) and every bit in result { start <= bit < end }
+  claim (result.size == 0) == beacon.agree(a, b, start, end)
+
+  if start == end { return [] }
+  higher = differences(a, b, start + 1, end)
+  if has_one(a, start) != has_one(b, start) { higher + [start] } else { higher }
+}
+
+spec fn is_part_of(part: Part, report: Report) -> Bool {
+  part == :coarse or part == :fine(without_offset(report))
+}
+
+spec fn sent_in(part: Part, report: Report) -> Report {
+  if part is :coarse { without_offset(report) } else { report }
+}
 
 proof fn dead_air_is_two_runs(frame: Frame, size: Int) {
   require 11 <= size <= 16
