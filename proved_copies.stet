@@ -139,6 +139,42 @@ pub proof fn reading_together_keeps_what_one_copy_gives(copies: [[u8]], at: Int)
   }
 }
 
+pub proof fn a_single_copy_gives_what_it_gives_alone(copies: [[u8]]) {
+  require copies.size == 1
+
+  claim best_reading_together(copies) == best_reading_of(copies[0])
+  claim (beacon.unpack_copies(copies) succeeds) == (beacon.unpack_bytes(copies[0]) succeeds)
+
+  bytes = copies[0]
+  prove beacon.sound_coarse_part(copies) == beacon.gives_coarse(bytes)
+  prove beacon.last_whole(copies) == beacon.gives_whole(bytes)
+  prove every coarse: Report {
+    beacon.last_joined(copies, coarse) == beacon.gives_joined(coarse, bytes)
+  }
+
+  if beacon.takes_part(bytes) {
+    a_copy_is_read_by_its_parts(bytes)
+  } else {
+    set_aside_gives_nothing(bytes)
+  }
+
+  a_single_copy_votes_for_itself(copies, :coarse)
+  if beacon.gives_coarse(bytes) is some(coarse) {
+    a_single_copy_votes_for_itself(copies, :fine(coarse))
+  }
+}
+
+pub proof fn the_latest_sound_copy_is_read(copies: [[u8]], at: Int) {
+  require 0 <= at < copies.size, not (beacon.unpack_copies(copies) fails Loss.different_calls)
+  require every later in at + 1..copies.size { beacon.unpack_bytes(copies[later]) fails }
+
+  claim if beacon.unpack_bytes(copies[at]) returns report {
+    beacon.unpack_copies(copies).report == report
+  }
+
+  last_whole_is_the_latest(copies, at)
+}
+
 // The coarse reports are read with today's call, `unpack_bytes`.
 pub proof fn only_differing_coarse_parts_are_different_calls(copies: [[u8]]) {
   claim (beacon.unpack_copies(copies) fails Loss.different_calls) == any a in copies {
@@ -468,6 +504,50 @@ spec fn is_part_of(part: Part, report: Report) -> Bool {
 
 spec fn sent_in(part: Part, report: Report) -> Report {
   if part is :coarse { without_offset(report) } else { report }
+}
+
+proof fn a_single_copy_votes_for_itself(copies: [[u8]], part: Part) {
+  require copies.size == 1
+
+  spec bytes = copies[0]
+  spec found = beacon.vote(beacon.count_votes(copies), part)
+  spec has_part = beacon.takes_part(bytes) and 128 - 8 * bytes.size <= part.start()
+  claim found is none or has_part and found == part.read(beacon.padded(bytes))
+
+  leads = beacon.count_votes(copies)
+  prove every bit in 0..128 {
+    leads[bit] == if beacon.takes_part(bytes) { beacon.ballot(bytes, bit) } else { 0 }
+  }
+
+  if has_part {
+    prove every frame: Frame {
+      if beacon.follows(frame, leads, part) { part.read(frame) == part.read(beacon.padded(bytes)) }
+    } by {
+      beacon.only_its_bits_are_read(part, frame, beacon.padded(bytes))
+    }
+  } else {
+    a_run_of_ties_is_counted(leads, part.start(), part.end(), 8)
+  }
+}
+
+proof fn a_run_of_ties_is_counted(leads: beacon.Leads, start: Int, end: Int, ties: Int) {
+  require 0 <= start <= start + ties <= end <= 128,
+    every bit in start..start + ties { leads[bit] == 0 }
+  decreases ties
+
+  claim beacon.count_ties(leads, start, end) >= ties
+
+  if ties > 0 { a_run_of_ties_is_counted(leads, start + 1, end, ties - 1) }
+}
+
+proof fn last_whole_is_the_latest(copies: [[u8]], at: Int) {
+  require 0 <= at < copies.size
+  require every later in at + 1..copies.size { beacon.gives_whole(copies[later]) is none }
+
+  claim beacon.gives_whole(copies[at]) is none
+    or beacon.last_whole(copies) == beacon.gives_whole(copies[at])
+
+  if at < copies.size - 1 { last_whole_is_the_latest(copies[..copies.size - 1], at) }
 }
 
 proof fn dead_air_is_two_runs(frame: Frame, size: Int) {
