@@ -33,7 +33,60 @@ fn main() {
 | `pack(report)` | Returns the `Frame`, which is a `U128`. Send its `be_bytes()`. |
 | `unpack(frame)`, `unpack_bytes(bytes)` | Return the report, or fail with a `Damage`. Pass just the bytes that arrived, with no padding. |
 | `damage.coarse_report()` | Returns the report without its offset, if the coarse part was sound. |
+| `unpack_copies(copies)` | Reads several copies of a call together. Returns a `Reading`, or fails with a `Loss`. |
+| `loss.coarse_report()` | Returns the report without its offset, if the coarse part was settled. |
 | `report.area()` | Returns where to search: the offset's square, or else the whole cell. |
+
+## Reading copies together
+A beacon repeats its call. With 2% of bits flipped, three copies give the boat's square about one time
+in five if they're read alone, and nine times in ten if they're read together.
+
+```stet
+import boats/beacon
+
+// The copies are oldest first, each as the bytes that arrived.
+fn hear(copies: [[u8]]) {
+  reading = beacon.unpack_copies(copies) catch loss {
+    Console.print("{loss}")
+    if loss.coarse_report() is some(report) { Console.print("search {report.area()}") }
+    if loss is :different_calls {
+      for bytes in copies { hear([bytes]) }
+    }
+
+    return
+  }
+
+  Console.print("search {reading.report.area()} ({reading.how})")
+}
+```
+
+**After `different_calls`, read each copy alone,** since more than one boat may be in trouble.
+
+Call it as `hear([first, second[..size]])`, or for a list of lists, `hear(lists.map(bytes => bytes[..]))`.
+`unpack_copies` needs no heap, and takes under a microsecond for each copy in a long list.
+
+A frame's coarse part is its first 11 bytes, and its fine part is the last five. A part is sound if the
+checks below find nothing wrong.
+1. A copy is **set aside** if it fails alone as `wrong_size`, `reserved_bits` or `cell_range`. So is dead
+   air, which is just ones and then zeros, or zeros and then ones. Either run may be empty.
+2. The **coarse part** is that of any copy in which it's sound. If there's none, it's put to a vote.
+3. The **fine part** is that of the latest copy that's sound alone, since a boat drifts. If there's none,
+   it's that of the latest 16-byte copy whose fine part makes a sound frame with the coarse part. If
+   there's none of those either, it's put to a vote.
+
+In a vote, each bit takes the value that most copies give it. A short copy votes on the bits that it
+has, and a copy that's given twice votes twice. An even split is a tie, and so is a bit that no copy
+reaches. With up to five ties in the part, the vote finds the one way of filling them that makes it
+sound, if there is one. With more, it finds nothing.
+
+A `Reading` has the `report`, and `how` it was got: `whole` if a copy was sound alone, `voted` if either
+part came from a vote, and otherwise `joined`. A `Loss` is one of these:
+
+| Case | Meaning | Has a coarse report |
+|-|-|-|
+| `different_calls` | Two sound coarse parts differ | No |
+| `coarse_lost` | The vote on the coarse part found nothing, or there were no copies | No |
+| `fine_lost` | The vote on the fine part found nothing | Yes |
 
 ## The frame
 Bit 127 is sent first. A cell is 0.1° on a side (11 km from south to north), and an offset picks a
@@ -67,9 +120,11 @@ A `Damage` is the first of these that applies:
 | `offset_range` | An offset's field is outside 1 to 4000, unless both are 4095 | Yes |
 
 ## What the checks miss
-No check catches everything. The shore is never misled by a frame that's whole, cut short, has up to
-five flipped bits, or is both cut short and flipped. Other damage may pass. In these examples the call
-is a fire at latitude 49,957,310 and longitude -5,206,480, and tests/limits.tests shows each one.
+No check catches everything. Read alone, a frame never misleads the shore if it's whole, is cut short,
+has up to five flipped bits, or is both cut short and flipped. Nor do such copies of one frame when
+they're read together, so long as each vote that's taken has at most five bits that are tied or wrong.
+Other damage may pass. In these examples the call is a fire at latitude 49,957,310 and longitude
+-5,206,480, and tests/limits.tests shows each one.
 - **Heavier noise.** Flipping the six bits 39, 36, 21, 7, 5 and 4 of vessel 235009802's frame moves its
   square 5 km. Flipping the eight bits 94, 80, 79, 76, 74, 73, 71 and 70 changes its emergency and cell.
 - **A fade that begins after bit 27.** If the last 27 bits of vessel 235035182's frame arrive as zeros,
@@ -79,9 +134,12 @@ is a fire at latitude 49,957,310 and longitude -5,206,480, and tests/limits.test
 - **A fade that begins in the coarse part.** It never names a square, but about one in 17 million
   leaves a wrong coarse report. If vessel 237322128's last ten bytes arrive as zeros, that report has
   the wrong cell.
+- **Copies that share their flips.** Three copies of vessel 235009802's frame have four flipped bits
+  each: 39, 36, 21 and 7, then 21, 7, 5 and 4, then 39, 36, 5 and 4. Each fails alone, but their vote has
+  six wrong bits, and gives a square 5 km away.
 
 ## What's proved
-These hold for every report and frame. Most are stated in proved.stet.
+These hold for every report, and every frame that's read alone. Most are stated in proved.stet.
 - Unpacking a packed report gives the same report, from the frame or from its 16 bytes. No other frame
   unpacks to that report without failing.
 - Any frame, and any number of bytes, fails with the first `Damage` in the table that applies, and is
@@ -107,10 +165,25 @@ These hold for every report and frame. Most are stated in proved.stet.
 - No call panics or loops forever. Making a position or a report, packing, unpacking, and getting a
   coarse report or an area don't allocate.
 
+These hold for every list of copies. Most are stated in proved_copies.stet.
+- Given copies of one frame, each with at most five flipped bits and perhaps cut short, any area that's
+  read contains the vessel, so long as each vote that's taken has at most five bits that are tied or
+  wrong. If those votes have no wrong bit, the report that was sent is read.
+- A vote with no wrong bit and at most five ties finds the part that was sent, however damaged each
+  copy is. One with more than five ties finds nothing.
+- Reading together fails as `different_calls` just when two copies, read alone, differ in their vessel,
+  emergency or cell. Otherwise it keeps any coarse report that one copy gives alone, and if any copy is
+  sound alone, it gives the latest such copy's report, as `whole`.
+- A single copy gives just the report or coarse report that it gives alone.
+- The copies that are set aside are just those in step 1. Adding one, anywhere in the list, never
+  changes the answer.
+- `unpack_copies` never panics or allocates, and takes at most 300 steps for each copy, plus 7,000. A
+  step is roughly one pass of a loop.
+
 Where the proofs stop:
 - They don't say that any other damage is noticed. See "What the checks miss".
-- They assume the standard library's claims. Allocation is checked in this package's native build, and
-  not in your program or in JavaScript.
+- They assume the standard library's claims, and Stet's count of steps. Allocation is checked in this
+  package's native build, and not in your program or in JavaScript.
 
 ## What's checked at run time
 If you build a `Position`, `Cell` or `Offset` directly, its ranges are checked in your code, which
@@ -118,7 +191,10 @@ panics on a bad number. For numbers from outside, use `Position.of`, `Row.of`, `
 `Steps.of`.
 
 ## What's only tested
-- Which emergency has which code, and the words that each `Damage` prints.
+- Which emergency has which code, and the words that each `Damage` and `Loss` prints.
+- Which copy's fine part is joined when several fit, and whether a reading is `joined` or `voted`.
+  `unpack_copies` is compared with a plain version of its steps, on noisy copies of several calls.
+- The nine times in ten, on 10,000 noisy calls.
 - That one vessel's offset is refused at the end of another's frame, for one pair of frames. For a few
   pairs it isn't.
 - That other implementations agree. The package is compared with four known frames, the standard

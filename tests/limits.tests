@@ -40,3 +40,14 @@ test "one vessel's offset can be accepted at the end of another's frame" {
   expect unpack_bytes(concat([pack(sample).be_bytes()[..11], pack(other).be_bytes()[11..]]))
     == Report { ..sample, offset: other.offset }
 }
+
+// Each of the six bits in the first test is flipped in two of the three copies.
+test "copies that share their flips can vote for the wrong square" {
+  first = flipped(pack(sample), [39, 36, 21, 7]).be_bytes()
+  second = flipped(pack(sample), [21, 7, 5, 4]).be_bytes()
+  third = flipped(pack(sample), [39, 36, 5, 4]).be_bytes()
+  expect unpack_bytes(each(first, second, third)) fails :fine_check(_)
+  wrong = Report { ..sample, offset: Offset { north: 500, east: 3772 } }
+  expect beacon.unpack_copies([first, second, third])
+    == beacon.Reading { report: wrong, how: :voted }
+}
