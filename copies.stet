@@ -128,9 +128,6 @@ fn add_votes(edit leads: Leads, bytes: [u8]) {
 
   frame = padded(bytes)
   for bit in 8 * (frame_size - bytes.size)..128 {
-    invariant every done in 0..bit { leads[done] == (old leads)[done] + ballot(bytes, done) }
-    invariant every left in bit..128 { leads[left] == (old leads)[left] }
-
     leads[bit] += if is_one(frame, bit) { 1 } else { -1 }
   }
 }
@@ -178,9 +175,6 @@ fn filled(leads: Leads, part: Part, filling: Size) -> Frame {
   var frame = u128.zero, rest = filling
   for bit in part.start()..part.end() {
     invariant every left in bit..128 { not is_one(frame, left) }
-    invariant every done in part.start()..bit {
-      leads[done] == 0 or is_one(frame, done) == (leads[done] > 0)
-    }
 
     invariant every wanted: Frame {
       if follows(wanted, leads, part)
@@ -400,9 +394,6 @@ internal proof fn agreeing_bits_are_equal(a: Frame, b: Frame) {
   claim agree(a, b, 40, 128) == (a.high == b.high and a.low >> 40 == b.low >> 40)
   claim agree(a, b, 0, 40) == (a.low & 0xff_ffff_ffff == b.low & 0xff_ffff_ffff)
 
-  prove (every bit in 64..128 { is_one(a, bit) == is_one(b, bit) }) == (a.high == b.high) by bits
-  prove (every bit in 40..64 { is_one(a, bit) == is_one(b, bit) })
-    == (a.low >> 40 == b.low >> 40) by bits
   prove (every bit in 0..40 { is_one(a, bit) == is_one(b, bit) })
     == (a.low & 0xff_ffff_ffff == b.low & 0xff_ffff_ffff) by bits
 }

@@ -101,9 +101,6 @@ pub proof fn a_copy_that_is_set_aside_changes_nothing(copies: [[u8]], fewer: [[u
   (before, aside, after) = (copies[..at], copies[at], copies[at + 1..])
   prove copies == before + [aside] + after
   set_aside_gives_nothing(aside)
-  prove every bytes in fewer { copies.has(bytes) }
-  prove every bytes in copies { bytes == aside or fewer.has(bytes) }
-  prove beacon.has_different_calls(copies) == beacon.has_different_calls(fewer)
   prove if beacon.sound_coarse_part(fewer) returns coarse {
     beacon.sound_coarse_part(copies) == coarse
   }
@@ -148,9 +145,6 @@ pub proof fn a_single_copy_gives_what_it_gives_alone(copies: [[u8]]) {
   bytes = copies[0]
   prove beacon.sound_coarse_part(copies) == beacon.gives_coarse(bytes)
   prove beacon.last_whole(copies) == beacon.gives_whole(bytes)
-  prove every coarse: Report {
-    beacon.last_joined(copies, coarse) == beacon.gives_joined(coarse, bytes)
-  }
 
   if beacon.takes_part(bytes) {
     a_copy_is_read_by_its_parts(bytes)
@@ -323,8 +317,6 @@ proof fn a_report_has_one_coarse_part(report: Report, a: Frame, b: Frame) {
 
   claim same_coarse_part(a, b)
 
-  prove a.high == b.high
-  prove layout.coarse_check.read(a) == layout.coarse_check.read(b)
   prove a.low >> 40 == layout.coarse_check.read(a) by bits
   prove b.low >> 40 == layout.coarse_check.read(b) by bits
 }
@@ -371,12 +363,10 @@ proof fn a_clear_vote_is_right(report: Report, copies: [[u8]], part: Part) {
     beacon.vote(beacon.count_votes(copies), part) == sent_in(part, report)
   }
 
-  leads = beacon.count_votes(copies)
   if is_clear_vote(copies, pack(report), part.start(), part.end()) {
     a_close_vote_is_never_wrong(report, copies, part)
     ties_are_doubtful(copies, pack(report), part.start(), part.end())
     an_intact_part_is_read(report, pack(report), part)
-    prove beacon.follows(pack(report), leads, part)
   }
 }
 
@@ -558,8 +548,10 @@ proof fn dead_air_is_two_runs(frame: Frame, size: Int) {
 
   missing = 128 - 8 * size
   padding_leaves_what_arrived(frame, size)
-  carry_finds_zeros_then_ones(frame.shr(missing))
+
+  // Ones and then zeros are the inverse of zeros and then ones.
   carry_finds_zeros_then_ones(frame.bit_not().shr(missing))
+  carry_finds_zeros_then_ones(frame.shr(missing))
 }
 
 proof fn padding_leaves_what_arrived(frame: Frame, size: Int) {
@@ -567,8 +559,8 @@ proof fn padding_leaves_what_arrived(frame: Frame, size: Int) {
 
   spec missing = 128 - 8 * size
   spec padded = beacon.padded(frame.be_bytes()[..size])
-  claim padded.shr(missing) == frame.shr(missing) by { cases size }
-  claim padded.bit_not().shr(missing) == frame.bit_not().shr(missing) by { cases size }
+  claim padded.shr(missing) == frame.shr(missing)
+  claim padded.bit_not().shr(missing) == frame.bit_not().shr(missing)
 }
 
 proof fn carry_finds_zeros_then_ones(word: U128) {
@@ -587,10 +579,8 @@ proof fn dead_air_fails_the_coarse_check(frame: Frame, size: Int) {
   claim if is_two_runs(frame, size) { not beacon.passes_coarse_check(frame) }
 
   missing = 128 - 8 * size
-  prove same_coarse_part(frame, frame.shr(missing).shl(missing)) by { cases size }
-  prove same_coarse_part(frame, frame.bit_not().shr(missing).shl(missing).bit_not()) by {
-    cases size
-  }
+  prove same_coarse_part(frame, frame.shr(missing).shl(missing))
+  prove same_coarse_part(frame, frame.bit_not().shr(missing).shl(missing).bit_not())
 
   prove every zeros in 0..129 {
     not beacon.passes_coarse_check(u128.max_value.shr(zeros).shl(missing))
