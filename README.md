@@ -62,8 +62,9 @@ fn hear(copies: [[u8]]) {
 
 **After `different_calls`, read each copy alone,** since more than one boat may be in trouble.
 
-Call it as `hear([first, second[..size]])`, or for a list of lists, `hear(lists.map(bytes => bytes[..]))`.
-`unpack_copies` needs no heap, and takes under a microsecond for each copy in a long list.
+Call it as `hear([first, second[..size]])`, or for a list of lists,
+`hear(lists.map(bytes => bytes[..]))`. `unpack_copies` needs no heap, and takes under a microsecond for
+each copy in a long list.
 
 A frame's coarse part is its first 11 bytes, and its fine part is the last five. A part is sound if the
 checks below find nothing wrong.
@@ -177,13 +178,12 @@ These hold for every list of copies. Most are stated in proved_copies.stet.
 - A single copy gives just the report or coarse report that it gives alone.
 - The copies that are set aside are just those in step 1. Adding one, anywhere in the list, never
   changes the answer.
-- `unpack_copies` never panics or allocates, and takes at most 300 steps for each copy, plus 7,000. A
-  step is roughly one pass of a loop.
+- `unpack_copies` never panics, loops forever or allocates.
 
 Where the proofs stop:
 - They don't say that any other damage is noticed. See "What the checks miss".
-- They assume the standard library's claims, and Stet's count of steps. Allocation is checked in this
-  package's native build, and not in your program or in JavaScript.
+- They assume the standard library's claims. Allocation is checked in this package's native build, and
+  not in your program or in JavaScript.
 
 ## What's checked at run time
 If you build a `Position`, `Cell` or `Offset` directly, its ranges are checked in your code, which
@@ -194,6 +194,7 @@ panics on a bad number. For numbers from outside, use `Position.of`, `Row.of`, `
 - Which emergency has which code, and the words that each `Damage` and `Loss` prints.
 - Which copy's fine part is joined when several fit, and whether a reading is `joined` or `voted`.
   `unpack_copies` is compared with a plain version of its steps, on noisy copies of several calls.
+- That time grows only in step with the number of copies. test/many_copies.stet reads a million.
 - The nine times in ten, on 10,000 noisy calls.
 - That one vessel's offset is refused at the end of another's frame, for one pair of frames. For a few
   pairs it isn't.

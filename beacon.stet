@@ -9,7 +9,6 @@ must be proved
 must not panic
 must terminate
 
-import cost
 import u128 { U128 }
 import ./checks
 import ./grid

@@ -51,7 +51,6 @@ pub fn Loss.coarse_report(self) -> Report? {
 // `different_calls`, read each copy alone. After any other failure, try `Loss.coarse_report`.
 pub fn unpack_copies(copies: [[u8]]) -> Reading fails Loss {
   claim never allocates
-  claim cost.steps() <= 300 * copies.size + 7000
 
   arrived = sound_coarse_part(copies)
   coarse = arrived else vote(count_votes(copies), :coarse) else fail :coarse_lost

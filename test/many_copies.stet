@@ -1,4 +1,5 @@
-// Reads a million copies by the longest path, on which both parts need a vote.
+// Reads a million copies by the longest path, on which both parts need a vote. It takes about a
+// second, and would take hours if its time grew with the square of their number.
 import beacon { Position, Reading, Report }
 
 fn main() -> u8 {
