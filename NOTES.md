@@ -1,17 +1,19 @@
 # Notes
 
 ## Open questions
-- **Does rule 4 bar a copy that fails its coarse check and has a reserved bit set?** It's taken not to.
-  Only a copy that fails as `reserved_bits` is set aside, and with a failed check the bit may be noise,
-  like any other. So such a copy votes, and may give its fine part. Rule 4 holds of the frame that's put
-  together from the copies.
+- **Which way does a printed edge go when it's halfway between two thousandths of a minute?** Every square
+  has two such edges. They're taken outward: south and west edges go south and west, and the others go
+  north and east. The ticket's cases also fit rounding halves away from zero, but that would cut a third
+  off the square's height or width, and could leave the vessel outside the printed area. So 49.957325° N,
+  which is 49°57.4395'N, prints as `57.439` if it's a south edge, and as `57.440` if it's a north edge.
 
 ## Rules that must always hold
 1. The shore reads exactly the report that the beacon packed.
 2. A fine offset never changes the coarse cell's bits, even at the cell's edge.
 3. A frame that's read alone fails if it has one to five flipped bits, and the failure names the first
    check that covers one.
-4. Reserved bits are sent as zero, and nothing is read from a frame that has one set.
+4. Reserved bits are sent as zero, and nothing is read from a frame that has one set, whether it's read
+   alone or put together from copies.
 5. Damage to the fine offset never costs the shore the vessel, the emergency or the cell.
 6. Any area that's read from a frame alone contains the vessel, if the frame is whole, is cut short,
    has up to five flipped bits, or is both cut short and flipped. README.md says what else may pass.
@@ -26,11 +28,17 @@
     gives alone.
 12. Adding a copy that's set aside, anywhere in the list, never changes the answer.
 13. Reading copies together needs no heap, and its time grows only in step with their number.
+14. Every report has a line in degrees and minutes, which has the form in README.md and is 56 characters
+    long.
+15. Each printed edge is within half a thousandth of a minute of the area's own edge.
+16. The printed area contains the whole of the report's area, so rules 6 and 10 hold of it too.
 
 ## Other rules
 - A frame "with only the coarse fix" is either a good frame with no offset, or one whose end was damaged
   or lost. The second fails, and the failure carries the vessel, the emergency and the cell.
 - One sound frame gives its square. The shore doesn't wait for a second.
+- A copy that fails its coarse check takes part even if a reserved bit is set, since that bit may be
+  noise like any other. It votes, and may give its fine part.
 - The latest sound copy gives the fine part even if it has only the coarse fix, and an earlier one has
   an offset.
 - The layout in README.md is the network's, and can't change once beacons are at sea.

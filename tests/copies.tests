@@ -155,7 +155,7 @@ test "a copy that's set aside doesn't vote" {
     == sample_as(:voted)
 }
 
-// See the open question in NOTES.md.
+// The rule on reserved bits is about the frame that's put together, and not each copy.
 test "a copy takes part if noise has set a reserved bit" {
   expect unpack_copies([flipped(sent, [66]), flipped(sent, [90])]) == sample_as(:voted)
   expect unpack_copies([sent[..11], flipped(sent, [66])]) == sample_as(:joined)
