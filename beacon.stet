@@ -10,6 +10,7 @@ must not panic
 must terminate
 
 import u128 { U128 }
+import ./chart
 import ./checks
 import ./grid
 import ./layout
@@ -104,6 +105,10 @@ pub fn Report.area(self) -> Area {
 
   if @offset is some(offset) { @cell.square(offset) } else { @cell.area() }
 }
+
+// Returns where to search in degrees and minutes, as a line of 56 characters with no line ending:
+// 49°57.438'N to 49°57.440'N, 005°12.389'W to 005°12.387'W
+pub fn Report.area_text(self) -> Text { chart.area_text(@area()) }
 
 // Returns the frame for a report. Its `be_bytes()` are in the order that they're sent.
 pub fn pack(report: Report) -> Frame {
