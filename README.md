@@ -19,7 +19,7 @@ fn main() {
     damage.coarse_report() else return
   }
 
-  Console.print("vessel {report.vessel}, {report.emergency}, in {report.area()}")
+  Console.print("vessel {report.vessel}, {report.emergency}, in {report.area_text()}")
 }
 ```
 
@@ -36,6 +36,17 @@ fn main() {
 | `unpack_copies(copies)` | Reads several copies of a call together. Returns a `Reading`, or fails with a `Loss`. |
 | `loss.coarse_report()` | Returns the report without its offset, if the coarse part was settled. |
 | `report.area()` | Returns where to search: the offset's square, or else the whole cell. |
+| `report.area_text()` | Returns that area as a line of text, in degrees and minutes. It can't fail, and uses the heap. |
+
+## The area in degrees and minutes
+    49°57.438'N to 49°57.440'N, 005°12.389'W to 005°12.387'W
+
+The edges are south, north, west and east. Every line has this form, with no line ending, and is 56
+characters long, which is 60 bytes of UTF-8. The equator is `N`, and the prime meridian is `E`. The
+180th meridian is `W` as a west edge, and `E` as an east edge.
+
+Minutes are rounded to the nearest thousandth. An edge that's halfway between two goes outward, so the
+printed area never leaves out any of the report's. Two neighboring squares may overlap by a thousandth.
 
 ## Reading copies together
 A beacon repeats its call. With 2% of bits flipped, three copies give the boat's square about one time
@@ -48,7 +59,7 @@ import boats/beacon
 fn hear(copies: [[u8]]) {
   reading = beacon.unpack_copies(copies) catch loss {
     Console.print("{loss}")
-    if loss.coarse_report() is some(report) { Console.print("search {report.area()}") }
+    if loss.coarse_report() is some(report) { Console.print("search {report.area_text()}") }
     if loss is :different_calls {
       for bytes in copies { hear([bytes]) }
     }
@@ -56,7 +67,7 @@ fn hear(copies: [[u8]]) {
     return
   }
 
-  Console.print("search {reading.report.area()} ({reading.how})")
+  Console.print("search {reading.report.area_text()} ({reading.how})")
 }
 ```
 

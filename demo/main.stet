@@ -19,13 +19,8 @@ fn receive(bytes: [u8]) {
     damage.coarse_report() else return
   }
 
-  area = report.area()
-  latitudes = "{degrees(area.south)} to {degrees(area.north)}"
-  longitudes = "{degrees(area.west)} to {degrees(area.east)}"
-  Console.print("vessel {report.vessel}, {report.emergency}: search {latitudes}, {longitudes}")
+  Console.print("vessel {report.vessel}, {report.emergency}: search {report.area_text()}")
 }
-
-fn degrees(millionths: Int) -> Text { (F64(millionths) / 1e6).to_fixed(6) }
 
 fn with_a_flipped_bit(bytes: [u8; 16], at: Int) -> [u8; 16] {
   var damaged = bytes
