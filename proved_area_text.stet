@@ -1,0 +1,80 @@
+// The rules in NOTES.md for an area's line of text. They're stated of the line's bytes, as a reader
+// would take them.
+
+part of proved
+
+pub proof fn every_line_has_the_form(report: Report) {
+  spec line = report.area_text()
+  claim line.size == 60
+  claim line
+    == south_of(line) + " to " + north_of(line) + ", " + west_of(line) + " to " + east_of(line)
+  claim is_edge(south_of(line), 2, 'N', 'S') and is_edge(north_of(line), 2, 'N', 'S')
+  claim is_edge(west_of(line), 3, 'E', 'W') and is_edge(east_of(line), 3, 'E', 'W')
+}
+
+pub proof fn every_line_has_56_characters(report: Report) {
+  claim report.area_text().char_count() == 56
+
+  spec line = report.area_text()
+  every_line_has_the_form(report)
+  an_edge_has_one_wide_character(south_of(line), 2, 'N', 'S')
+  an_edge_has_one_wide_character(north_of(line), 2, 'N', 'S')
+  an_edge_has_one_wide_character(west_of(line), 3, 'E', 'W')
+  an_edge_has_one_wide_character(east_of(line), 3, 'E', 'W')
+  characters_are_counted_by_first_bytes(line)
+}
+
+pub proof fn printed_edges_are_near(report: Report) {
+  spec line = report.area_text()
+  spec area = report.area()
+  claim is_near(south_of(line), area.south) and is_near(north_of(line), area.north)
+  claim is_near(west_of(line), area.west) and is_near(east_of(line), area.east)
+
+  prove area.south % 25 == 0
+    and area.north % 25 == 0
+    and area.west % 25 == 0
+    and area.east % 25 == 0
+  prove angle_of(south_of(line)) == 1000 * (area.south * 6).floor_div(100)
+  prove angle_of(north_of(line)) == 1000 * (area.north * 6).ceil_div(100)
+  prove angle_of(west_of(line)) == 1000 * (area.west * 6).floor_div(100)
+  prove angle_of(east_of(line)) == 1000 * (area.east * 6).ceil_div(100)
+  a_grid_line_is_near_either_way(area.south)
+  a_grid_line_is_near_either_way(area.north)
+  a_grid_line_is_near_either_way(area.west)
+  a_grid_line_is_near_either_way(area.east)
+}
+
+// A crew that searches just what's printed mustn't miss the vessel.
+pub proof fn the_printed_area_leaves_nobody_out(report: Report, position: Position) {
+  require report.area().contains(position)
+
+  spec line = report.area_text()
+  claim angle_of(south_of(line)) <= 60 * position.latitude <= angle_of(north_of(line))
+  claim angle_of(west_of(line)) <= 60 * position.longitude <= angle_of(east_of(line))
+}
+
+// Half a thousandth of a minute is 500 millionths of one.
+spec fn is_near(edge: [u8], millionths_of_a_degree: Int) -> Bool {
+  -500 <= angle_of(edge) - 60 * millionths_of_a_degree <= 500
+}
+
+proof fn a_grid_line_is_near_either_way(line: beacon.Longitude) {
+  require line % 25 == 0
+
+  claim 0 <= 60 * line - 1000 * (line * 6).floor_div(100) <= 500
+  claim 0 <= 1000 * (line * 6).ceil_div(100) - 60 * line <= 500
+}
+
+spec fn begins_a_character(byte: u8) -> Bool { byte & 0xc0 != 0x80 }
+
+proof fn characters_are_counted_by_first_bytes(text: [u8]) {
+  claim text.char_count() == text.count(begins_a_character)
+
+  if text.size > 0 { characters_are_counted_by_first_bytes(text[..text.size - 1]) }
+}
+
+proof fn an_edge_has_one_wide_character(edge: [u8], width: Int, positive: Ascii, negative: Ascii) {
+  require is_edge(edge, width, positive, negative)
+
+  claim edge.count(begins_a_character) == width + 9
+}
