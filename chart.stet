@@ -32,16 +32,12 @@ fn longitude_text(angle: Angle) -> Text {
   angle_text(angle, 3, if angle < 0 { 'W' } else { 'E' })
 }
 
-fn angle_text(angle: Angle, degree_digits: Int, letter: Ascii) -> Text {
+fn angle_text(angle: Angle, degree_digits: Int, letter: Char) -> Text {
   size = angle.abs()
   degrees = (size / 60_000).zero_pad(degree_digits)
   minutes = (size % 60_000 / 1000).zero_pad(2)
   thousandths = (size % 1000).zero_pad(3)
-  proof number_reads_back(size / 60_000, degree_digits)
-  proof number_reads_back(size % 60_000 / 1000, 2)
-  proof number_reads_back(size % 1000, 3)
-  proof fields_read_back(degrees, minutes, thousandths, letter)
-  "{degrees}°{minutes}.{thousandths}'{Char(letter)}"
+  "{degrees}°{minutes}.{thousandths}'{letter}"
 }
 
 // The claims read a line by these definitions, which are never compiled.
@@ -82,13 +78,4 @@ pub spec fn angle_of(edge: [u8]) -> Int {
   thousandths = value_of_digits(edge[width + 5..width + 8], 10)
   size = 60_000_000 * degrees + 1_000_000 * minutes + 1000 * thousandths
   if edge[width + 9] is 'S' | 'W' { -size } else { size }
-}
-
-proof fn fields_read_back(degrees: [u8], minutes: [u8], thousandths: [u8], letter: u8) {
-  require minutes.size == 2, thousandths.size == 3
-
-  spec edge = degrees + "°" + minutes + "." + thousandths + "'" + [letter]
-  spec width = degrees.size
-  claim edge.size == width + 10 and edge[..width] == degrees and edge[width + 9] == letter
-  claim edge[width + 2..width + 4] == minutes and edge[width + 5..width + 8] == thousandths
 }

@@ -30,14 +30,6 @@ pub proof fn printed_edges_are_near(report: Report) {
   claim is_near(south_of(line), area.south) and is_near(north_of(line), area.north)
   claim is_near(west_of(line), area.west) and is_near(east_of(line), area.east)
 
-  prove area.south % 25 == 0
-    and area.north % 25 == 0
-    and area.west % 25 == 0
-    and area.east % 25 == 0
-  prove angle_of(south_of(line)) == 1000 * (area.south * 6).floor_div(100)
-  prove angle_of(north_of(line)) == 1000 * (area.north * 6).ceil_div(100)
-  prove angle_of(west_of(line)) == 1000 * (area.west * 6).floor_div(100)
-  prove angle_of(east_of(line)) == 1000 * (area.east * 6).ceil_div(100)
   a_grid_line_is_near_either_way(area.south)
   a_grid_line_is_near_either_way(area.north)
   a_grid_line_is_near_either_way(area.west)
