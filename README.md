@@ -175,7 +175,13 @@ These hold for every report, and every frame that's read alone. Most are stated 
 - `Position.of` takes just the positions on the globe, and doesn't change them. Cells and squares are
   counted as the table says. A position on a line goes to the one north or east of it, if there is one.
 - No call panics or loops forever. Making a position or a report, packing, unpacking, and getting a
-  coarse report or an area don't allocate.
+  coarse report or an area don't allocate. An area's text does.
+
+These hold for the text of every report's area, and are stated in proved_area_text.stet.
+- The line has the form shown above, and is 56 characters long. Minutes are under 60, the equator is `N`
+  and the prime meridian is `E`.
+- Each printed edge, read with its letter, is within half a thousandth of a minute of the area's own.
+- Every position in the report's area is in the printed area too.
 
 These hold for every list of copies. Most are stated in proved_copies.stet.
 - Given copies of one frame, each with at most five flipped bits and perhaps cut short, any area that's
@@ -193,6 +199,7 @@ These hold for every list of copies. Most are stated in proved_copies.stet.
 
 Where the proofs stop:
 - They don't say that any other damage is noticed. See "What the checks miss".
+- They assume that there's memory for an area's text.
 - They assume the standard library's claims. Allocation is checked in this package's native build, and
   not in your program or in JavaScript.
 
