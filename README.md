@@ -183,14 +183,15 @@ These hold for the text of every report's area, and are stated in proved_area_te
 - Each printed edge, read with its letter, is within half a thousandth of a minute of the area's own.
 - Every position in the report's area is in the printed area too.
 
-These hold for every list of copies. Most are stated in proved_copies.stet.
-- Given copies of one frame, each with at most five flipped bits and perhaps cut short, any area that's
-  read contains the vessel, so long as each vote that's taken has at most five bits that are tied or
-  wrong. If those votes have no wrong bit, the report that was sent is read.
-- A vote with no wrong bit and at most five ties finds the part that was sent, however damaged each
-  copy is. One with more than five ties finds nothing.
-- Reading together fails as `different_calls` just when two copies, read alone, differ in their vessel,
-  emergency or cell. Otherwise it keeps any coarse report that one copy gives alone, and if any copy is
+These hold for reading copies together. Most are stated in proved_copies.stet.
+- Suppose that every copy was sent as the same frame, and has at most five flipped bits, and that any
+  vote has at most five bits that are tied or wrong. Then any area that's read contains the vessel, even
+  if copies are cut short. If no vote has a wrong bit, the report that was sent is read.
+- If a part is put to a vote that has no wrong bit and at most five ties, the vote finds the part that
+  was sent, however damaged each copy is. A vote with more than five ties finds nothing.
+- Reading together fails as `different_calls` just when two copies each have a sound coarse part, and
+  those differ in their vessel, emergency or cell.
+- Unless it fails that way, it keeps any coarse report that one copy gives alone, and if any copy is
   sound alone, it gives the latest such copy's report, as `whole`.
 - A single copy gives just the report or coarse report that it gives alone.
 - The copies that are set aside are just those in step 1. Adding one, anywhere in the list, never
@@ -198,7 +199,12 @@ These hold for every list of copies. Most are stated in proved_copies.stet.
 - `unpack_copies` never panics, loops forever or allocates.
 
 Where the proofs stop:
-- They don't say that any other damage is noticed. See "What the checks miss".
+- They don't say that any other damage is noticed. See "What the checks miss". If a badly damaged copy
+  passes its checks, it can overrule any number of good ones.
+- They don't cover a vote among a drifting boat's copies, since its frame changes every few meters. Rarely,
+  such a vote gives a square kilometers away, even with just one flipped bit in each copy.
+- They don't say that a second call is noticed. If none of its copies has a sound coarse part, you may
+  get just the other call's report, with no `different_calls`.
 - They assume that there's memory for an area's text.
 - They assume the standard library's claims. Allocation is checked in this package's native build, and
   not in your program or in JavaScript.
@@ -213,7 +219,7 @@ panics on a bad number. For numbers from outside, use `Position.of`, `Row.of`, `
 - Which copy's fine part is joined when several fit, and whether a reading is `joined` or `voted`.
   `unpack_copies` is compared with a plain version of its steps, on noisy copies of several calls.
 - That time grows only in step with the number of copies. test/many_copies.stet reads a million.
-- The nine times in ten, on 10,000 noisy calls.
+- The nine times in ten, on 10,000 noisy calls from a boat that isn't moving.
 - That one vessel's offset is refused at the end of another's frame, for one pair of frames. For a few
   pairs it isn't.
 - That other implementations agree. The package is compared with four known frames, the standard
