@@ -43,3 +43,48 @@ with bit 39 flipped.
    `unspecified` call at 166° W. Another vessel's last five bytes move its square 9 km. Copies that share
    their flips move it 5 km. A fade in the coarse part puts vessel 237322128 at 77° W, which the owner has
    already accepted as a limit. Closing the first two would take a new layout.
+
+## 2027-01-07, second review, at 9f07a16
+**No bug found.** This one looked only where the review above didn't.
+
+### What was tried
+All of it went through separate programs that import the package.
+- Other builds: 50,000 positions and 100,000 lists of copies give the same answers in the development,
+  plain, release, JavaScript and Wasm builds. `stet release` of the package passes.
+- Firmware: a caller that packs and reads copies releases with no C library or heap, for x86-64 and arm64.
+  The first was run from C, and was right. Packing takes about 160 bytes of stack, and reading copies 2,500.
+- Other kinds of damage: 624,000 frames had a bit lost or added, a byte lost, a late start, a fade to ones,
+  or their bits inverted, rotated or reversed. One misled (gap 5). No repeated pair of bytes gives a report.
+- Lists with static, near silence, fades, heavy noise, or a boat that crosses into another cell. It takes
+  at least two flipped bits to make a fine part fit the same call from a neighboring cell.
+- Two million copies take under 0.4 s for each of six kinds of copy, and time grows in step with their number.
+
+### For the owner to decide
+Each of these follows the rules as they're written. F and F(39) are as above.
+
+1. **A copy that's pure static can give the square.** F(39), F(30) and F(3) give F's report, `voted`. Add
+   `c87cf9e40c6b34d97572d3d0b42f3b30`, which gives nothing alone, and they give a square 5.6 km away,
+   `joined`. About one such copy in 65,536 fits, and one is enough, so the risk grows with the list. With
+   1,000 copies of static beside a sound coarse part, 1.7% of lists gave a wrong square. With 100 copies
+   of one frame and 20% of bits flipped, 33 lists in 20,000 did, though the majority had every bit right
+   in all 33. README.md warns only of a copy that passes its checks. Should a copy have to resemble the
+   settled coarse part before its fine part is used?
+2. **One old sound copy beats any number of newer ones.** N is `0e01f70a55ddb4c0d27d58cdde9d289d`: F's boat,
+   2.8 km further north. N(120), N(100) and N(80) give N's report. F, followed by those three 20 times over,
+   gives F's, `whole`. The ticket asked for this order, but a `Reading` doesn't say which copy it used, so
+   the shore can't tell that the square is old. Should it say, or should README.md say to drop old copies?
+3. **Silence with one click in it, or static, spoils a vote.** F(120, 30), F(66, 12) and F(90, 3) give F's
+   report. Add two copies of 16 zero bytes, one with bit 50 set and one with bit 60, and they fail as
+   `coarse_lost`. Two such copies cut README.md's nine times in ten to four, and two of static cut it to
+   under five. Near silence can also invent a call: `ffffffff000000000060000000000000` and
+   `fdffffff000000000200000000000000`, each two flips from dead air, give a coarse report for vessel
+   4261412863 at 90° S. Should copies that are far from the rest be left out of a vote?
+4. **One boat that crosses a cell's edge is `different_calls`.** `0e01f70a55ddb4c0d27d58fa0e9d122f` and
+   `0e01f70a55e1b4c0b54fef001e9da176` are F's boat in two squares that touch, at 50° N. Together they give
+   no report, and nor will any list that holds both. README.md's `hear` then prints each area, but with no
+   vessel or emergency, so one boat looks just like two. Should that example print them?
+5. **Two more kinds of damage can pass, which "What the checks miss" doesn't list.** Each is about as rare
+   as the fade that it does list. If bit 29 of vessel 235021038's `0e0222ee55ddb4c05658588f5e9d8838` is
+   lost, and a zero arrives at the end, its square moves 630 m. If vessel 235108445's last five bytes fade
+   to ones (`0e03785d55ddb4c038bc50ffffffffff`), that's a sound frame with only the coarse fix, and it
+   replaces the square from an earlier sound copy with the whole cell.
