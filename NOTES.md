@@ -1,11 +1,7 @@
 # Notes
 
 ## Open questions
-- **Which way does a printed edge go when it's halfway between two thousandths of a minute?** Every square
-  has two such edges. They're taken outward: south and west edges go south and west, and the others go
-  north and east. The ticket's cases also fit rounding halves away from zero, but that would cut a third
-  off the square's height or width, and could leave the vessel outside the printed area. So 49.957325° N,
-  which is 49°57.4395'N, prints as `57.439` if it's a south edge, and as `57.440` if it's a north edge.
+None.
 
 ## Rules that must always hold
 1. The shore reads exactly the report that the beacon packed.
