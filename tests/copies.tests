@@ -1,18 +1,9 @@
 // Reading copies of a call together, case by case.
 import beacon { Cell, How, Loss, Offset, Reading, Report, pack, unpack_bytes, unpack_copies }
-import codec
+import ./samples { coarse_sample, flipped, from_hex, sample, sent, zeros }
 
-const sample = Report {
-  vessel: 235_009_802,
-  emergency: :fire,
-  cell: Cell { row: 1399, column: 1747 },
-  offset: Offset { north: 2292, east: 3740 },
-}
-
-const coarse_sample = Report { ..sample, offset: none }
 const moved_sample = Report { ..sample, offset: Offset { north: 2293, east: 3740 } }
 
-const sent = from_hex("0e01f70a55ddb4c0d27d588f5e9da2b5")
 const moved = from_hex("0e01f70a55ddb4c0d27d588f6e9dd8af")
 const other_vessel = from_hex("0e02be3055ddb4c0176229")
 
@@ -20,16 +11,7 @@ const other_vessel = from_hex("0e02be3055ddb4c0176229")
 const reserved = from_hex("0e01f70a55ddb4c1d27b038f5e9d8da8")
 const off_the_grid = from_hex("0e01f70a5c21b4c04ed9e78f5e9d0c9f")
 
-const zeros = List.filled(16, u8(0))
 const ones = List.filled(16, u8(0xff))
-
-fn from_hex(hex: Str) -> List<u8> { codec.from_hex(hex) else panic("a test's frame isn't hex") }
-
-fn flipped(frame: [u8], bits: [Int]) -> List<u8> {
-  var bytes = copy frame
-  for bit in bits { bytes[15 - bit / 8] ^= u8(1) << (bit % 8) }
-  bytes
-}
 
 fn sample_as(how: How) -> Reading { Reading { report: sample, how } }
 

@@ -1,0 +1,31 @@
+// The calls that several files of tests use, and ways to damage them.
+import beacon { Cell, Offset, Report }
+import codec
+
+pub const sample = Report {
+  vessel: 235_009_802,
+  emergency: :fire,
+  cell: Cell { row: 1399, column: 1747 },
+  offset: Offset { north: 2292, east: 3740 },
+}
+
+pub const coarse_sample = Report { ..sample, offset: none }
+
+pub const sent = from_hex("0e01f70a55ddb4c0d27d588f5e9da2b5")
+
+// The same boat, now sinking.
+pub const sinking = from_hex("0e01f70a35ddb4c05417398f5e9dfcf0")
+
+// Vessel 235092299, sinking two cells to the north and west.
+pub const second_boat = from_hex("0e03394b35e5b44095f54f0010017611")
+
+pub const pure_static = from_hex("c87cf9e40c6b34d97572d3d0b42f3b30")
+pub const zeros = List.filled(16, u8(0))
+
+pub fn from_hex(hex: Str) -> List<u8> { codec.from_hex(hex) else panic("a test's frame isn't hex") }
+
+pub fn flipped(frame: [u8], bits: [Int]) -> List<u8> {
+  var bytes = copy frame
+  for bit in bits { bytes[15 - bit / 8] ^= u8(1) << (bit % 8) }
+  bytes
+}
