@@ -5,19 +5,41 @@ const readme: Str = embed "../README.md"
 const source: Str = embed "shore.stet"
 
 const square = "49°57.438'N to 49°57.440'N, 005°12.390'W to 005°12.388'W"
+const fire = "vessel 235009802, fire: search {square}"
 
-fn printed(copies: [[u8]]) -> List<Text> {
+const second_call =
+  "vessel 235092299, sinking: search 50°06.000'N to 50°06.002'N, 005°30.000'W to 005°29.998'W"
+
+fn printed(copies: [List<u8>]) -> List<Text> {
   var stdout = FakeStdout.new()
-  with Console = edit stdout { hear(copies) }
+  with Console = edit stdout { hear(copies.map(bytes => bytes[..])) }
   stdout.out.utf8_lossy().lines().map(line => "{line}")
 }
+
+// Three copies that give their report only by a vote.
+fn noisy(frame: [u8]) -> List<List<u8>> { [120, 100, 80].map(bit => flipped(frame, [bit])) }
 
 test "README.md shows this code" {
   code = source.cut_text("import beacon").1 else panic("the example has no import")
   expect readme.contains("import boats/beacon{code}```")
 }
 
-test "a sound copy's square is printed" { expect printed([sent]) == ["search {square} (whole)"] }
+test "a sound copy's call is printed" { expect printed([sent]) == ["{fire} (whole)"] }
+
+test "a second boat is heard behind a sound copy" {
+  expect printed([sent] + noisy(second_boat)) == ["{fire} (whole)", "{second_call} (voted)"]
+}
+
+test "each of two different calls is read from its own copies" {
+  copies = noisy(sent) + [copy sent[..11]] + noisy(second_boat) + [copy second_boat[..11]]
+  expect printed(copies)
+    == ["the copies are of different calls", "{fire} (joined)", "{second_call} (joined)"]
+}
+
+test "a change of emergency is heard" {
+  expect printed([sent] + noisy(sinking))
+    == ["{fire} (whole)", "vessel 235009802, sinking: search {square} (voted)"]
+}
 
 test "static prints no area" {
   expect printed([pure_static]) == ["the coarse part couldn't be read from the copies"]

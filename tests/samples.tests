@@ -16,7 +16,7 @@ pub const sent = from_hex("0e01f70a55ddb4c0d27d588f5e9da2b5")
 // The same boat, now sinking.
 pub const sinking = from_hex("0e01f70a35ddb4c05417398f5e9dfcf0")
 
-// Vessel 235092299, sinking two cells to the north and west.
+// Vessel 235092299, sinking two rows north and two columns west.
 pub const second_boat = from_hex("0e03394b35e5b44095f54f0010017611")
 
 pub const pure_static = from_hex("c87cf9e40c6b34d97572d3d0b42f3b30")
