@@ -1,3 +1,5 @@
+import beacon { Emergency, Position, Report }
+import random
 import system { FakeStdout }
 import ../tests/samples { flipped, pure_static, second_boat, sent, sinking }
 
@@ -43,4 +45,30 @@ test "a change of emergency is heard" {
 
 test "static prints no area" {
   expect printed([pure_static]) == ["the coarse part couldn't be read from the copies"]
+}
+
+// All but one of the calls have a sound coarse part, since two that need a vote spoil each other's.
+test "every call in a mix is printed once, with its own square" (seed: u64) {
+  var rng = random.new(seed), copies = List<List<u8>>(), expected = List<Text>()
+  var emergencies = copy Emergency.all[..]
+  rng.shuffle(edit emergencies)
+  position = Position { latitude: rng.below(90_000_000), longitude: rng.below(180_000_000) }
+  for at, emergency in emergencies[..1 + rng.below(5)] {
+    report = Report.at(u32(235_009_802 + rng.below(3)), emergency, position)
+    frame = beacon.pack(report).be_bytes()
+    first_flip = 40 + rng.below(86)
+    for bit in first_flip..first_flip + 3 { copies.push(flipped(frame, [bit])) }
+    size = if at == 0 { 0 } else { 11 + rng.below(6) }
+    copies.push(copy frame[..size])
+    how = match size {
+      0 => "voted"
+      16 => "whole"
+      else => "joined"
+    }
+
+    expected.push("vessel {report.vessel}, {emergency}: search {report.area_text()} ({how})")
+  }
+
+  rng.shuffle(edit copies)
+  expect printed(copies).filter(line => line.contains("search")).sorted() == expected.sorted()
 }
