@@ -23,11 +23,13 @@ None.
     alone, and succeeds if one copy would. A single copy gives just the report or coarse report that it
     gives alone.
 12. Adding a copy that's set aside, anywhere in the list, never changes the answer.
-13. Reading copies together needs no heap, and its time grows only in step with their number.
+13. Reading copies together needs no heap, and its time grows only in step with their number. Asking
+    whether a copy is close needs no heap either.
 14. Every report has a line in degrees and minutes, which has the form in README.md and is 56 characters
     long.
 15. Each printed edge is within half a thousandth of a minute of the area's own edge.
 16. The printed area contains the whole of the report's area, so rules 6 and 10 hold of it too.
+17. README.md's `hear` always ends, and prints the vessel and emergency with each area.
 
 ## Other rules
 - A frame "with only the coarse fix" is either a good frame with no offset, or one whose end was damaged
@@ -37,6 +39,7 @@ None.
   noise like any other. It votes, and may give its fine part.
 - The latest sound copy gives the fine part even if it has only the coarse fix, and an earlier one has
   an offset.
+- After `different_calls`, `hear` starts with the call of the oldest copy that has a sound coarse part.
 - The layout in README.md is the network's, and can't change once beacons are at sea.
 - The firmware imports the package as it is, so there are no exports.
 - A position is rounded south and west to its square, so one on a line belongs to the square north or

@@ -35,6 +35,7 @@ fn main() {
 | `damage.coarse_report()` | Returns the report without its offset, if the coarse part was sound. |
 | `unpack_copies(copies)` | Reads several copies of a call together. Returns a `Reading`, or fails with a `Loss`. |
 | `loss.coarse_report()` | Returns the report without its offset, if the coarse part was settled. |
+| `is_close(bytes, report)` | Returns whether a copy is close to a report, as defined below. It needs no heap. |
 | `report.area()` | Returns where to search: the offset's square, or else the whole cell. |
 | `report.area_text()` | Returns that area as a line of text, in degrees and minutes. It can't fail, and uses the heap. |
 
@@ -53,32 +54,59 @@ A beacon repeats its call. With 2% of bits flipped, three copies give the boat's
 in five if they're read alone, and nine times in ten if they're read together.
 
 ```stet
-import boats/beacon
+import boats/beacon { Report }
 
 // The copies are oldest first, each as the bytes that arrived.
 fn hear(copies: [[u8]]) {
+  var unread = copy copies
+  while not unread.is_empty() {
+    call = hear_one_call(unread) else return
+    others = unread.filter(bytes => not beacon.is_close(bytes, call))
+
+    // A vote can find a call that no copy is close to. Reading on would only find it again.
+    if others.size == unread.size { return }
+    unread = others
+  }
+}
+
+// Prints one of the calls in the copies, and returns its report.
+fn hear_one_call(copies: [[u8]]) -> Report? {
   reading = beacon.unpack_copies(copies) catch loss {
     Console.print("{loss}")
-    if loss.coarse_report() is some(report) { Console.print("search {report.area_text()}") }
     if loss is :different_calls {
-      for bytes in copies { hear([bytes]) }
+      // The copies that are close to one call are never different calls themselves.
+      call = try copies.filter_map(read_alone).first()
+      return hear_one_call(copies.filter(bytes => beacon.is_close(bytes, call)))
     }
 
-    return
+    report = try loss.coarse_report()
+    Console.print(alert(report))
+    return report
   }
 
-  Console.print("search {reading.report.area_text()} ({reading.how})")
+  Console.print("{alert(reading.report)} ({reading.how})")
+  reading.report
+}
+
+fn read_alone(bytes: [u8]) -> Report? {
+  beacon.unpack_bytes(bytes) catch damage { return damage.coarse_report() }
+}
+
+fn alert(report: Report) -> Text {
+  "vessel {report.vessel}, {report.emergency}: search {report.area_text()}"
 }
 ```
 
-**After `different_calls`, read each copy alone,** since more than one boat may be in trouble.
+**Go on to the copies that aren't close, as `hear` does,** since more than one boat may be in trouble, even
+if the reading succeeds. It may print a call twice, if that call also has badly damaged copies.
 
 Call it as `hear([first, second[..size]])`, or for a list of lists,
 `hear(lists.map(bytes => bytes[..]))`. `unpack_copies` needs no heap, and takes under a microsecond for
 each copy in a long list.
 
 A frame's coarse part is its first 11 bytes, and its fine part is the last five. A part is sound if the
-checks below find nothing wrong.
+checks below find nothing wrong. A copy's distance is how many bits of its first 11 bytes differ from
+the call's coarse part. It's **close** at five or fewer, unless it's set aside.
 1. A copy is **set aside** if it fails alone as `wrong_size`, `reserved_bits` or `cell_range`. So is dead
    air, which is just ones and then zeros, or zeros and then ones. Either run may be empty.
 2. The **coarse part** is that of any copy in which it's sound. If there's none, it's put to a vote.

@@ -29,6 +29,9 @@ const fine_part_bits = 8 * (frame_size - coarse_part_size)
 // Two sound parts differ in at least six bits, so at most one way of filling five ties is sound.
 const max_ties = 5
 
+// A copy's distance is how many bits of its coarse part differ from a call's.
+const max_close_distance = 5
+
 // What a vote is on. A fine part can only be checked once the coarse part has been settled.
 internal type Part = coarse | fine(Report)
 
@@ -48,7 +51,8 @@ pub fn Loss.coarse_report(self) -> Report? {
 }
 
 // Reads copies of one call together. Give them oldest first, each as the bytes that arrived. After
-// `different_calls`, read each copy alone. After any other failure, try `Loss.coarse_report`.
+// a failure, try `Loss.coarse_report`. Whatever the answer, the copies may hold another call, and
+// README.md shows how to find it with `is_close`.
 pub fn unpack_copies(copies: [[u8]]) -> Reading fails Loss {
   claim never allocates
 
@@ -61,6 +65,15 @@ pub fn unpack_copies(copies: [[u8]]) -> Reading fails Loss {
 
   report = vote(count_votes(copies), :fine(coarse)) else fail :fine_lost(coarse)
   Reading { report, how: :voted }
+}
+
+// Returns whether a copy's first 11 bytes are within five bits of the report's. A copy that's set
+// aside never is. One that isn't close may be of another call.
+pub fn is_close(bytes: [u8], report: Report) -> Bool {
+  claim never allocates
+
+  not is_set_aside(bytes)
+    and Part.coarse.distance(padded(bytes), pack(report)) <= max_close_distance
 }
 
 // A copy that's set aside has no sound coarse part, so this and `latest_whole` needn't skip it.
@@ -197,6 +210,11 @@ internal fn Part.start(self) -> Int {
 
 internal fn Part.end(self) -> Int {
   if self is :coarse { 128 } else { fine_part_bits }
+}
+
+// Returns how many of this part's bits differ between two frames.
+internal fn Part.distance(self, a: Frame, b: Frame) -> Int {
+  a.bit_xor(b).shr(@start()).shl(128 - (@end() - @start())).count_ones()
 }
 
 // Returns the report if this part of `frame` is sound.

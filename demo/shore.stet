@@ -1,17 +1,42 @@
 // README.md's example of reading copies together.
-import beacon
+import beacon { Report }
 
 // The copies are oldest first, each as the bytes that arrived.
 fn hear(copies: [[u8]]) {
+  var unread = copy copies
+  while not unread.is_empty() {
+    call = hear_one_call(unread) else return
+    others = unread.filter(bytes => not beacon.is_close(bytes, call))
+
+    // A vote can find a call that no copy is close to. Reading on would only find it again.
+    if others.size == unread.size { return }
+    unread = others
+  }
+}
+
+// Prints one of the calls in the copies, and returns its report.
+fn hear_one_call(copies: [[u8]]) -> Report? {
   reading = beacon.unpack_copies(copies) catch loss {
     Console.print("{loss}")
-    if loss.coarse_report() is some(report) { Console.print("search {report.area_text()}") }
     if loss is :different_calls {
-      for bytes in copies { hear([bytes]) }
+      // The copies that are close to one call are never different calls themselves.
+      call = try copies.filter_map(read_alone).first()
+      return hear_one_call(copies.filter(bytes => beacon.is_close(bytes, call)))
     }
 
-    return
+    report = try loss.coarse_report()
+    Console.print(alert(report))
+    return report
   }
 
-  Console.print("search {reading.report.area_text()} ({reading.how})")
+  Console.print("{alert(reading.report)} ({reading.how})")
+  reading.report
+}
+
+fn read_alone(bytes: [u8]) -> Report? {
+  beacon.unpack_bytes(bytes) catch damage { return damage.coarse_report() }
+}
+
+fn alert(report: Report) -> Text {
+  "vessel {report.vessel}, {report.emergency}: search {report.area_text()}"
 }

@@ -1,7 +1,7 @@
 import beacon { Emergency, Position, Report }
 import random
 import system { FakeStdout }
-import ../tests/samples { flipped, pure_static, second_boat, sent, sinking }
+import ../tests/samples { flipped, flipped_run, pure_static, second_boat, sent, sinking }
 
 const readme: Str = embed "../README.md"
 const source: Str = embed "shore.stet"
@@ -41,6 +41,19 @@ test "each of two different calls is read from its own copies" {
 test "a change of emergency is heard" {
   expect printed([sent] + noisy(sinking))
     == ["{fire} (whole)", "vessel 235009802, sinking: search {square} (voted)"]
+}
+
+test "a call with no square is printed with its cell, and hides no other" {
+  expect printed([copy sent[..11]] + noisy(second_boat)) == [
+    "the fine part couldn't be read from the copies",
+    "vessel 235009802, fire: search 49°54.000'N to 50°00.000'N, 005°18.000'W to 005°12.000'W",
+    "{second_call} (voted)",
+  ]
+}
+
+test "it ends even if no copy is close to the call that's found" {
+  copies = [127, 117, 107].map(highest => flipped_run(sent, highest, highest - 5))
+  expect printed(copies) == ["{fire} (voted)"]
 }
 
 test "static prints no area" {

@@ -1,6 +1,10 @@
 // Reading copies of a call together, case by case.
-import beacon { Cell, How, Loss, Offset, Reading, Report, pack, unpack_bytes, unpack_copies }
-import ./samples { coarse_sample, flipped, from_hex, sample, sent, zeros }
+import beacon {
+  Cell, How, Loss, Offset, Reading, Report, is_close, pack, unpack_bytes, unpack_copies,
+}
+import ./samples {
+  coarse_sample, flipped, flipped_run, from_hex, sample, second_boat, sent, sinking, zeros,
+}
 
 const moved_sample = Report { ..sample, offset: Offset { north: 2293, east: 3740 } }
 
@@ -173,6 +177,33 @@ test "a vote doesn't overrule a part that arrived sound" {
     flipped(moved, [20]),
     moved[..14],
   ]) == sample_as(:joined)
+}
+
+test "a copy is close if at most five bits of its coarse part differ" {
+  report = each(sample, coarse_sample)
+  expect is_close(sent, report) and is_close(sent[..11], report)
+  expect is_close(flipped_run(sent, 127, 123), report)
+  expect is_close(flipped_run(sent, 39, 0), report)
+  expect not is_close(flipped_run(sent, 127, 122), report)
+  expect not is_close(flipped_run(sent, 45, 40), report)
+  expect not is_close(flipped(each(second_boat, sinking), [120]), report)
+}
+
+test "a copy that's set aside is never close" {
+  expect not is_close(sent[..10], each(sample, coarse_sample))
+  expect not is_close(concat([sent, zeros[..1]]), each(sample, coarse_sample))
+
+  // This report's coarse part is just four bits from dead air.
+  report = Report {
+    vessel: 4_261_412_863,
+    emergency: :unspecified,
+    cell: Cell { row: 0, column: 0 },
+    offset: none,
+  }
+
+  dead_air = from_hex("ffffffff000000000000000000000000")
+  expect is_close(flipped(dead_air, [0]), report)
+  expect not is_close(dead_air, report)
 }
 
 test "each kind of loss says what was lost, and what's left" {

@@ -29,3 +29,7 @@ pub fn flipped(frame: [u8], bits: [Int]) -> List<u8> {
   for bit in bits { bytes[15 - bit / 8] ^= u8(1) << (bit % 8) }
   bytes
 }
+
+pub fn flipped_run(frame: [u8], highest: Int, lowest: Int) -> List<u8> {
+  flipped(frame, List.filled_by(highest - lowest + 1, at => lowest + at))
+}
