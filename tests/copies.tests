@@ -3,7 +3,8 @@ import beacon {
   Cell, How, Loss, Offset, Reading, Report, is_close, pack, unpack_bytes, unpack_copies,
 }
 import ./samples {
-  coarse_sample, flipped, flipped_run, from_hex, sample, second_boat, sent, sinking, zeros,
+  coarse_sample, flipped, flipped_run, from_hex, pure_static, sample, second_boat, sent, sinking,
+  zeros,
 }
 
 const moved_sample = Report { ..sample, offset: Offset { north: 2293, east: 3740 } }
@@ -177,6 +178,20 @@ test "a vote doesn't overrule a part that arrived sound" {
     flipped(moved, [20]),
     moved[..14],
   ]) == sample_as(:joined)
+}
+
+test "static doesn't give the square" {
+  expect unpack_copies([flipped(sent, [39]), flipped(sent, [30]), flipped(sent, [3]), pure_static])
+    == sample_as(:voted)
+  expect unpack_copies([sent[..11], pure_static]) fails Loss.fine_lost(coarse_sample)
+}
+
+test "a close copy gives its fine part, a far one doesn't, and one in between only votes" {
+  expect unpack_copies([sent[..11], flipped_run(sent, 127, 123)]) == sample_as(:joined)
+  expect unpack_copies([sent[..11], flipped_run(sent, 127, each(122, 108))]) == sample_as(:voted)
+  expect unpack_copies([sent[..11], flipped_run(sent, 127, 107)]) fails Loss.fine_lost(
+    coarse_sample
+  )
 }
 
 test "a copy is close if at most five bits of its coarse part differ" {
