@@ -118,6 +118,18 @@ pub proof fn a_copy_that_is_set_aside_changes_nothing(copies: [[u8]], fewer: [[u
   }
 }
 
+// A far copy still votes on the coarse part, so this supposes that it didn't sway that vote.
+pub proof fn a_far_copy_has_no_say_in_the_square(copies: [[u8]], fewer: [[u8]], at: Int) {
+  require 0 <= at < copies.size, fewer == copies[..at] + copies[at + 1..]
+
+  claim if best_reading_together(copies) is some(heard)
+      and is_far(copies[at], heard)
+      and best_reading_together(fewer) is some(other)
+      and without_offset(other) == without_offset(heard) {
+    other == heard
+  }
+}
+
 pub proof fn reading_together_keeps_what_one_copy_gives(copies: [[u8]], at: Int) {
   require 0 <= at < copies.size, not (beacon.unpack_copies(copies) fails Loss.different_calls)
 
@@ -188,6 +200,10 @@ spec fn is_light_copy(bytes: [u8], sent: Frame) -> Bool {
   } else {
     true
   }
+}
+
+spec fn is_far(bytes: [u8], report: Report) -> Bool {
+  11 <= bytes.size <= 16 and distance(beacon.padded(bytes), pack(report), 40, 128) > 20
 }
 
 // Whether a copy isn't set aside, and has all of the bits in `start..end` as they were sent.
