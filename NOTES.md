@@ -30,13 +30,14 @@ None.
 15. Each printed edge is within half a thousandth of a minute of the area's own edge.
 16. The printed area contains the whole of the report's area, so rules 6 and 10 hold of it too.
 17. README.md's `hear` always ends, and prints the vessel and emergency with each area.
+18. A far copy never supplies the fine part, nor votes on it.
 
 ## Other rules
 - A frame "with only the coarse fix" is either a good frame with no offset, or one whose end was damaged
   or lost. The second fails, and the failure carries the vessel, the emergency and the cell.
 - One sound frame gives its square. The shore doesn't wait for a second.
 - A copy that fails its coarse check takes part even if a reserved bit is set, since that bit may be
-  noise like any other. It votes, and may give its fine part.
+  noise like any other. So it may vote or give its fine part.
 - The latest sound copy gives the fine part even if it has only the coarse fix, and an earlier one has
   an offset.
 - After `different_calls`, `hear` starts with the call of the oldest copy that has a sound coarse part.

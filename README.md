@@ -106,13 +106,13 @@ each copy in a long list.
 
 A frame's coarse part is its first 11 bytes, and its fine part is the last five. A part is sound if the
 checks below find nothing wrong. A copy's distance is how many bits of its first 11 bytes differ from
-the call's coarse part. It's **close** at five or fewer, unless it's set aside.
+the call's coarse part. It's **close** at five or fewer, unless it's set aside, and **far** at more than 20.
 1. A copy is **set aside** if it fails alone as `wrong_size`, `reserved_bits` or `cell_range`. So is dead
    air, which is just ones and then zeros, or zeros and then ones. Either run may be empty.
 2. The **coarse part** is that of any copy in which it's sound. If there's none, it's put to a vote.
 3. The **fine part** is that of the latest copy that's sound alone, since a boat drifts. If there's none,
-   it's that of the latest 16-byte copy whose fine part makes a sound frame with the coarse part. If
-   there's none of those either, it's put to a vote.
+   it's that of the latest close 16-byte copy whose fine part makes a sound frame with the coarse part.
+   If there's none of those either, it's put to a vote of the copies that aren't far.
 
 In a vote, each bit takes the value that most copies give it. A short copy votes on the bits that it
 has, and a copy that's given twice votes twice. An even split is a tie, and so is a bit that no copy

@@ -31,9 +31,13 @@ const max_ties = 5
 
 // A copy's distance is how many bits of its coarse part differ from a call's.
 const max_close_distance = 5
+const far_beyond = 20
 
 // What a vote is on. A fine part can only be checked once the coarse part has been settled.
 internal type Part = coarse | fine(Report)
+
+// Which copies take part in a vote, apart from those that are set aside.
+internal type Voters = all | not_far_from(Report)
 
 // For each bit of a frame, how many more copies give it as one than as zero. A lead of 0 is a tie.
 internal type Leads = [Int; 128]
@@ -57,13 +61,13 @@ pub fn unpack_copies(copies: [[u8]]) -> Reading fails Loss {
   claim never allocates
 
   arrived = sound_coarse_part(copies)
-  coarse = arrived else vote(count_votes(copies), :coarse) else fail :coarse_lost
+  coarse = arrived else vote(count_votes(copies, :all), :coarse) else fail :coarse_lost
   if latest_whole(copies) is some(report) { return Reading { report, how: :whole } }
   if latest_joined(copies, coarse) is some(report) {
     return Reading { report, how: if arrived is none { :voted } else { :joined } }
   }
 
-  report = vote(count_votes(copies), :fine(coarse)) else fail :fine_lost(coarse)
+  report = vote_on_fine_part(copies, coarse) else fail :fine_lost(coarse)
   Reading { report, how: :voted }
 }
 
@@ -72,8 +76,7 @@ pub fn unpack_copies(copies: [[u8]]) -> Reading fails Loss {
 pub fn is_close(bytes: [u8], report: Report) -> Bool {
   claim never allocates
 
-  not is_set_aside(bytes)
-    and Part.coarse.distance(padded(bytes), pack(report)) <= max_close_distance
+  not is_set_aside(bytes) and distance_from(report, bytes) <= max_close_distance
 }
 
 // A copy that's set aside has no sound coarse part, so this and `latest_whole` needn't skip it.
@@ -118,15 +121,33 @@ internal fn latest_joined(copies: [[u8]], coarse: Report) -> Report? {
   none
 }
 
-internal fn count_votes(copies: [[u8]]) -> Leads {
-  claim every bit in 0..128 { result[bit] == lead(copies, bit) }
+internal fn vote_on_fine_part(copies: [[u8]], coarse: Report) -> Report? {
+  vote(count_votes(copies, :not_far_from(coarse)), :fine(coarse))
+}
+
+internal fn Voters.include(self, bytes: [u8]) -> Bool {
+  if is_set_aside(bytes) { return false }
+  match self {
+    :all => true
+    :not_far_from(coarse) => distance_from(coarse, bytes) <= far_beyond
+  }
+}
+
+internal fn distance_from(report: Report, bytes: [u8]) -> Int {
+  require coarse_part_size <= bytes.size <= frame_size
+
+  Part.coarse.distance(padded(bytes), pack(report))
+}
+
+internal fn count_votes(copies: [[u8]], voters: Voters) -> Leads {
+  claim every bit in 0..128 { result[bit] == lead(copies, voters, bit) }
 
   var leads = [0; 128]
   for at, bytes in copies {
-    invariant every bit in 0..128 { leads[bit] == lead(copies[..at], bit) }
+    invariant every bit in 0..128 { leads[bit] == lead(copies[..at], voters, bit) }
     invariant every bit in 0..128 { -at <= leads[bit] <= at }
 
-    if not is_set_aside(bytes) { add_votes(edit leads, bytes) }
+    if voters.include(bytes) { add_votes(edit leads, bytes) }
   }
 
   leads
@@ -235,7 +256,7 @@ internal fn coarse_alone(bytes: [u8]) -> Report? {
 }
 
 internal fn joined_with(coarse: Report, bytes: [u8]) -> Report? {
-  if bytes.size != frame_size or is_set_aside(bytes) { return none }
+  if bytes.size != frame_size or not is_close(bytes, coarse) { return none }
   with_fine_part(coarse, padded(bytes))
 }
 
@@ -312,8 +333,12 @@ internal spec fn ballot(bytes: [u8], bit: Int) -> Int {
 
 internal spec fn takes_part(bytes: [u8]) -> Bool { bytes.size <= 16 and not is_set_aside(bytes) }
 
-internal spec fn lead(copies: [[u8]], bit: Int) -> Int {
-  copies.sum(bytes => if takes_part(bytes) { ballot(bytes, bit) } else { 0 })
+internal spec fn is_voter(bytes: [u8], voters: Voters) -> Bool {
+  bytes.size <= 16 and voters.include(bytes)
+}
+
+internal spec fn lead(copies: [[u8]], voters: Voters, bit: Int) -> Int {
+  copies.sum(bytes => if is_voter(bytes, voters) { ballot(bytes, bit) } else { 0 })
 }
 
 internal spec fn has_different_calls(copies: [[u8]]) -> Bool {

@@ -53,7 +53,7 @@ pub proof fn light_copies_give_what_was_sent(report: Report, copies: [[u8]]) {
 // This holds however badly each copy is damaged.
 pub proof fn a_clear_vote_finds_the_part_that_was_sent(report: Report, copies: [[u8]]) {
   spec sent = pack(report)
-  spec leads = beacon.count_votes(copies)
+  spec leads = beacon.count_votes(copies, :all)
   spec coarse = without_offset(report)
   claim if is_clear_vote(copies, sent, 40, 128) { beacon.vote(leads, :coarse) == coarse }
   claim if is_clear_vote(copies, sent, 0, 40) { beacon.vote(leads, :fine(coarse)) == report }
@@ -105,11 +105,13 @@ pub proof fn a_copy_that_is_set_aside_changes_nothing(copies: [[u8]], fewer: [[u
     beacon.sound_coarse_part(copies) == coarse
   }
 
-  prove every bit in 0..128 { beacon.lead(copies, bit) == beacon.lead(fewer, bit) } by {
+  prove every bit in 0..128 {
+    beacon.lead(copies, :all, bit) == beacon.lead(fewer, :all, bit)
+  } by {
     lead_skips(before, aside, after, bit)
   }
 
-  prove beacon.count_votes(copies) == beacon.count_votes(fewer)
+  prove beacon.count_votes(copies, :all) == beacon.count_votes(fewer, :all)
   last_whole_skips(before, aside, after)
   prove every coarse: Report {
     beacon.last_joined(copies, coarse) == beacon.last_joined(fewer, coarse)
@@ -223,7 +225,7 @@ spec fn has_intact_part(copies: [[u8]], sent: Frame, start: Int, end: Int) -> Bo
 
 // How many more copies have a bit right than wrong. It's 0 for a tie.
 spec fn support(copies: [[u8]], sent: Frame, bit: Int) -> Int {
-  if has_one(sent, bit) { beacon.lead(copies, bit) } else { -beacon.lead(copies, bit) }
+  if has_one(sent, bit) { beacon.lead(copies, :all, bit) } else { -beacon.lead(copies, :all, bit) }
 }
 
 // How many bits of a vote are tied or wrong.
@@ -354,12 +356,12 @@ proof fn low_word_is_rejoined(start: u64, low: u64) {
 proof fn a_close_vote_is_never_wrong(report: Report, copies: [[u8]], part: Part) {
   require is_part_of(part, report)
 
-  spec found = beacon.vote(beacon.count_votes(copies), part)
+  spec found = beacon.vote(beacon.count_votes(copies, :all), part)
   claim if doubtful_bits(copies, pack(report), part.start(), part.end()) <= 5 {
     found is none or found == sent_in(part, report)
   }
 
-  leads = beacon.count_votes(copies)
+  leads = beacon.count_votes(copies, :all)
   if doubtful_bits(copies, pack(report), part.start(), part.end()) <= 5 {
     prove every frame: Frame {
       if beacon.follows(frame, leads, part) {
@@ -376,7 +378,7 @@ proof fn a_clear_vote_is_right(report: Report, copies: [[u8]], part: Part) {
   require is_part_of(part, report)
 
   claim if is_clear_vote(copies, pack(report), part.start(), part.end()) {
-    beacon.vote(beacon.count_votes(copies), part) == sent_in(part, report)
+    beacon.vote(beacon.count_votes(copies, :all), part) == sent_in(part, report)
   }
 
   if is_clear_vote(copies, pack(report), part.start(), part.end()) {
@@ -408,7 +410,7 @@ proof fn ties_are_doubtful(copies: [[u8]], sent: Frame, start: Int, end: Int) {
   require 0 <= start <= end <= 128
   decreases end - start
 
-  claim beacon.count_ties(beacon.count_votes(copies), start, end)
+  claim beacon.count_ties(beacon.count_votes(copies, :all), start, end)
     <= doubtful_bits(copies, sent, start, end)
 
   if start < end { ties_are_doubtful(copies, sent, start, end - 1) }
@@ -516,11 +518,11 @@ proof fn a_single_copy_votes_for_itself(copies: [[u8]], part: Part) {
   require copies.size == 1
 
   spec bytes = copies[0]
-  spec found = beacon.vote(beacon.count_votes(copies), part)
+  spec found = beacon.vote(beacon.count_votes(copies, :all), part)
   spec has_part = beacon.takes_part(bytes) and 128 - 8 * bytes.size <= part.start()
   claim found is none or has_part and found == part.read(beacon.padded(bytes))
 
-  leads = beacon.count_votes(copies)
+  leads = beacon.count_votes(copies, :all)
   prove every bit in 0..128 {
     leads[bit] == if beacon.takes_part(bytes) { beacon.ballot(bytes, bit) } else { 0 }
   }
@@ -616,16 +618,16 @@ proof fn cut_runs_fail_the_coarse_check(zeros: Int, missing: Int) {
 proof fn lead_skips(before: [[u8]], aside: [u8], after: [[u8]], bit: Int) {
   require not beacon.takes_part(aside)
 
-  claim beacon.lead(before + [aside] + after, bit) == beacon.lead(before + after, bit)
+  claim beacon.lead(before + [aside] + after, :all, bit) == beacon.lead(before + after, :all, bit)
 
   leads_add_up(before + [aside], after, bit)
   leads_add_up(before, [aside], bit)
   leads_add_up(before, after, bit)
-  prove beacon.lead([aside], bit) == 0
+  prove beacon.lead([aside], :all, bit) == 0
 }
 
 proof fn leads_add_up(a: [[u8]], b: [[u8]], bit: Int) {
-  claim beacon.lead(a + b, bit) == beacon.lead(a, bit) + beacon.lead(b, bit)
+  claim beacon.lead(a + b, :all, bit) == beacon.lead(a, :all, bit) + beacon.lead(b, :all, bit)
 }
 
 proof fn set_aside_gives_nothing(bytes: [u8]) {

@@ -73,6 +73,14 @@ fn noisy_copies(edit rng: random.Rng) -> List<List<u8>> {
       bits[at] = not bits[at]
     }
 
+    // A burst leaves a copy near the edge of being close, or of being far.
+    if rng.below(4) == 0 {
+      first = rng.below(60)
+      for at in first..first + rng.below(4) + (if rng.below(2) == 0 { 3 } else { 18 }) {
+        bits[at] = not bits[at]
+      }
+    }
+
     bytes = bytes_of(bits)
     size = if rng.below(3) == 0 { 10 + rng.below(8) } else { 16 }
     copies.push(copy concat([bytes, bytes])[..size])
@@ -101,12 +109,14 @@ fn plain_outcome(copies: [List<u8>]) -> Outcome {
     return :found(Reading { report, how: :whole })
   }
 
-  if kept.filter_map(bits => whole_of(start + bits[88..])).last() is some(report) {
+  close = kept.filter(bits => differences(bits[..88], start) <= 5)
+  if close.filter_map(bits => whole_of(start + bits[88..])).last() is some(report) {
     how: How = if sound_starts.is_empty() { :voted } else { :joined }
     return :found(Reading { report, how })
   }
 
-  if vote(kept, 88, 128).filter_map(end => whole_of(start + end)) is [report] {
+  voters = kept.filter(bits => differences(bits[..88], start) <= 20)
+  if vote(voters, 88, 128).filter_map(end => whole_of(start + end)) is [report] {
     return :found(Reading { report, how: :voted })
   }
 
@@ -135,6 +145,10 @@ fn vote(copies: [Bits], start: Int, end: Int) -> List<Bits> {
   }
 
   ways
+}
+
+fn differences(a: [Bool], b: [Bool]) -> Int {
+  List.filled_by(a.size, at => a[at] != b[at]).count(differs => differs)
 }
 
 fn coarse_of(start: [Bool]) -> Report? {
