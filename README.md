@@ -60,7 +60,7 @@ import boats/beacon { Report }
 fn hear(copies: [[u8]]) {
   var unread = copy copies
   while not unread.is_empty() {
-    call = hear_one_call(unread) else return
+    call = print_call(one_call(unread)) else return
     others = unread.filter(bytes => not beacon.is_close(bytes, call))
 
     // A vote can find a call that no copy is close to. Reading on would only find it again.
@@ -69,16 +69,20 @@ fn hear(copies: [[u8]]) {
   }
 }
 
-// Prints one of the calls in the copies, and returns its report.
-fn hear_one_call(copies: [[u8]]) -> Report? {
+// If the copies are of different calls, keeps just those that are close to the first.
+fn one_call(copies: [[u8]]) -> List<[u8]> {
+  _ = beacon.unpack_copies(copies) catch loss {
+    if loss is :different_calls and copies.filter_map(read_alone).first() is some(call) {
+      return copies.filter(bytes => beacon.is_close(bytes, call))
+    }
+  }
+
+  copy copies
+}
+
+fn print_call(copies: [[u8]]) -> Report? {
   reading = beacon.unpack_copies(copies) catch loss {
     Console.print("{loss}")
-    if loss is :different_calls {
-      // The copies that are close to one call are never different calls themselves.
-      call = try copies.filter_map(read_alone).first()
-      return hear_one_call(copies.filter(bytes => beacon.is_close(bytes, call)))
-    }
-
     report = try loss.coarse_report()
     Console.print(alert(report))
     return report

@@ -34,8 +34,8 @@ test "a second boat is heard behind a sound copy" {
 
 test "each of two different calls is read from its own copies" {
   copies = noisy(sent) + [copy sent[..11]] + noisy(second_boat) + [copy second_boat[..11]]
-  expect printed(copies)
-    == ["the copies are of different calls", "{fire} (joined)", "{second_call} (joined)"]
+  expect beacon.unpack_copies(copies.map(bytes => bytes[..])) fails :different_calls
+  expect printed(copies) == ["{fire} (joined)", "{second_call} (joined)"]
 }
 
 test "a change of emergency is heard" {
