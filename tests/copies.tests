@@ -8,7 +8,9 @@ import ./samples {
 }
 
 const moved_sample = Report { ..sample, offset: Offset { north: 2293, east: 3740 } }
+const northward_sample = Report { ..sample, offset: Offset { north: 3292, east: 3740 } }
 
+const northward = from_hex("0e01f70a55ddb4c0d27d58cdde9d289d")
 const moved = from_hex("0e01f70a55ddb4c0d27d588f6e9dd8af")
 const other_vessel = from_hex("0e02be3055ddb4c0176229")
 
@@ -40,6 +42,19 @@ test "the latest sound fine part is used, but a whole copy comes before a joined
   expect unpack_copies([sent, flipped(moved, [100])]) == sample_as(:whole)
   expect unpack_copies([sent[..11], flipped(sent, [90]), flipped(moved, [100])])
     == Reading { report: moved_sample, how: :joined }
+}
+
+test "a newer close copy's fine part is used, even if an older copy is sound" {
+  newer = Reading { report: northward_sample, how: :joined }
+  (a, b, c) = (flipped(northward, [120]), flipped(northward, [100]), flipped(northward, [80]))
+  expect unpack_copies([sent, a, b, c]) == newer
+  expect unpack_copies([sent, flipped_run(northward, 127, 123)]) == newer
+  expect unpack_copies([sent, flipped_run(northward, 127, 122)]) == sample_as(:whole)
+}
+
+test "a reading is whole if any copy gives the same report alone" {
+  expect unpack_copies([sent, flipped(sent, [100])]) == sample_as(:whole)
+  expect unpack_copies([sent, northward, flipped(sent, [100])]) == sample_as(:whole)
 }
 
 test "the latest sound copy is used even if it has only the coarse fix" {
