@@ -183,6 +183,17 @@ pub proof fn the_latest_sound_copy_is_read(copies: [[u8]], at: Int) {
   last_whole_is_the_latest(copies, at)
 }
 
+// The square that's read is never older than one that a close copy has intact.
+pub proof fn an_old_square_never_beats_a_newer_one(copies: [[u8]], at: Int, newer: Report) {
+  require 0 <= at < copies.size, carries(copies[at], newer)
+
+  claim if best_reading_together(copies) is some(heard)
+      and without_offset(heard) == without_offset(newer) {
+    beacon.unpack_copies(copies) succeeds
+      and any later in at..copies.size { carries(copies[later], heard) }
+  }
+}
+
 // The coarse reports are read with today's call, `unpack_bytes`.
 pub proof fn only_differing_coarse_parts_are_different_calls(copies: [[u8]]) {
   claim (beacon.unpack_copies(copies) fails Loss.different_calls) == any a in copies {
@@ -215,6 +226,12 @@ spec fn is_intact(bytes: [u8], sent: Frame, start: Int, end: Int) -> Bool {
   beacon.takes_part(bytes)
     and 128 - 8 * bytes.size <= start
     and beacon.agree(beacon.padded(bytes), sent, start, end)
+}
+
+// Whether a copy is close to a report, and has its fine part intact.
+spec fn carries(bytes: [u8], report: Report) -> Bool {
+  is_intact(bytes, pack(report), 0, 40)
+    and distance(beacon.padded(bytes), pack(report), 40, 128) <= 5
 }
 
 spec fn has_intact_part(copies: [[u8]], sent: Frame, start: Int, end: Int) -> Bool {
