@@ -31,6 +31,7 @@ None.
 16. The printed area contains the whole of the report's area, so rules 6 and 10 hold of it too.
 17. README.md's `hear` always ends, and prints the vessel and emergency with each area.
 18. A far copy never supplies the fine part, nor votes on it.
+19. The square that's read is never older than one that a close copy has intact.
 
 ## Other rules
 - A frame "with only the coarse fix" is either a good frame with no offset, or one whose end was damaged
@@ -38,8 +39,8 @@ None.
 - One sound frame gives its square. The shore doesn't wait for a second.
 - A copy that fails its coarse check takes part even if a reserved bit is set, since that bit may be
   noise like any other. So it may vote or give its fine part.
-- The latest sound copy gives the fine part even if it has only the coarse fix, and an earlier one has
-  an offset.
+- The latest close copy whose fine part is sound gives it even if it has only the coarse fix, and an
+  earlier one has an offset.
 - After `different_calls`, `hear` starts with the call of the oldest copy that has a sound coarse part.
 - The layout in README.md is the network's, and can't change once beacons are at sea.
 - The firmware imports the package as it is, so there are no exports.

@@ -114,17 +114,17 @@ the call's coarse part. It's **close** at five or fewer, unless it's set aside, 
 1. A copy is **set aside** if it fails alone as `wrong_size`, `reserved_bits` or `cell_range`. So is dead
    air, which is just ones and then zeros, or zeros and then ones. Either run may be empty.
 2. The **coarse part** is that of any copy in which it's sound. If there's none, it's put to a vote.
-3. The **fine part** is that of the latest copy that's sound alone, since a boat drifts. If there's none,
-   it's that of the latest close 16-byte copy whose fine part makes a sound frame with the coarse part.
-   If there's none of those either, it's put to a vote of the copies that aren't far.
+3. The **fine part** is that of the latest close 16-byte copy whose fine part makes a sound frame with the
+   coarse part, since a boat drifts. That's so even if an earlier copy is sound alone. If there's none,
+   it's put to a vote of the copies that aren't far.
 
 In a vote, each bit takes the value that most copies give it. A short copy votes on the bits that it
 has, and a copy that's given twice votes twice. An even split is a tie, and so is a bit that no copy
 reaches. With up to five ties in the part, the vote finds the one way of filling them that makes it
 sound, if there is one. With more, it finds nothing.
 
-A `Reading` has the `report`, and `how` it was got: `whole` if a copy was sound alone, `voted` if either
-part came from a vote, and otherwise `joined`. A `Loss` is one of these:
+A `Reading` has the `report`, and `how` it was got: `whole` if some copy gives that same report alone,
+`voted` if either part came from a vote, and otherwise `joined`. A `Loss` is one of these:
 
 | Case | Meaning | Has a coarse report |
 |-|-|-|

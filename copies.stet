@@ -6,7 +6,7 @@ part of beacon
 pub data Reading { report: Report, how: How }
 
 pub type How =
-  | whole   // A copy was sound alone.
+  | whole   // A copy gives this report alone.
   | joined  // Each part arrived sound, but in different copies.
   | voted   // At least one part came from a vote.
 
@@ -62,8 +62,8 @@ pub fn unpack_copies(copies: [[u8]]) -> Reading fails Loss {
 
   arrived = sound_coarse_part(copies)
   coarse = arrived else vote(count_votes(copies, :all), :coarse) else fail :coarse_lost
-  if latest_whole(copies) is some(report) { return Reading { report, how: :whole } }
   if latest_joined(copies, coarse) is some(report) {
+    if arrived_whole(copies, report) { return Reading { report, how: :whole } }
     return Reading { report, how: if arrived is none { :voted } else { :joined } }
   }
 
@@ -79,7 +79,7 @@ pub fn is_close(bytes: [u8], report: Report) -> Bool {
   not is_set_aside(bytes) and distance_from(report, bytes) <= max_close_distance
 }
 
-// A copy that's set aside has no sound coarse part, so this and `latest_whole` needn't skip it.
+// A copy that's set aside has no sound coarse part, so this and `arrived_whole` needn't skip it.
 internal fn sound_coarse_part(copies: [[u8]]) -> Report? fails Loss {
   claim fails == has_different_calls(copies)
   claim if fails { fails :different_calls }
@@ -97,16 +97,10 @@ internal fn sound_coarse_part(copies: [[u8]]) -> Report? fails Loss {
   settled
 }
 
-internal fn latest_whole(copies: [[u8]]) -> Report? {
-  claim result == last_whole(copies)
+internal fn arrived_whole(copies: [[u8]], report: Report) -> Bool {
+  claim result == any bytes in copies { gives_whole(bytes) == report }
 
-  for at, bytes in reverse copies {
-    invariant last_whole(copies) == last_whole(copies[..at])
-
-    if whole_alone(bytes) is some(report) { return report }
-  }
-
-  none
+  copies.any(bytes => whole_alone(bytes) == report)
 }
 
 internal fn latest_joined(copies: [[u8]], coarse: Report) -> Report? {
@@ -365,14 +359,6 @@ internal spec fn gives_whole(bytes: [u8]) -> Report? {
 
 internal spec fn gives_joined(coarse: Report, bytes: [u8]) -> Report? {
   if bytes.size <= 16 { joined_with(coarse, bytes) } else { none }
-}
-
-internal spec fn last_whole(copies: [[u8]]) -> Report? {
-  claim (result is none) == every bytes in copies { gives_whole(bytes) is none }
-  claim result is none or any bytes in copies { gives_whole(bytes) == result }
-
-  last = copies.last() else return none
-  gives_whole(last) else last_whole(copies[..copies.size - 1])
 }
 
 internal spec fn last_joined(copies: [[u8]], coarse: Report) -> Report? {

@@ -112,7 +112,6 @@ pub proof fn a_copy_that_is_set_aside_changes_nothing(copies: [[u8]], fewer: [[u
   }
 
   prove beacon.count_votes(copies, :all) == beacon.count_votes(fewer, :all)
-  last_whole_skips(before, aside, after)
   prove every coarse: Report {
     beacon.last_joined(copies, coarse) == beacon.last_joined(fewer, coarse)
   } by {
@@ -139,7 +138,7 @@ pub proof fn reading_together_keeps_what_one_copy_gives(copies: [[u8]], at: Int)
     best_reading_together(copies) is some(heard) and without_offset(heard) == without_offset(alone)
   }
 
-  claim if beacon.unpack_bytes(copies[at]) succeeds { beacon.unpack_copies(copies).how == :whole }
+  claim if beacon.unpack_bytes(copies[at]) succeeds { beacon.unpack_copies(copies) succeeds }
 
   prove beacon.gives_coarse(copies[at])
     == best_reading_of(copies[at]).map(alone => without_offset(alone))
@@ -158,7 +157,6 @@ pub proof fn a_single_copy_gives_what_it_gives_alone(copies: [[u8]]) {
 
   bytes = copies[0]
   prove beacon.sound_coarse_part(copies) == beacon.gives_coarse(bytes)
-  prove beacon.last_whole(copies) == beacon.gives_whole(bytes)
 
   if beacon.takes_part(bytes) {
     a_copy_is_read_by_its_parts(bytes)
@@ -172,15 +170,12 @@ pub proof fn a_single_copy_gives_what_it_gives_alone(copies: [[u8]]) {
   }
 }
 
-pub proof fn the_latest_sound_copy_is_read(copies: [[u8]], at: Int) {
-  require 0 <= at < copies.size, not (beacon.unpack_copies(copies) fails Loss.different_calls)
-  require every later in at + 1..copies.size { beacon.unpack_bytes(copies[later]) fails }
-
-  claim if beacon.unpack_bytes(copies[at]) returns report {
-    beacon.unpack_copies(copies).report == report
+pub proof fn a_reading_is_whole_if_a_copy_gives_it_alone(copies: [[u8]]) {
+  claim if beacon.unpack_copies(copies) returns reading {
+    (reading.how == :whole) == any bytes in copies {
+      beacon.unpack_bytes(bytes) returns alone and alone == reading.report
+    }
   }
-
-  last_whole_is_the_latest(copies, at)
 }
 
 // The square that's read is never older than one that a close copy has intact.
@@ -291,7 +286,6 @@ proof fn sound_parts_are_what_was_sent(report: Report, copies: [[u8]]) {
   spec has_fine = has_intact_part(copies, sent, 0, 40)
   claim beacon.sound_coarse_part(copies) == if has_coarse { coarse } else { none }
   claim beacon.last_joined(copies, coarse) == if has_fine { report } else { none }
-  claim beacon.last_whole(copies) is none or has_fine and beacon.last_whole(copies) == report
 
   prove every bytes in copies { gives_what_was_sent(bytes, report) } by {
     a_light_copy_gives_what_was_sent(bytes, report)
@@ -305,7 +299,6 @@ spec fn gives_what_was_sent(bytes: [u8], report: Report) -> Bool {
   has_fine = is_intact(bytes, pack(report), 0, 40)
   beacon.gives_coarse(bytes) == (if has_coarse { coarse } else { none })
     and beacon.gives_joined(coarse, bytes) == (if has_fine { report } else { none })
-    and (beacon.gives_whole(bytes) is none or has_fine and beacon.gives_whole(bytes) == report)
 }
 
 proof fn a_light_copy_gives_what_was_sent(bytes: [u8], report: Report) {
@@ -565,16 +558,6 @@ proof fn a_run_of_ties_is_counted(leads: beacon.Leads, start: Int, end: Int, tie
   if ties > 0 { a_run_of_ties_is_counted(leads, start + 1, end, ties - 1) }
 }
 
-proof fn last_whole_is_the_latest(copies: [[u8]], at: Int) {
-  require 0 <= at < copies.size
-  require every later in at + 1..copies.size { beacon.gives_whole(copies[later]) is none }
-
-  claim beacon.gives_whole(copies[at]) is none
-    or beacon.last_whole(copies) == beacon.gives_whole(copies[at])
-
-  if at < copies.size - 1 { last_whole_is_the_latest(copies[..copies.size - 1], at) }
-}
-
 proof fn dead_air_is_two_runs(frame: Frame, size: Int) {
   require 11 <= size <= 16
 
@@ -652,14 +635,6 @@ proof fn set_aside_gives_nothing(bytes: [u8]) {
 
   claim beacon.gives_coarse(bytes) is none and beacon.gives_whole(bytes) is none
   claim every coarse: Report { beacon.gives_joined(coarse, bytes) is none }
-}
-
-proof fn last_whole_skips(before: [[u8]], aside: [u8], after: [[u8]]) {
-  require beacon.gives_whole(aside) is none
-
-  claim beacon.last_whole(before + [aside] + after) == beacon.last_whole(before + after)
-
-  if after.size > 0 { last_whole_skips(before, aside, after[..after.size - 1]) }
 }
 
 proof fn last_joined_skips(before: [[u8]], aside: [u8], after: [[u8]], coarse: Report) {

@@ -36,10 +36,11 @@ test "one copy's coarse part is joined to another's fine part" {
   expect unpack_copies([faded, faded, noisy]) == sample_as(:joined)
 }
 
-test "the latest sound fine part is used, but a whole copy comes before a joined one" {
+test "the latest sound fine part is used" {
   expect unpack_copies([sent, moved]) == Reading { report: moved_sample, how: :whole }
   expect unpack_copies([moved, sent]) == sample_as(:whole)
-  expect unpack_copies([sent, flipped(moved, [100])]) == sample_as(:whole)
+  expect unpack_copies([sent, flipped(moved, [100])])
+    == Reading { report: moved_sample, how: :joined }
   expect unpack_copies([sent[..11], flipped(sent, [90]), flipped(moved, [100])])
     == Reading { report: moved_sample, how: :joined }
 }

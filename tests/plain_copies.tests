@@ -105,13 +105,10 @@ fn plain_outcome(copies: [List<u8>]) -> Outcome {
   starts = if sound_starts.is_empty() { vote(kept, 0, 88) } else { sound_starts }
   start = starts.first_where(bits => coarse_of(bits) is not none) else return :lost(:coarse_lost)
 
-  if kept.filter_map(bits => whole_of(bits)).last() is some(report) {
-    return :found(Reading { report, how: :whole })
-  }
-
   close = kept.filter(bits => differences(bits[..88], start) <= 5)
   if close.filter_map(bits => whole_of(start + bits[88..])).last() is some(report) {
-    how: How = if sound_starts.is_empty() { :voted } else { :joined }
+    is_whole = kept.any(bits => whole_of(bits) == report)
+    how: How = if is_whole { :whole } else if sound_starts.is_empty() { :voted } else { :joined }
     return :found(Reading { report, how })
   }
 
