@@ -210,6 +210,33 @@ test "a close copy gives its fine part, a far one doesn't, and one in between on
   )
 }
 
+test "a drifting boat's copies don't vote for a square that it never sent" {
+  expect unpack_copies([
+    from_hex("0e01f70a55ddb4c0d27d580f5e9da2b5"),
+    from_hex("0e01f70a55ddb4c0d27d580f9ea6693e"),
+    from_hex("0e01f70a55ddb4c0d27d58d03e9f720f"),
+  ]) fails Loss.fine_lost(coarse_sample)
+}
+
+test "a voted fine part has to be within four bits of a copy's" {
+  (b, c) = (flipped_run(sent, 29, 25), flipped_run(sent, 19, 15))
+  expect unpack_copies([flipped_run(sent, 39, 36), b, c]) == sample_as(:voted)
+  expect unpack_copies([flipped_run(sent, 39, 35), b, c]) fails Loss.fine_lost(coarse_sample)
+}
+
+// These three fine parts vote for 2292, 3741, with a check that happens to be right for the fire.
+test "a drifting boat gets no square that it never sent when its emergency changes" {
+  sinking_copies = [(2299, 3741, 120), (2292, 3733, 100), (2290, 3738, 80)].map(
+    ((north, east, bit)) => {
+      report = Report { ..sample, emergency: :sinking, offset: Offset { north, east } }
+      flipped(pack(report).be_bytes(), [bit])
+    }
+  )
+
+  [a, b, c] = sinking_copies else panic("there aren't three copies")
+  expect unpack_copies([sent[..11], a, b, c]) fails Loss.fine_lost(coarse_sample)
+}
+
 test "a copy is close if at most five bits of its coarse part differ" {
   report = each(sample, coarse_sample)
   expect is_close(sent, report) and is_close(sent[..11], report)
