@@ -50,6 +50,30 @@ pub proof fn light_copies_give_what_was_sent(report: Report, copies: [[u8]]) {
   a_close_vote_is_never_wrong(report, copies, :fine(without_offset(report)))
 }
 
+// `sent` is the reports that one boat sent from one cell. If its emergency changed, this supposes
+// that the vessel and the cell are read right.
+pub proof fn a_drifting_boat_only_gets_a_square_that_it_sent(
+  boat: Report,
+  sent: [Report],
+  copies: [[u8]],
+) {
+  require every report in sent { is_same_boat_and_cell(report, boat) }
+  require every bytes in copies {
+    any report in sent { has_flips_up_to(1, bytes, pack(report)) }
+  }
+
+  claim if beacon.unpack_copies(copies) returns reading
+      and is_same_boat_and_cell(reading.report, boat) {
+    sent.has(reading.report)
+  }
+
+  claim if every report in sent { report.emergency == boat.emergency } {
+    if best_reading_together(copies) is some(heard) {
+      without_offset(heard) == without_offset(boat)
+    }
+  }
+}
+
 // This holds however badly each copy is damaged.
 pub proof fn a_clear_vote_finds_the_part_that_was_sent(report: Report, copies: [[u8]]) {
   spec sent = pack(report)
@@ -200,14 +224,19 @@ pub proof fn only_differing_coarse_parts_are_different_calls(copies: [[u8]]) {
   }
 }
 
-// At most five of the bits that arrived are flipped. It doesn't matter what a copy of the wrong
-// size holds.
-spec fn is_light_copy(bytes: [u8], sent: Frame) -> Bool {
+spec fn is_light_copy(bytes: [u8], sent: Frame) -> Bool { has_flips_up_to(5, bytes, sent) }
+
+// This counts the bits that arrived. It doesn't matter what a copy of the wrong size holds.
+spec fn has_flips_up_to(limit: Int, bytes: [u8], sent: Frame) -> Bool {
   if 11 <= bytes.size <= 16 {
-    distance(beacon.padded(bytes), sent, 128 - 8 * bytes.size, 128) <= 5
+    distance(beacon.padded(bytes), sent, 128 - 8 * bytes.size, 128) <= limit
   } else {
     true
   }
+}
+
+spec fn is_same_boat_and_cell(a: Report, b: Report) -> Bool {
+  a.vessel == b.vessel and a.cell == b.cell
 }
 
 spec fn is_far(bytes: [u8], report: Report) -> Bool {
