@@ -19,6 +19,7 @@ None.
 10. Given copies of one frame, each with at most five flipped bits and perhaps cut short, any area
     that's read contains the vessel, so long as each vote that's taken has at most five bits that are
     tied or wrong. If it has no wrong bit and at most five ties, a vote finds the part that was sent.
+    For the fine part, a 16-byte copy in that vote also has to be within four bits of it.
 11. Unless it fails as `different_calls`, reading together keeps any coarse report that one copy gives
     alone, and succeeds if one copy would. A single copy gives just the report or coarse report that it
     gives alone.
@@ -32,6 +33,8 @@ None.
 17. README.md's `hear` always ends, and prints the vessel and emergency with each area.
 18. A far copy never supplies the fine part, nor votes on it.
 19. The square that's read is never older than one that a close copy has intact.
+20. Copies from one boat that drifts within its cell, each with at most one flipped bit, never give a
+    square that none of them sent.
 
 ## Other rules
 - A frame "with only the coarse fix" is either a good frame with no offset, or one whose end was damaged

@@ -116,7 +116,8 @@ the call's coarse part. It's **close** at five or fewer, unless it's set aside, 
 2. The **coarse part** is that of any copy in which it's sound. If there's none, it's put to a vote.
 3. The **fine part** is that of the latest close 16-byte copy whose fine part makes a sound frame with the
    coarse part, since a boat drifts. That's so even if an earlier copy is sound alone. If there's none,
-   it's put to a vote of the copies that aren't far.
+   it's put to a vote of the copies that aren't far. The vote only counts if it's within four bits of the
+   fine part of a 16-byte copy that took part.
 
 In a vote, each bit takes the value that most copies give it. A short copy votes on the bits that it
 has, and a copy that's given twice votes twice. An even split is a tie, and so is a bit that no copy
@@ -130,7 +131,7 @@ A `Reading` has the `report`, and `how` it was got: `whole` if some copy gives t
 |-|-|-|
 | `different_calls` | Two sound coarse parts differ | No |
 | `coarse_lost` | The vote on the coarse part found nothing, or there were no copies | No |
-| `fine_lost` | The vote on the fine part found nothing | Yes |
+| `fine_lost` | The vote on the fine part found nothing, or didn't count | Yes |
 
 ## The frame
 Bit 127 is sent first. A cell is 0.1° on a side (11 km from south to north), and an offset picks a

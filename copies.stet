@@ -33,6 +33,10 @@ const max_ties = 5
 const max_close_distance = 5
 const far_beyond = 20
 
+// A copy with one flipped bit is then within five bits of what it sent, which is too few to make
+// another sound part.
+const max_corrections = 4
+
 // What a vote is on. A fine part can only be checked once the coarse part has been settled.
 internal type Part = coarse | fine(Report)
 
@@ -116,7 +120,15 @@ internal fn latest_joined(copies: [[u8]], coarse: Report) -> Report? {
 }
 
 internal fn vote_on_fine_part(copies: [[u8]], coarse: Report) -> Report? {
-  vote(count_votes(copies, :not_far_from(coarse)), :fine(coarse))
+  report = try vote(count_votes(copies, :not_far_from(coarse)), :fine(coarse))
+  if copies.any(bytes => vouches_for(bytes, coarse, report)) { report } else { none }
+}
+
+// A drifting boat's copies differ, so their vote can be a sound fine part that none of them sent.
+internal fn vouches_for(bytes: [u8], coarse: Report, voted: Report) -> Bool {
+  bytes.size == frame_size
+    and Voters.not_far_from(coarse).include(bytes)
+    and Part.fine(coarse).distance(padded(bytes), pack(voted)) <= max_corrections
 }
 
 internal fn Voters.include(self, bytes: [u8]) -> Bool {

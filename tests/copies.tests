@@ -224,6 +224,13 @@ test "a voted fine part has to be within four bits of a copy's" {
   expect unpack_copies([flipped_run(sent, 39, 35), b, c]) fails Loss.fine_lost(coarse_sample)
 }
 
+test "a short, far or set-aside copy doesn't vouch for a voted fine part" {
+  (a, b, c) = (flipped_run(sent, 39, 35), flipped_run(sent, 29, 25), flipped_run(sent, 19, 15))
+  other = each(copy sent[..15], flipped_run(sent, 127, 107), concat([reserved[..11], sent[11..]]))
+  expect unpack_copies([a, b, c, other]) fails Loss.fine_lost(coarse_sample)
+  expect unpack_copies([a, b, c, flipped_run(sent, 127, 108)]) == sample_as(:voted)
+}
+
 // These three fine parts vote for 2292, 3741, with a check that happens to be right for the fire.
 test "a drifting boat gets no square that it never sent when its emergency changes" {
   sinking_copies = [(2299, 3741, 120), (2292, 3733, 100), (2290, 3738, 80)].map(

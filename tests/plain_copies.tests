@@ -113,7 +113,9 @@ fn plain_outcome(copies: [List<u8>]) -> Outcome {
   }
 
   voters = kept.filter(bits => differences(bits[..88], start) <= 20)
-  if vote(voters, 88, 128).filter_map(end => whole_of(start + end)) is [report] {
+  ends = vote(voters, 88, 128)
+    .filter(end => voters.any(bits => bits.size == 128 and differences(bits[88..], end) <= 4))
+  if ends.filter_map(end => whole_of(start + end)) is [report] {
     return :found(Reading { report, how: :voted })
   }
 
