@@ -1,7 +1,11 @@
 # Notes
 
 ## Open questions
-None.
+- **Does rule 20 cover a boat whose emergency changes as it drifts?** It's taken to, since that's still one
+  boat. The four-bit limit isn't enough then. Take the first 11 bytes of vessel 235009802's fire, and three
+  `sinking` copies from offsets (2299, 3741), (2292, 3733) and (2290, 3738), each with one flip in its coarse
+  part. They vote for (2292, 3741), which is within four bits of one of them. So a copy that's within one bit
+  of the same call with another emergency can't be the one that a vote is near, and this list is `fine_lost`.
 
 ## Rules that must always hold
 1. The shore reads exactly the report that the beacon packed.

@@ -117,7 +117,8 @@ the call's coarse part. It's **close** at five or fewer, unless it's set aside, 
 3. The **fine part** is that of the latest close 16-byte copy whose fine part makes a sound frame with the
    coarse part, since a boat drifts. That's so even if an earlier copy is sound alone. If there's none,
    it's put to a vote of the copies that aren't far. The vote only counts if it's within four bits of the
-   fine part of a 16-byte copy that took part.
+   fine part of a 16-byte copy that took part. A copy whose coarse part is within one bit of the same call
+   with another emergency doesn't serve for that.
 
 In a vote, each bit takes the value that most copies give it. A short copy votes on the bits that it
 has, and a copy that's given twice votes twice. An even split is a tie, and so is a bit that no copy

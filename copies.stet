@@ -129,6 +129,18 @@ internal fn vouches_for(bytes: [u8], coarse: Report, voted: Report) -> Bool {
   bytes.size == frame_size
     and Voters.not_far_from(coarse).include(bytes)
     and Part.fine(coarse).distance(padded(bytes), pack(voted)) <= max_corrections
+    and not has_another_emergency(bytes, coarse)
+}
+
+// Such a copy isn't far, but its fine part was checked against another coarse part, so being near
+// it says nothing.
+internal fn has_another_emergency(bytes: [u8], coarse: Report) -> Bool {
+  require coarse_part_size <= bytes.size <= frame_size
+
+  Emergency.all.any(
+    emergency => emergency != coarse.emergency
+      and distance_from(Report { ..coarse, emergency }, bytes) <= 1
+  )
 }
 
 internal fn Voters.include(self, bytes: [u8]) -> Bool {

@@ -244,6 +244,14 @@ test "a drifting boat gets no square that it never sent when its emergency chang
   expect unpack_copies([sent[..11], a, b, c]) fails Loss.fine_lost(coarse_sample)
 }
 
+test "a copy that's more than one bit from another emergency still vouches" {
+  with_the_fire_offset = concat([sinking[..11], sent[11..]])
+  expect unpack_copies([sent[..11], flipped(with_the_fire_offset, [120])]) fails Loss.fine_lost(
+    coarse_sample
+  )
+  expect unpack_copies([sent[..11], flipped(with_the_fire_offset, [120, 100])]) == sample_as(:voted)
+}
+
 test "a copy is close if at most five bits of its coarse part differ" {
   report = each(sample, coarse_sample)
   expect is_close(sent, report) and is_close(sent[..11], report)

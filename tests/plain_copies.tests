@@ -1,6 +1,6 @@
 // Compares `unpack_copies` with a plain version that follows README.md's steps on lists of bits. It
 // checks frames with the plain receiver, so it shares no code with the package.
-import beacon { How, Loss, Reading, Report }
+import beacon { Emergency, How, Loss, Reading, Report }
 import random
 import ./receiver { Fields, plain_reading, sent }
 
@@ -65,6 +65,7 @@ fn noisy_copies(edit rng: random.Rng) -> List<List<u8>> {
       4 => bits_of(sent(Fields { north: 4095, east: 4095 }))
       5 => bits_of(sent(Fields { east: 0 }))
       6 | 7 => two_runs(rng.below(129), rng.below(2) == 0)
+      8 => bits_of(sent(Fields { emergency: :sinking }))
       else => bits_of(sent(Fields {}))
     }
 
@@ -113,8 +114,9 @@ fn plain_outcome(copies: [List<u8>]) -> Outcome {
   }
 
   voters = kept.filter(bits => differences(bits[..88], start) <= 20)
-  ends = vote(voters, 88, 128)
-    .filter(end => voters.any(bits => bits.size == 128 and differences(bits[88..], end) <= 4))
+  witnesses = voters.filter(bits => bits.size == 128 and not has_another_emergency(bits, start))
+  ends =
+    vote(voters, 88, 128).filter(end => witnesses.any(bits => differences(bits[88..], end) <= 4))
   if ends.filter_map(end => whole_of(start + end)) is [report] {
     return :found(Reading { report, how: :voted })
   }
@@ -144,6 +146,15 @@ fn vote(copies: [Bits], start: Int, end: Int) -> List<Bits> {
   }
 
   ways
+}
+
+fn has_another_emergency(bits: [Bool], start: [Bool]) -> Bool {
+  call = coarse_of(start) else panic("the settled coarse part isn't sound")
+  Emergency.all.filter(emergency => emergency != call.emergency).any(emergency => {
+    other =
+      sent(Fields { vessel: call.vessel, emergency, row: call.cell.row, column: call.cell.column })
+    differences(bits[..88], bits_of(other)[..88]) <= 1
+  })
 }
 
 fn differences(a: [Bool], b: [Bool]) -> Int {
