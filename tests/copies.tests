@@ -252,6 +252,14 @@ test "a copy that's more than one bit from another emergency still vouches" {
   expect unpack_copies([sent[..11], flipped(with_the_fire_offset, [120, 100])]) == sample_as(:voted)
 }
 
+test "clicks in silence don't lose a call, unless they outnumber it" {
+  (a, b, c) = (flipped(sent, [120, 30]), flipped(sent, [66, 12]), flipped(sent, [90, 3]))
+  [w, x, y, z] =
+    [50, 60, 70, 80].map(bit => flipped(zeros, [bit])) else panic("there aren't four clicks")
+  expect unpack_copies([a, b, c, w, x]) == sample_as(:voted)
+  expect unpack_copies([a, b, c, w, x, y, z]) fails :coarse_lost
+}
+
 test "a copy is close if at most five bits of its coarse part differ" {
   report = each(sample, coarse_sample)
   expect is_close(sent, report) and is_close(sent[..11], report)
