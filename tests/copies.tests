@@ -2,6 +2,7 @@
 import beacon {
   Cell, How, Loss, Offset, Reading, Report, is_close, pack, unpack_bytes, unpack_copies,
 }
+import random
 import ./samples {
   coarse_sample, flipped, flipped_run, from_hex, pure_static, sample, second_boat, sent, sinking,
   zeros,
@@ -258,6 +259,31 @@ test "clicks in silence don't lose a call, unless they outnumber it" {
     [50, 60, 70, 80].map(bit => flipped(zeros, [bit])) else panic("there aren't four clicks")
   expect unpack_copies([a, b, c, w, x]) == sample_as(:voted)
   expect unpack_copies([a, b, c, w, x, y, z]) fails :coarse_lost
+}
+
+test "stray copies that are fewer than a call's never lose it" (report: Report, seed: u64) {
+  var rng = random.new(seed), copies = List<List<u8>>()
+  frame = pack(report)
+  count = 3 + rng.below(3)
+  (coarse_flip, fine_flip) = (40 + rng.below(84), rng.below(36))
+  for at in 0..count {
+    copies.push(flipped(frame.be_bytes(), [coarse_flip + at, fine_flip + at]))
+  }
+
+  // A stray is static, or silence or a carrier with a click in it, and is nothing like the call.
+  for _ in 1..count {
+    stray = match rng.below(3) {
+      0 => List.filled_by(16, _ => u8(rng.below(256)))
+      1 => flipped(zeros, [rng.below(128)])
+      else => flipped(ones, [rng.below(128)])
+    }
+
+    heard = beacon.Frame { high: stray.load_be64(0), low: stray.load_be64(8) }
+    if heard.bit_xor(frame).shr(40).count_ones() > 25 { copies.push(stray) }
+  }
+
+  rng.shuffle(edit copies)
+  expect unpack_copies(copies.map(bytes => bytes[..])) == Reading { report, how: :voted }
 }
 
 test "a copy is close if at most five bits of its coarse part differ" {
