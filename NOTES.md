@@ -48,6 +48,8 @@
   noise like any other. So it may vote or give its fine part.
 - The latest close copy whose fine part is sound gives it even if it has only the coarse fix, and an
   earlier one has an offset.
+- A copy that's left out of the second vote on the coarse part still takes part in the fine part, unless
+  it's far.
 - After `different_calls`, `hear` starts with the call of the oldest copy that has a sound coarse part.
 - The layout in README.md is the network's, and can't change once beacons are at sea.
 - The firmware imports the package as it is, so there are no exports.

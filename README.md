@@ -113,7 +113,9 @@ checks below find nothing wrong. A copy's distance is how many bits of its first
 the call's coarse part. It's **close** at five or fewer, unless it's set aside, and **far** at more than 20.
 1. A copy is **set aside** if it fails alone as `wrong_size`, `reserved_bits` or `cell_range`. So is dead
    air, which is just ones and then zeros, or zeros and then ones. Either run may be empty.
-2. The **coarse part** is that of any copy in which it's sound. If there's none, it's put to a vote.
+2. The **coarse part** is that of any copy in which it's sound. If there's none, it's put to a vote. If
+   that finds nothing, each copy that was outvoted on more than 20 bits is left out, and the rest vote on
+   that part once more. A tie outvotes nobody.
 3. The **fine part** is that of the latest close 16-byte copy whose fine part makes a sound frame with the
    coarse part, since a boat drifts. That's so even if an earlier copy is sound alone. If there's none,
    it's put to a vote of the copies that aren't far. The vote only counts if it's within four bits of the
@@ -131,7 +133,7 @@ A `Reading` has the `report`, and `how` it was got: `whole` if some copy gives t
 | Case | Meaning | Has a coarse report |
 |-|-|-|
 | `different_calls` | Two sound coarse parts differ | No |
-| `coarse_lost` | The vote on the coarse part found nothing, or there were no copies | No |
+| `coarse_lost` | Neither vote on the coarse part found anything, or there were no copies | No |
 | `fine_lost` | The vote on the fine part found nothing, or didn't count | Yes |
 
 ## The frame

@@ -33,6 +33,9 @@ const max_ties = 5
 const max_close_distance = 5
 const far_beyond = 20
 
+// A copy that's outvoted on more bits than this is left out of the second vote on the coarse part.
+const max_outvoted = 20
+
 // A copy with one flipped bit is then within five bits of what it sent, which is too few to make
 // another sound part.
 const max_corrections = 4
@@ -41,7 +44,7 @@ const max_corrections = 4
 internal type Part = coarse | fine(Report)
 
 // Which copies take part in a vote, apart from those that are set aside.
-internal type Voters = all | not_far_from(Report)
+internal type Voters = all | not_outvoted_in(Leads) | not_far_from(Report)
 
 // For each bit of a frame, how many more copies give it as one than as zero. A lead of 0 is a tie.
 internal type Leads = [Int; 128]
@@ -65,7 +68,7 @@ pub fn unpack_copies(copies: [[u8]]) -> Reading fails Loss {
   claim never allocates
 
   arrived = sound_coarse_part(copies)
-  coarse = arrived else vote(count_votes(copies, :all), :coarse) else fail :coarse_lost
+  coarse = arrived else vote_on_coarse_part(copies) else fail :coarse_lost
   if latest_joined(copies, coarse) is some(report) {
     if arrived_whole(copies, report) { return Reading { report, how: :whole } }
     return Reading { report, how: if arrived is none { :voted } else { :joined } }
@@ -119,6 +122,11 @@ internal fn latest_joined(copies: [[u8]], coarse: Report) -> Report? {
   none
 }
 
+internal fn vote_on_coarse_part(copies: [[u8]]) -> Report? {
+  first = count_votes(copies, :all)
+  vote(first, :coarse) else vote(count_votes(copies, :not_outvoted_in(first)), :coarse)
+}
+
 internal fn vote_on_fine_part(copies: [[u8]], coarse: Report) -> Report? {
   report = try vote(count_votes(copies, :not_far_from(coarse)), :fine(coarse))
   if copies.any(bytes => vouches_for(bytes, coarse, report)) { report } else { none }
@@ -147,8 +155,19 @@ internal fn Voters.include(self, bytes: [u8]) -> Bool {
   if is_set_aside(bytes) { return false }
   match self {
     :all => true
+    :not_outvoted_in(leads) => count_outvoted(padded(bytes), leads) <= max_outvoted
     :not_far_from(coarse) => distance_from(coarse, bytes) <= far_beyond
   }
+}
+
+// Counts the bits of the coarse part on which most copies differ from `frame`. A tie isn't one.
+internal fn count_outvoted(frame: Frame, leads: Leads) -> Int {
+  var count = 0
+  for bit in fine_part_bits..128 {
+    if leads[bit] != 0 and is_one(frame, bit) != (leads[bit] > 0) { count += 1 }
+  }
+
+  count
 }
 
 internal fn distance_from(report: Report, bytes: [u8]) -> Int {

@@ -261,6 +261,19 @@ test "clicks in silence don't lose a call, unless they outnumber it" {
   expect unpack_copies([a, b, c, w, x, y, z]) fails :coarse_lost
 }
 
+// The two bursts share six bits, which tie, so the first vote finds nothing.
+test "a copy is left out if it's outvoted on more than 20 bits, and a tie outvotes nobody" {
+  (a, b, burst) = (flipped(sent, [41]), flipped(sent, [42]), flipped_run(sent, 127, 122))
+  expect unpack_copies([a, b, burst, flipped_run(sent, 127, 101)]) == sample_as(:voted)
+  expect unpack_copies([a, b, burst, flipped_run(sent, 127, 102)]) fails :coarse_lost
+}
+
+test "a copy isn't left out for damage to its fine part" {
+  (a, b) = (flipped(sent, [120, 110, 100]), flipped_run(flipped(sent, [90, 80, 70]), 39, 0))
+  (silent, click) = (flipped(zeros, [50]), flipped(zeros, [60]))
+  expect unpack_copies([a, b, flipped(sent, [45]), silent, click]) == sample_as(:voted)
+}
+
 test "stray copies that are fewer than a call's never lose it" (report: Report, seed: u64) {
   var rng = random.new(seed), copies = List<List<u8>>()
   frame = pack(report)

@@ -103,7 +103,7 @@ fn plain_outcome(copies: [List<u8>]) -> Outcome {
 
   sound_starts = kept.map(bits => copy bits[..88]).filter(start => coarse_of(start) is not none)
   if sound_starts.any(start => start != sound_starts[0]) { return :lost(:different_calls) }
-  starts = if sound_starts.is_empty() { vote(kept, 0, 88) } else { sound_starts }
+  starts = if sound_starts.is_empty() { vote_twice(kept) } else { sound_starts }
   start = starts.first_where(bits => coarse_of(bits) is not none) else return :lost(:coarse_lost)
 
   close = kept.filter(bits => differences(bits[..88], start) <= 5)
@@ -128,6 +128,18 @@ fn is_set_aside(bytes: [u8]) -> Bool {
   var runs = bits_of(bytes)
   runs.dedup()
   runs.size <= 2 or plain_reading(bytes) is :damaged(:wrong_size | :reserved_bits | :cell_range)
+}
+
+fn vote_twice(copies: [Bits]) -> List<Bits> {
+  first = vote(copies, 0, 88)
+  if first.any(start => coarse_of(start) is not none) { return first }
+  vote(copies.filter(bits => times_outvoted(bits, copies) <= 20), 0, 88)
+}
+
+fn times_outvoted(bits: [Bool], copies: [Bits]) -> Int {
+  List
+    .filled_by(88, at => copies.count(other => other[at] != bits[at]))
+    .count(against => 2 * against > copies.size)
 }
 
 // Returns each way of filling the ties, or none of them if there are more than five ties.
