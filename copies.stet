@@ -129,7 +129,13 @@ internal fn vote_on_coarse_part(copies: [[u8]]) -> Report? {
 
 internal fn vote_on_fine_part(copies: [[u8]], coarse: Report) -> Report? {
   report = try vote(count_votes(copies, :not_far_from(coarse)), :fine(coarse))
-  if copies.any(bytes => vouches_for(bytes, coarse, report)) { report } else { none }
+  if is_vouched_for(copies, coarse, report) { report } else { none }
+}
+
+internal fn is_vouched_for(copies: [[u8]], coarse: Report, voted: Report) -> Bool {
+  claim result == any bytes in copies { is_witness(bytes, coarse, voted) }
+
+  copies.any(bytes => vouches_for(bytes, coarse, voted))
 }
 
 // A drifting boat's copies differ, so their vote can be a sound fine part that none of them sent.
@@ -162,8 +168,12 @@ internal fn Voters.include(self, bytes: [u8]) -> Bool {
 
 // Counts the bits of the coarse part on which most copies differ from `frame`. A tie isn't one.
 internal fn count_outvoted(frame: Frame, leads: Leads) -> Int {
+  claim result == outvoted_bits(frame, leads, 128)
+
   var count = 0
   for bit in fine_part_bits..128 {
+    invariant count == outvoted_bits(frame, leads, bit)
+
     if leads[bit] != 0 and is_one(frame, bit) != (leads[bit] > 0) { count += 1 }
   }
 
@@ -272,7 +282,8 @@ internal fn Part.end(self) -> Int {
 
 // Returns how many of this part's bits differ between two frames.
 internal fn Part.distance(self, a: Frame, b: Frame) -> Int {
-  a.bit_xor(b).shr(@start()).shl(128 - (@end() - @start())).count_ones()
+  mask = u128.max_value.shl(@start()).bit_and(u128.max_value.shr(128 - @end()))
+  a.bit_xor(b).bit_and(mask).count_ones()
 }
 
 // Returns the report if this part of `frame` is sound.
@@ -378,6 +389,14 @@ internal spec fn lead(copies: [[u8]], voters: Voters, bit: Int) -> Int {
   copies.sum(bytes => if is_voter(bytes, voters) { ballot(bytes, bit) } else { 0 })
 }
 
+internal spec fn outvoted_bits(frame: Frame, leads: Leads, end: Int) -> Int {
+  require 40 <= end <= 128
+
+  if end == 40 { return 0 }
+  side = if is_one(frame, end - 1) { 1 } else { -1 }
+  outvoted_bits(frame, leads, end - 1) + Int(side * leads[end - 1] < 0)
+}
+
 internal spec fn has_different_calls(copies: [[u8]]) -> Bool {
   any a in copies {
     any b in copies {
@@ -402,6 +421,10 @@ internal spec fn gives_whole(bytes: [u8]) -> Report? {
 
 internal spec fn gives_joined(coarse: Report, bytes: [u8]) -> Report? {
   if bytes.size <= 16 { joined_with(coarse, bytes) } else { none }
+}
+
+internal spec fn is_witness(bytes: [u8], coarse: Report, voted: Report) -> Bool {
+  bytes.size <= 16 and vouches_for(bytes, coarse, voted)
 }
 
 internal spec fn last_joined(copies: [[u8]], coarse: Report) -> Report? {

@@ -6,11 +6,11 @@
 // beacon.stet's line doesn't reach this file, which it doesn't import.
 must be proved
 
-part proved_area_text, proved_copies
+part proved_area_text, proved_copies, proved_distance, proved_drift
 
 import u128 { U128 }
 import ./beacon {
-  Cell, Damage, Emergency, Frame, Loss, Offset, Part, Position, Report, pack, unpack,
+  Cell, Damage, Emergency, Frame, Loss, Offset, Part, Position, Report, Voters, pack, unpack,
 }
 import ./chart { angle_of, east_of, is_edge, north_of, south_of, west_of }
 import ./checks

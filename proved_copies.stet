@@ -14,8 +14,8 @@ pub proof fn lightly_damaged_copies_never_mislead(
   spec sent = pack(report)
 
   require every bytes in copies { is_light_copy(bytes, sent) }
-  require has_intact_part(copies, sent, 40, 128) or doubtful_bits(copies, sent, 40, 128) <= 5
-  require has_intact_part(copies, sent, 0, 40) or doubtful_bits(copies, sent, 0, 40) <= 5
+  require has_intact_part(copies, sent, 40, 128) or doubtful_bits(copies, :all, sent, 40, 128) <= 5
+  require has_intact_part(copies, sent, 0, 40) or doubtful_bits(copies, :all, sent, 0, 40) <= 5
 
   claim if best_reading_together(copies) is some(heard) {
     heard.vessel == vessel
@@ -32,71 +32,100 @@ pub proof fn light_copies_give_what_was_sent(report: Report, copies: [[u8]]) {
   spec sent = pack(report)
 
   require every bytes in copies { is_light_copy(bytes, sent) }
-  require has_intact_part(copies, sent, 40, 128) or doubtful_bits(copies, sent, 40, 128) <= 5
+  require has_intact_part(copies, sent, 40, 128) or doubtful_bits(copies, :all, sent, 40, 128) <= 5
 
   claim not (beacon.unpack_copies(copies) fails Loss.different_calls)
   claim if best_reading_together(copies) is some(heard) {
     without_offset(heard) == without_offset(report)
   }
 
-  claim if has_intact_part(copies, sent, 0, 40) or doubtful_bits(copies, sent, 0, 40) <= 5 {
+  claim if has_intact_part(copies, sent, 0, 40) or doubtful_bits(copies, :all, sent, 0, 40) <= 5 {
     if beacon.unpack_copies(copies) returns reading { reading.report == report }
   }
 
   claim if beacon.unpack_copies(copies) fails loss { loss.coarse_report()?.offset is none }
 
   sound_parts_are_what_was_sent(report, copies)
-  a_close_vote_is_never_wrong(report, copies, :coarse)
-  a_close_vote_is_never_wrong(report, copies, :fine(without_offset(report)))
-}
-
-// `sent` is the reports that one boat sent from one cell. If its emergency changed, this supposes
-// that the vessel and the cell are read right.
-pub proof fn a_drifting_boat_only_gets_a_square_that_it_sent(
-  boat: Report,
-  sent: [Report],
-  copies: [[u8]],
-) {
-  require every report in sent { is_same_boat_and_cell(report, boat) }
-  require every bytes in copies {
-    any report in sent { has_flips_up_to(1, bytes, pack(report)) }
+  prove every bytes in copies { has_coarse_flips_up_to(5, bytes, sent) } by {
+    coarse_flips_are_flips(5, bytes, report, report)
   }
 
-  claim if beacon.unpack_copies(copies) returns reading
-      and is_same_boat_and_cell(reading.report, boat) {
-    sent.has(reading.report)
-  }
-
-  claim if every report in sent { report.emergency == boat.emergency } {
-    if best_reading_together(copies) is some(heard) {
-      without_offset(heard) == without_offset(boat)
-    }
-  }
+  a_reading_has_the_settled_coarse_part(copies)
+  light_coarse_parts_are_read_right(report, copies)
+  light_copies_all_vote_on_the_fine_part(report, copies)
+  a_close_vote_is_never_wrong(report, copies, :all, :fine(without_offset(report)))
 }
 
 // This holds however badly each copy is damaged.
 pub proof fn a_clear_vote_finds_the_part_that_was_sent(report: Report, copies: [[u8]]) {
   spec sent = pack(report)
-  spec leads = beacon.count_votes(copies, :all)
   spec coarse = without_offset(report)
-  claim if is_clear_vote(copies, sent, 40, 128) { beacon.vote(leads, :coarse) == coarse }
-  claim if is_clear_vote(copies, sent, 0, 40) { beacon.vote(leads, :fine(coarse)) == report }
+  spec first = beacon.count_votes(copies, :all)
+  claim if is_clear_vote(copies, :all, sent, 40, 128) {
+    beacon.vote_on_coarse_part(copies) == coarse
+  }
 
-  a_clear_vote_is_right(report, copies, :coarse)
-  a_clear_vote_is_right(report, copies, :fine(coarse))
+  claim if beacon.vote(first, :coarse) is none
+      and is_clear_vote(copies, :not_outvoted_in(first), sent, 40, 128) {
+    beacon.vote_on_coarse_part(copies) == coarse
+  }
+
+  claim if is_clear_vote(copies, :not_far_from(coarse), sent, 0, 40) {
+    beacon.vote_on_fine_part(copies, coarse)
+      == if any bytes in copies { backs(bytes, report) } { report } else { none }
+  }
+
+  a_clear_vote_is_right(report, copies, :all, :coarse)
+  a_clear_vote_is_right(report, copies, :not_outvoted_in(first), :coarse)
+  a_clear_vote_is_right(report, copies, :not_far_from(coarse), :fine(coarse))
+  prove every bytes in copies {
+    beacon.is_witness(bytes, coarse, report) == backs(bytes, report)
+  } by {
+    a_witness_backs_the_vote(bytes, report)
+  }
 }
 
 pub proof fn light_copies_are_read_if_their_votes_are_clear(report: Report, copies: [[u8]]) {
   spec sent = pack(report)
 
   require every bytes in copies { is_light_copy(bytes, sent) }
-  require has_intact_part(copies, sent, 40, 128) or is_clear_vote(copies, sent, 40, 128)
-  require has_intact_part(copies, sent, 0, 40) or is_clear_vote(copies, sent, 0, 40)
+  require has_intact_part(copies, sent, 40, 128) or is_clear_vote(copies, :all, sent, 40, 128)
+  require has_intact_part(copies, sent, 0, 40) or is_clear_vote(copies, :all, sent, 0, 40)
+  require any bytes in copies { has_fine_part_within(4, bytes, sent) }
 
   claim beacon.unpack_copies(copies).report == report
 
+  coarse = without_offset(report)
   sound_parts_are_what_was_sent(report, copies)
-  a_clear_vote_finds_the_part_that_was_sent(report, copies)
+  light_copies_all_vote_on_the_fine_part(report, copies)
+  a_clear_vote_is_right(report, copies, :all, :coarse)
+  a_clear_vote_is_right(report, copies, :all, :fine(coarse))
+  prove every bytes in copies {
+    if has_fine_part_within(4, bytes, sent) { beacon.is_witness(bytes, coarse, report) }
+  } by {
+    a_light_copy_has_no_other_emergency(bytes, report)
+    a_witness_backs_the_vote(bytes, report)
+  }
+}
+
+pub proof fn close_copies_are_within_five_bits(bytes: [u8], report: Report) {
+  claim beacon.is_close(bytes, report)
+    == (beacon.takes_part(bytes) and has_coarse_flips_up_to(5, bytes, pack(report)))
+
+  if beacon.takes_part(bytes) { distance_from_counts_bits(report, bytes) }
+}
+
+// So README.md's example gets past `different_calls`.
+pub proof fn close_copies_are_of_one_call(report: Report, copies: [[u8]]) {
+  require every bytes in copies { bytes.size <= 16 and beacon.is_close(bytes, report) }
+
+  claim not (beacon.unpack_copies(copies) fails Loss.different_calls)
+
+  prove every bytes in copies { has_coarse_flips_up_to(5, bytes, pack(report)) } by {
+    close_copies_are_within_five_bits(bytes, report)
+  }
+
+  sound_coarse_parts_are_what_was_sent(report, copies)
 }
 
 // Any 16 bytes or fewer are the start of some frame.
@@ -122,24 +151,39 @@ pub proof fn a_copy_that_is_set_aside_changes_nothing(copies: [[u8]], fewer: [[u
   claim if beacon.unpack_copies(fewer) returns reading { beacon.unpack_copies(copies) == reading }
   claim if beacon.unpack_copies(fewer) fails loss { beacon.unpack_copies(copies) fails loss }
 
-  (before, aside, after) = (copies[..at], copies[at], copies[at + 1..])
-  prove copies == before + [aside] + after
-  set_aside_gives_nothing(aside)
+  set_aside_gives_nothing(copies[at])
+  prove copies == copies[..at] + [copies[at]] + copies[at + 1..]
   prove if beacon.sound_coarse_part(fewer) returns coarse {
     beacon.sound_coarse_part(copies) == coarse
   }
 
-  prove every bit in 0..128 {
-    beacon.lead(copies, :all, bit) == beacon.lead(fewer, :all, bit)
-  } by {
-    lead_skips(before, aside, after, bit)
+  votes_skip(copies, fewer, at, :all)
+  votes_skip(copies, fewer, at, :not_outvoted_in(beacon.count_votes(fewer, :all)))
+  prove every report: Report {
+    beacon.arrived_whole(copies, report) == beacon.arrived_whole(fewer, report)
   }
 
-  prove beacon.count_votes(copies, :all) == beacon.count_votes(fewer, :all)
-  prove every coarse: Report {
-    beacon.last_joined(copies, coarse) == beacon.last_joined(fewer, coarse)
-  } by {
-    last_joined_skips(before, aside, after, coarse)
+  if settled_coarse_part(fewer) is some(coarse) { the_fine_part_skips(copies, fewer, at, coarse) }
+}
+
+// Neither kind of copy is far.
+pub proof fn a_square_comes_from_a_copy(copies: [[u8]]) {
+  claim if beacon.unpack_copies(copies) returns reading {
+    any bytes in copies {
+      carries(bytes, reading.report) or reading.how == :voted and backs(bytes, reading.report)
+    }
+  }
+
+  a_reading_has_the_settled_coarse_part(copies)
+  if beacon.unpack_copies(copies) returns reading {
+    (report, coarse) = (reading.report, without_offset(reading.report))
+    prove every bytes in copies {
+      (beacon.gives_joined(coarse, bytes) == report) == carries(bytes, report)
+        and beacon.is_witness(bytes, coarse, report) == backs(bytes, report)
+    } by {
+      joining_is_carrying(bytes, report)
+      a_witness_backs_the_vote(bytes, report)
+    }
   }
 }
 
@@ -152,6 +196,15 @@ pub proof fn a_far_copy_has_no_say_in_the_square(copies: [[u8]], fewer: [[u8]], 
       and best_reading_together(fewer) is some(other)
       and without_offset(other) == without_offset(heard) {
     other == heard
+      and (beacon.unpack_copies(copies) succeeds) == (beacon.unpack_copies(fewer) succeeds)
+  }
+
+  a_reading_has_the_settled_coarse_part(copies)
+  a_reading_has_the_settled_coarse_part(fewer)
+  if best_reading_together(copies) is some(heard) and is_far(copies[at], heard) {
+    coarse_distance_ignores_the_offset(beacon.padded(copies[at]), heard, without_offset(heard))
+    distance_from_counts_bits(without_offset(heard), copies[at])
+    the_fine_part_skips(copies, fewer, at, without_offset(heard))
   }
 }
 
@@ -166,11 +219,9 @@ pub proof fn reading_together_keeps_what_one_copy_gives(copies: [[u8]], at: Int)
 
   prove beacon.gives_coarse(copies[at])
     == best_reading_of(copies[at]).map(alone => without_offset(alone))
-  prove every bytes in copies {
-    if beacon.gives_whole(bytes) is some(report) {
-      beacon.gives_coarse(bytes) == without_offset(report)
-    }
-  }
+
+  a_reading_has_the_settled_coarse_part(copies)
+  a_sound_coarse_part_joins_its_own_fine_part(copies[at])
 }
 
 pub proof fn a_single_copy_gives_what_it_gives_alone(copies: [[u8]]) {
@@ -188,9 +239,16 @@ pub proof fn a_single_copy_gives_what_it_gives_alone(copies: [[u8]]) {
     set_aside_gives_nothing(bytes)
   }
 
-  a_single_copy_votes_for_itself(copies, :coarse)
+  a_sound_coarse_part_joins_its_own_fine_part(bytes)
+  a_single_copy_votes_for_itself(copies, :all, :coarse)
+  a_single_copy_votes_for_itself(
+    copies,
+    :not_outvoted_in(beacon.count_votes(copies, :all)),
+    :coarse,
+  )
   if beacon.gives_coarse(bytes) is some(coarse) {
-    a_single_copy_votes_for_itself(copies, :fine(coarse))
+    prove beacon.last_joined(copies, coarse) == beacon.gives_whole(bytes)
+    a_single_copy_votes_for_itself(copies, :not_far_from(coarse), :fine(coarse))
   }
 }
 
@@ -199,6 +257,16 @@ pub proof fn a_reading_is_whole_if_a_copy_gives_it_alone(copies: [[u8]]) {
     (reading.how == :whole) == any bytes in copies {
       beacon.unpack_bytes(bytes) returns alone and alone == reading.report
     }
+  }
+
+  a_reading_has_the_settled_coarse_part(copies)
+  prove every bytes in copies {
+    if beacon.gives_whole(bytes) is some(report) {
+      beacon.gives_coarse(bytes) == without_offset(report)
+        and beacon.gives_joined(without_offset(report), bytes) == report
+    }
+  } by {
+    a_sound_coarse_part_joins_its_own_fine_part(bytes)
   }
 }
 
@@ -210,6 +278,21 @@ pub proof fn an_old_square_never_beats_a_newer_one(copies: [[u8]], at: Int, newe
       and without_offset(heard) == without_offset(newer) {
     beacon.unpack_copies(copies) succeeds
       and any later in at..copies.size { carries(copies[later], heard) }
+  }
+
+  a_reading_has_the_settled_coarse_part(copies)
+  joining_is_carrying(copies[at], newer)
+  last_joined_is_no_older(copies, at, without_offset(newer))
+  if best_reading_together(copies) is some(heard)
+      and without_offset(heard) == without_offset(newer) {
+    prove beacon.last_joined(copies, without_offset(newer)) == heard
+    prove every later in at..copies.size {
+      if beacon.gives_joined(without_offset(newer), copies[later]) == heard {
+        carries(copies[later], heard)
+      }
+    } by {
+      joining_is_carrying(copies[later], heard)
+    }
   }
 }
 
@@ -232,6 +315,30 @@ spec fn has_flips_up_to(limit: Int, bytes: [u8], sent: Frame) -> Bool {
     distance(beacon.padded(bytes), sent, 128 - 8 * bytes.size, 128) <= limit
   } else {
     true
+  }
+}
+
+spec fn has_coarse_flips_up_to(limit: Int, bytes: [u8], sent: Frame) -> Bool {
+  if 11 <= bytes.size <= 16 { distance(beacon.padded(bytes), sent, 40, 128) <= limit } else { true }
+}
+
+spec fn has_fine_part_within(limit: Int, bytes: [u8], sent: Frame) -> Bool {
+  bytes.size == 16
+    and beacon.takes_part(bytes)
+    and distance(beacon.padded(bytes), sent, 0, 40) <= limit
+}
+
+// Whether a copy lets a vote for this report's fine part count.
+spec fn backs(bytes: [u8], report: Report) -> Bool {
+  has_fine_part_within(4, bytes, pack(report))
+    and not is_far(bytes, report)
+    and not is_of_another_emergency(bytes, report)
+}
+
+spec fn is_of_another_emergency(bytes: [u8], report: Report) -> Bool {
+  any emergency: Emergency {
+    emergency != report.emergency
+      and has_coarse_flips_up_to(1, bytes, pack(Report { ..report, emergency, offset: none }))
   }
 }
 
@@ -265,23 +372,23 @@ spec fn has_intact_part(copies: [[u8]], sent: Frame, start: Int, end: Int) -> Bo
 }
 
 // How many more copies have a bit right than wrong. It's 0 for a tie.
-spec fn support(copies: [[u8]], sent: Frame, bit: Int) -> Int {
-  if has_one(sent, bit) { beacon.lead(copies, :all, bit) } else { -beacon.lead(copies, :all, bit) }
+spec fn support(copies: [[u8]], voters: Voters, sent: Frame, bit: Int) -> Int {
+  if has_one(sent, bit) {
+    beacon.lead(copies, voters, bit)
+  } else {
+    -beacon.lead(copies, voters, bit)
+  }
 }
 
 // How many bits of a vote are tied or wrong.
-spec fn doubtful_bits(copies: [[u8]], sent: Frame, start: Int, end: Int) -> Int {
-  range_list(start, end).count(bit => support(copies, sent, bit) <= 0)
+spec fn doubtful_bits(copies: [[u8]], voters: Voters, sent: Frame, start: Int, end: Int) -> Int {
+  range_list(start, end).count(bit => support(copies, voters, sent, bit) <= 0)
 }
 
 // Whether a vote has no wrong bit, and at most five ties.
-spec fn is_clear_vote(copies: [[u8]], sent: Frame, start: Int, end: Int) -> Bool {
-  (every bit in start..end { support(copies, sent, bit) >= 0 })
-    and doubtful_bits(copies, sent, start, end) <= 5
-}
-
-spec fn distance(a: Frame, b: Frame, start: Int, end: Int) -> Int {
-  range_list(start, end).count(bit => has_one(a, bit) != has_one(b, bit))
+spec fn is_clear_vote(copies: [[u8]], voters: Voters, sent: Frame, start: Int, end: Int) -> Bool {
+  (every bit in start..end { support(copies, voters, sent, bit) >= 0 })
+    and doubtful_bits(copies, voters, sent, start, end) <= 5
 }
 
 spec fn has_one(frame: Frame, bit: Int) -> Bool { 0 <= bit < 128 and beacon.is_one(frame, bit) }
@@ -321,6 +428,245 @@ proof fn sound_parts_are_what_was_sent(report: Report, copies: [[u8]]) {
   }
 }
 
+proof fn sound_coarse_parts_are_what_was_sent(report: Report, copies: [[u8]]) {
+  spec sent = pack(report)
+  spec coarse = without_offset(report)
+
+  require every bytes in copies { has_coarse_flips_up_to(5, bytes, sent) }
+
+  claim beacon.sound_coarse_part(copies)
+    == if has_intact_part(copies, sent, 40, 128) { coarse } else { none }
+
+  prove every bytes in copies {
+    beacon.gives_coarse(bytes) == if is_intact(bytes, sent, 40, 128) { coarse } else { none }
+  } by {
+    a_light_coarse_part_is_right_or_unsound(bytes, report)
+  }
+}
+
+proof fn a_light_coarse_part_is_right_or_unsound(bytes: [u8], report: Report) {
+  require has_coarse_flips_up_to(5, bytes, pack(report))
+
+  claim beacon.gives_coarse(bytes)
+    == if is_intact(bytes, pack(report), 40, 128) { without_offset(report) } else { none }
+
+  if beacon.takes_part(bytes) {
+    a_copy_is_read_by_its_parts(bytes)
+    a_close_part_is_right_or_unsound(report, beacon.padded(bytes), :coarse)
+  } else {
+    set_aside_gives_nothing(bytes)
+  }
+}
+
+// A light copy is outvoted on ten bits at most, so a second vote is the same as the first.
+proof fn light_coarse_parts_are_read_right(report: Report, copies: [[u8]]) {
+  spec sent = pack(report)
+
+  require every bytes in copies { has_coarse_flips_up_to(5, bytes, sent) }
+  require has_intact_part(copies, sent, 40, 128) or doubtful_bits(copies, :all, sent, 40, 128) <= 5
+
+  claim settled_coarse_part(copies) is none or settled_coarse_part(copies) == without_offset(report)
+
+  sound_coarse_parts_are_what_was_sent(report, copies)
+  if doubtful_bits(copies, :all, sent, 40, 128) <= 5 {
+    second = Voters.not_outvoted_in(beacon.count_votes(copies, :all))
+    prove every bytes in copies { beacon.is_voter(bytes, second) == beacon.takes_part(bytes) } by {
+      if beacon.takes_part(bytes) {
+        only_flipped_or_doubtful_bits_are_outvoted(copies, beacon.padded(bytes), sent, 128)
+      }
+    }
+
+    the_same_voters_give_the_same_leads(copies, second)
+    a_close_vote_is_never_wrong(report, copies, :all, :coarse)
+  }
+}
+
+proof fn only_flipped_or_doubtful_bits_are_outvoted(
+  copies: [[u8]],
+  frame: Frame,
+  sent: Frame,
+  end: Int,
+) {
+  require 40 <= end <= 128
+  decreases end
+
+  claim beacon.outvoted_bits(frame, beacon.count_votes(copies, :all), end)
+    <= distance(frame, sent, 40, end) + doubtful_bits(copies, :all, sent, 40, end)
+
+  if end > 40 {
+    only_flipped_or_doubtful_bits_are_outvoted(copies, frame, sent, end - 1)
+  }
+}
+
+proof fn light_copies_all_vote_on_the_fine_part(report: Report, copies: [[u8]]) {
+  require every bytes in copies { is_light_copy(bytes, pack(report)) }
+
+  spec voters = Voters.not_far_from(without_offset(report))
+  claim beacon.count_votes(copies, voters) == beacon.count_votes(copies, :all)
+
+  prove every bytes in copies { beacon.is_voter(bytes, voters) == beacon.takes_part(bytes) } by {
+    coarse_flips_are_flips(5, bytes, report, without_offset(report))
+    if beacon.takes_part(bytes) { distance_from_counts_bits(without_offset(report), bytes) }
+  }
+
+  the_same_voters_give_the_same_leads(copies, voters)
+}
+
+proof fn the_same_voters_give_the_same_leads(copies: [[u8]], voters: Voters) {
+  require every bytes in copies { beacon.is_voter(bytes, voters) == beacon.takes_part(bytes) }
+
+  claim beacon.count_votes(copies, voters) == beacon.count_votes(copies, :all)
+
+  prove every bit in 0..128 {
+    beacon.lead(copies, voters, bit) == beacon.lead(copies, :all, bit)
+  } by {
+    the_same_voters_give_the_same_lead(copies, voters, bit)
+  }
+}
+
+proof fn the_same_voters_give_the_same_lead(copies: [[u8]], voters: Voters, bit: Int) {
+  require every bytes in copies { beacon.is_voter(bytes, voters) == beacon.takes_part(bytes) }
+
+  claim beacon.lead(copies, voters, bit) == beacon.lead(copies, :all, bit)
+
+  if copies.size > 0 {
+    the_same_voters_give_the_same_lead(copies[..copies.size - 1], voters, bit)
+    last_copy_adds_its_ballot(copies, voters, bit)
+    last_copy_adds_its_ballot(copies, :all, bit)
+  }
+}
+
+fn settled_coarse_part(copies: [[u8]]) -> Report? {
+  arrived = beacon.sound_coarse_part(copies) catch _ { return none }
+  arrived else beacon.vote_on_coarse_part(copies)
+}
+
+proof fn a_reading_has_the_settled_coarse_part(copies: [[u8]]) {
+  claim if best_reading_together(copies) is some(heard) {
+    settled_coarse_part(copies) == without_offset(heard)
+  } else {
+    settled_coarse_part(copies) is none
+  }
+
+  prove settled_coarse_part(copies)?.offset is none
+}
+
+proof fn a_sound_coarse_part_joins_its_own_fine_part(bytes: [u8]) {
+  claim if beacon.gives_coarse(bytes) is some(coarse) {
+    beacon.gives_joined(coarse, bytes) == beacon.gives_whole(bytes)
+  }
+
+  if beacon.gives_coarse(bytes) is some(coarse) {
+    a_copy_is_read_by_its_parts(bytes)
+    a_report_has_one_coarse_part(coarse, beacon.padded(bytes), pack(coarse))
+    the_same_coarse_part_is_at_no_distance(beacon.padded(bytes), pack(coarse))
+  }
+}
+
+proof fn joining_is_carrying(bytes: [u8], report: Report) {
+  claim (beacon.gives_joined(without_offset(report), bytes) == report) == carries(bytes, report)
+
+  if bytes.size == 16 {
+    (frame, coarse) = (beacon.padded(bytes), without_offset(report))
+    distance_from_counts_bits(coarse, bytes)
+    coarse_distance_ignores_the_offset(frame, report, coarse)
+    an_intact_part_is_read(report, frame, :fine(coarse))
+    a_report_has_one_fine_part(report, frame)
+  }
+}
+
+proof fn a_report_has_one_fine_part(report: Report, frame: Frame) {
+  claim if beacon.with_fine_part(without_offset(report), frame) == report {
+    beacon.agree(frame, pack(report), 0, 40)
+  }
+
+  start = pack(without_offset(report))
+  fine_mask = u64(0xff_ffff_ffff)
+  joined = Frame { high: start.high, low: (start.low & ~fine_mask) | (frame.low & fine_mask) }
+  if beacon.with_fine_part(without_offset(report), frame) == report {
+    prove unpack(joined) == report
+    a_report_has_one_frame(report, joined, pack(report))
+    beacon.agreeing_bits_are_equal(frame, joined)
+  }
+}
+
+proof fn last_joined_is_no_older(copies: [[u8]], at: Int, coarse: Report) {
+  require 0 <= at < copies.size
+
+  claim if beacon.gives_joined(coarse, copies[at]) is not none {
+    any later in at..copies.size {
+      beacon.gives_joined(coarse, copies[later]) == beacon.last_joined(copies, coarse)
+    }
+  }
+
+  if at < copies.size - 1 {
+    last_joined_is_no_older(copies[..copies.size - 1], at, coarse)
+  }
+}
+
+proof fn a_witness_backs_the_vote(bytes: [u8], report: Report) {
+  claim beacon.is_witness(bytes, without_offset(report), report) == backs(bytes, report)
+
+  if bytes.size == 16 {
+    coarse = without_offset(report)
+    distance_from_counts_bits(coarse, bytes)
+    coarse_distance_ignores_the_offset(beacon.padded(bytes), report, coarse)
+    ones_count_differences(beacon.padded(bytes), pack(report), 0, 40)
+    other_emergencies_are_found(bytes, report)
+  }
+}
+
+proof fn other_emergencies_are_found(bytes: [u8], report: Report) {
+  require bytes.size == 16
+
+  claim beacon.has_another_emergency(bytes, without_offset(report))
+    == is_of_another_emergency(bytes, report)
+
+  prove every emergency: Emergency {
+    (beacon.distance_from(Report { ..report, emergency, offset: none }, bytes) <= 1)
+      == has_coarse_flips_up_to(1, bytes, pack(Report { ..report, emergency, offset: none }))
+  } by {
+    distance_from_counts_bits(Report { ..report, emergency, offset: none }, bytes)
+  }
+}
+
+proof fn a_light_copy_has_no_other_emergency(bytes: [u8], report: Report) {
+  require bytes.size == 16, is_light_copy(bytes, pack(report))
+
+  claim not is_far(bytes, report) and not is_of_another_emergency(bytes, report)
+
+  coarse_flips_are_flips(5, bytes, report, report)
+  prove every emergency: Emergency {
+    if emergency != report.emergency {
+      not has_coarse_flips_up_to(1, bytes, pack(Report { ..report, emergency, offset: none }))
+    }
+  } by {
+    other = Report { ..report, emergency, offset: none }
+    emergencies_are_eight_bits_apart(report, other)
+    distances_form_a_triangle(beacon.padded(bytes), pack(report), pack(other), 40, 128)
+  }
+}
+
+proof fn last_copy_adds_its_ballot(copies: [[u8]], voters: Voters, bit: Int) {
+  require copies.size > 0
+
+  spec last = copies[copies.size - 1]
+  claim beacon.lead(copies, voters, bit)
+    == beacon.lead(copies[..copies.size - 1], voters, bit)
+      + (if beacon.is_voter(last, voters) { beacon.ballot(last, bit) } else { 0 })
+}
+
+proof fn coarse_flips_are_flips(limit: Int, bytes: [u8], sent: Report, call: Report) {
+  require without_offset(sent) == without_offset(call), has_flips_up_to(limit, bytes, pack(sent))
+
+  claim has_coarse_flips_up_to(limit, bytes, pack(call))
+
+  if 11 <= bytes.size <= 16 {
+    distances_add_up(beacon.padded(bytes), pack(sent), 128 - 8 * bytes.size, 40, 128)
+    coarse_distance_ignores_the_offset(beacon.padded(bytes), sent, call)
+  }
+}
+
 // Each part that arrived intact is read, and no other part is.
 spec fn gives_what_was_sent(bytes: [u8], report: Report) -> Bool {
   coarse = without_offset(report)
@@ -340,6 +686,8 @@ proof fn a_light_copy_gives_what_was_sent(bytes: [u8], report: Report) {
     coarse = without_offset(report)
     a_copy_is_read_by_its_parts(bytes)
     distances_add_up(frame, pack(report), 128 - 8 * bytes.size, 40, 128)
+    coarse_flips_are_flips(5, bytes, report, coarse)
+    distance_from_counts_bits(coarse, bytes)
     a_close_part_is_right_or_unsound(report, frame, :coarse)
     a_close_part_is_right_or_unsound(report, frame, :fine(coarse))
   } else {
@@ -392,73 +740,68 @@ proof fn low_word_is_rejoined(start: u64, low: u64) {
   claim if start >> 40 == low >> 40 { (start & ~fine_mask) | (low & fine_mask) == low } by bits
 }
 
-proof fn a_close_vote_is_never_wrong(report: Report, copies: [[u8]], part: Part) {
+proof fn a_close_vote_is_never_wrong(report: Report, copies: [[u8]], voters: Voters, part: Part) {
   require is_part_of(part, report)
 
-  spec found = beacon.vote(beacon.count_votes(copies, :all), part)
-  claim if doubtful_bits(copies, pack(report), part.start(), part.end()) <= 5 {
+  spec found = beacon.vote(beacon.count_votes(copies, voters), part)
+  claim if doubtful_bits(copies, voters, pack(report), part.start(), part.end()) <= 5 {
     found is none or found == sent_in(part, report)
   }
 
-  leads = beacon.count_votes(copies, :all)
-  if doubtful_bits(copies, pack(report), part.start(), part.end()) <= 5 {
+  leads = beacon.count_votes(copies, voters)
+  if doubtful_bits(copies, voters, pack(report), part.start(), part.end()) <= 5 {
     prove every frame: Frame {
       if beacon.follows(frame, leads, part) {
         part.read(frame) is none or part.read(frame) == sent_in(part, report)
       }
     } by {
-      only_doubtful_bits_differ(copies, frame, pack(report), part.start(), part.end())
+      only_doubtful_bits_differ(copies, voters, frame, pack(report), part.start(), part.end())
       a_close_part_is_right_or_unsound(report, frame, part)
     }
   }
 }
 
-proof fn a_clear_vote_is_right(report: Report, copies: [[u8]], part: Part) {
+proof fn a_clear_vote_is_right(report: Report, copies: [[u8]], voters: Voters, part: Part) {
   require is_part_of(part, report)
 
-  claim if is_clear_vote(copies, pack(report), part.start(), part.end()) {
-    beacon.vote(beacon.count_votes(copies, :all), part) == sent_in(part, report)
+  claim if is_clear_vote(copies, voters, pack(report), part.start(), part.end()) {
+    beacon.vote(beacon.count_votes(copies, voters), part) == sent_in(part, report)
   }
 
-  if is_clear_vote(copies, pack(report), part.start(), part.end()) {
-    a_close_vote_is_never_wrong(report, copies, part)
-    ties_are_doubtful(copies, pack(report), part.start(), part.end())
+  if is_clear_vote(copies, voters, pack(report), part.start(), part.end()) {
+    a_close_vote_is_never_wrong(report, copies, voters, part)
+    ties_are_doubtful(copies, voters, pack(report), part.start(), part.end())
     an_intact_part_is_read(report, pack(report), part)
   }
 }
 
 proof fn only_doubtful_bits_differ(
   copies: [[u8]],
+  voters: Voters,
   frame: Frame,
   sent: Frame,
   start: Int,
   end: Int,
 ) {
   require 0 <= start <= end <= 128
-  require every bit in start..end { support(copies, frame, bit) >= 0 }
+  require every bit in start..end { support(copies, voters, frame, bit) >= 0 }
   decreases end - start
 
-  claim distance(frame, sent, start, end) <= doubtful_bits(copies, sent, start, end)
+  claim distance(frame, sent, start, end) <= doubtful_bits(copies, voters, sent, start, end)
 
   if start < end {
-    only_doubtful_bits_differ(copies, frame, sent, start, end - 1)
+    only_doubtful_bits_differ(copies, voters, frame, sent, start, end - 1)
   }
 }
 
-proof fn ties_are_doubtful(copies: [[u8]], sent: Frame, start: Int, end: Int) {
+proof fn ties_are_doubtful(copies: [[u8]], voters: Voters, sent: Frame, start: Int, end: Int) {
   require 0 <= start <= end <= 128
   decreases end - start
 
-  claim beacon.count_ties(beacon.count_votes(copies, :all), start, end)
-    <= doubtful_bits(copies, sent, start, end)
+  claim beacon.count_ties(beacon.count_votes(copies, voters), start, end)
+    <= doubtful_bits(copies, voters, sent, start, end)
 
-  if start < end { ties_are_doubtful(copies, sent, start, end - 1) }
-}
-
-proof fn distances_add_up(a: Frame, b: Frame, start: Int, middle: Int, end: Int) {
-  require start <= middle <= end
-
-  claim distance(a, b, start, end) == distance(a, b, start, middle) + distance(a, b, middle, end)
+  if start < end { ties_are_doubtful(copies, voters, sent, start, end - 1) }
 }
 
 proof fn an_intact_part_is_read(report: Report, frame: Frame, part: Part) {
@@ -553,17 +896,19 @@ spec fn sent_in(part: Part, report: Report) -> Report {
   if part is :coarse { without_offset(report) } else { report }
 }
 
-proof fn a_single_copy_votes_for_itself(copies: [[u8]], part: Part) {
+proof fn a_single_copy_votes_for_itself(copies: [[u8]], voters: Voters, part: Part) {
   require copies.size == 1
 
   spec bytes = copies[0]
-  spec found = beacon.vote(beacon.count_votes(copies, :all), part)
-  spec has_part = beacon.takes_part(bytes) and 128 - 8 * bytes.size <= part.start()
+  spec found = beacon.vote(beacon.count_votes(copies, voters), part)
+  spec has_part = beacon.is_voter(bytes, voters) and 128 - 8 * bytes.size <= part.start()
   claim found is none or has_part and found == part.read(beacon.padded(bytes))
 
-  leads = beacon.count_votes(copies, :all)
+  leads = beacon.count_votes(copies, voters)
   prove every bit in 0..128 {
-    leads[bit] == if beacon.takes_part(bytes) { beacon.ballot(bytes, bit) } else { 0 }
+    leads[bit] == if beacon.is_voter(bytes, voters) { beacon.ballot(bytes, bit) } else { 0 }
+  } by {
+    last_copy_adds_its_ballot(copies, voters, bit)
   }
 
   if has_part {
@@ -644,19 +989,50 @@ proof fn cut_runs_fail_the_coarse_check(zeros: Int, missing: Int) {
   claim not beacon.passes_coarse_check(u128.max_value.shr(zeros).shl(missing).bit_not()) by bits
 }
 
-proof fn lead_skips(before: [[u8]], aside: [u8], after: [[u8]], bit: Int) {
-  require not beacon.takes_part(aside)
+proof fn the_fine_part_skips(copies: [[u8]], fewer: [[u8]], at: Int, coarse: Report) {
+  require 0 <= at < copies.size, fewer == copies[..at] + copies[at + 1..]
+  require not beacon.is_voter(copies[at], :not_far_from(coarse))
 
-  claim beacon.lead(before + [aside] + after, :all, bit) == beacon.lead(before + after, :all, bit)
+  claim beacon.last_joined(copies, coarse) == beacon.last_joined(fewer, coarse)
+  claim beacon.vote_on_fine_part(copies, coarse) == beacon.vote_on_fine_part(fewer, coarse)
 
-  leads_add_up(before + [aside], after, bit)
-  leads_add_up(before, [aside], bit)
-  leads_add_up(before, after, bit)
-  prove beacon.lead([aside], :all, bit) == 0
+  prove copies == copies[..at] + [copies[at]] + copies[at + 1..]
+
+  last_joined_skips(copies[..at], copies[at], copies[at + 1..], coarse)
+  votes_skip(copies, fewer, at, :not_far_from(coarse))
+  prove every voted: Report {
+    beacon.is_vouched_for(copies, coarse, voted) == beacon.is_vouched_for(fewer, coarse, voted)
+  }
 }
 
-proof fn leads_add_up(a: [[u8]], b: [[u8]], bit: Int) {
-  claim beacon.lead(a + b, :all, bit) == beacon.lead(a, :all, bit) + beacon.lead(b, :all, bit)
+proof fn votes_skip(copies: [[u8]], fewer: [[u8]], at: Int, voters: Voters) {
+  require 0 <= at < copies.size, fewer == copies[..at] + copies[at + 1..]
+  require not beacon.is_voter(copies[at], voters)
+
+  claim beacon.count_votes(copies, voters) == beacon.count_votes(fewer, voters)
+
+  prove copies == copies[..at] + [copies[at]] + copies[at + 1..]
+  prove every bit in 0..128 {
+    beacon.lead(copies, voters, bit) == beacon.lead(fewer, voters, bit)
+  } by {
+    lead_skips(copies[..at], copies[at], copies[at + 1..], voters, bit)
+  }
+}
+
+proof fn lead_skips(before: [[u8]], aside: [u8], after: [[u8]], voters: Voters, bit: Int) {
+  require not beacon.is_voter(aside, voters)
+
+  claim beacon.lead(before + [aside] + after, voters, bit)
+    == beacon.lead(before + after, voters, bit)
+
+  leads_add_up(before + [aside], after, voters, bit)
+  leads_add_up(before, [aside], voters, bit)
+  leads_add_up(before, after, voters, bit)
+  prove beacon.lead([aside], voters, bit) == 0
+}
+
+proof fn leads_add_up(a: [[u8]], b: [[u8]], voters: Voters, bit: Int) {
+  claim beacon.lead(a + b, voters, bit) == beacon.lead(a, voters, bit) + beacon.lead(b, voters, bit)
 }
 
 proof fn set_aside_gives_nothing(bytes: [u8]) {

@@ -1,0 +1,161 @@
+// The rule in NOTES.md about a boat that drifts, for every list of its copies.
+
+part of proved
+
+// `sent` is the reports that one boat sent from one cell. If its emergency changed, this supposes
+// that the vessel and the cell are read right.
+pub proof fn a_drifting_boat_only_gets_a_square_that_it_sent(
+  boat: Report,
+  sent: [Report],
+  copies: [[u8]],
+) {
+  require every report in sent { is_same_boat_and_cell(report, boat) }
+  require every bytes in copies {
+    any report in sent { has_flips_up_to(1, bytes, pack(report)) }
+  }
+
+  claim if beacon.unpack_copies(copies) returns reading
+      and is_same_boat_and_cell(reading.report, boat) {
+    sent.has(reading.report)
+  }
+
+  claim if every report in sent { report.emergency == boat.emergency } {
+    if best_reading_together(copies) is some(heard) {
+      without_offset(heard) == without_offset(boat)
+    }
+  }
+
+  if beacon.unpack_copies(copies) returns reading and is_same_boat_and_cell(reading.report, boat) {
+    a_square_comes_from_a_copy(copies)
+    prove every bytes in copies {
+      if carries(bytes, reading.report) or backs(bytes, reading.report) { sent.has(reading.report) }
+    } by {
+      prove every report in sent {
+        if has_flips_up_to(1, bytes, pack(report)) { report == reading.report }
+      } by {
+        a_source_with_one_flip_sent_the_square(bytes, report, reading.report)
+      }
+    }
+  }
+
+  if every report in sent { report.emergency == boat.emergency } {
+    prove every bytes in copies { has_coarse_flips_up_to(1, bytes, pack(boat)) } by {
+      prove every report in sent {
+        if has_flips_up_to(1, bytes, pack(report)) { has_coarse_flips_up_to(1, bytes, pack(boat)) }
+      } by {
+        coarse_flips_are_flips(1, bytes, report, boat)
+      }
+    }
+
+    one_flip_each_gives_the_coarse_part(boat, copies)
+  }
+}
+
+// The rest of this file is lemmas for that rule.
+
+// One flip and four corrections are too few to turn one sound fine part into another.
+proof fn a_source_with_one_flip_sent_the_square(bytes: [u8], sent: Report, heard: Report) {
+  require is_same_boat_and_cell(sent, heard),
+    has_flips_up_to(1, bytes, pack(sent)),
+    carries(bytes, heard) or backs(bytes, heard)
+
+  claim heard == sent
+
+  frame = beacon.padded(bytes)
+  coarse_flips_are_flips(1, bytes, sent, without_offset(sent))
+  coarse_flips_are_flips(1, bytes, sent, sent)
+  joining_is_carrying(bytes, heard)
+  if sent.emergency != heard.emergency {
+    prove without_offset(sent) == Report { ..heard, emergency: sent.emergency, offset: none }
+    prove is_of_another_emergency(bytes, heard)
+    emergencies_are_eight_bits_apart(sent, heard)
+    distances_form_a_triangle(frame, pack(sent), pack(heard), 40, 128)
+  } else if carries(bytes, heard) {
+    a_light_copy_gives_what_was_sent(bytes, sent)
+  } else {
+    distances_add_up(frame, pack(sent), 0, 40, 128)
+    distances_form_a_triangle(frame, pack(heard), pack(sent), 0, 40)
+    a_close_part_is_right_or_unsound(sent, pack(heard), :fine(without_offset(sent)))
+    an_intact_part_is_read(heard, pack(heard), :fine(without_offset(heard)))
+  }
+}
+
+// With a flip each, no three bits can each be wrong in half of the copies.
+proof fn one_flip_each_gives_the_coarse_part(report: Report, copies: [[u8]]) {
+  spec sent = pack(report)
+
+  require every bytes in copies { has_coarse_flips_up_to(1, bytes, sent) }
+
+  claim if best_reading_together(copies) is some(heard) {
+    without_offset(heard) == without_offset(report)
+  }
+
+  a_reading_has_the_settled_coarse_part(copies)
+  if any bytes in copies { beacon.takes_part(bytes) } {
+    doubtful = doubtful_list(copies, sent, 128)
+    if doubtful.size >= 3 {
+      three_bits_have_support(copies, sent, doubtful[0], doubtful[1], doubtful[2])
+    }
+
+    light_coarse_parts_are_read_right(report, copies)
+  } else {
+    sound_coarse_parts_are_what_was_sent(report, copies)
+    no_voters_find_nothing(copies, :all)
+    no_voters_find_nothing(copies, :not_outvoted_in(beacon.count_votes(copies, :all)))
+  }
+}
+
+spec fn doubtful_list(copies: [[u8]], sent: Frame, end: Int) -> [Int] {
+  require 40 <= end <= 128
+
+  claim result.size == doubtful_bits(copies, :all, sent, 40, end)
+  claim every bit in result { 40 <= bit < end and support(copies, :all, sent, bit) <= 0 }
+  claim every at in 1..result.size { result[at - 1] < result[at] }
+
+  if end == 40 { return [] }
+  lower = doubtful_list(copies, sent, end - 1)
+  if support(copies, :all, sent, end - 1) <= 0 { lower + [end - 1] } else { lower }
+}
+
+proof fn three_bits_have_support(copies: [[u8]], sent: Frame, a: Int, b: Int, c: Int) {
+  require 40 <= a < b < c < 128, every bytes in copies { has_coarse_flips_up_to(1, bytes, sent) }
+
+  claim support(copies, :all, sent, a)
+      + support(copies, :all, sent, b)
+      + support(copies, :all, sent, c)
+    >= Int(any bytes in copies { beacon.takes_part(bytes) })
+
+  if copies.last() is some(last) {
+    rest = copies[..copies.size - 1]
+    three_bits_have_support(rest, sent, a, b, c)
+    last_copy_adds_its_ballot(copies, :all, a)
+    last_copy_adds_its_ballot(copies, :all, b)
+    last_copy_adds_its_ballot(copies, :all, c)
+    if beacon.takes_part(last) {
+      two_differences_are_counted(beacon.padded(last), sent, a, b)
+      two_differences_are_counted(beacon.padded(last), sent, a, c)
+      two_differences_are_counted(beacon.padded(last), sent, b, c)
+    }
+  }
+}
+
+proof fn two_differences_are_counted(a: Frame, b: Frame, low: Int, high: Int) {
+  require 40 <= low < high < 128
+
+  claim if has_one(a, low) != has_one(b, low) and has_one(a, high) != has_one(b, high) {
+    distance(a, b, 40, 128) >= 2
+  }
+
+  distances_add_up(a, b, 40, low + 1, 128)
+  distances_add_up(a, b, low + 1, high + 1, 128)
+}
+
+proof fn no_voters_find_nothing(copies: [[u8]], voters: Voters) {
+  require every bytes in copies { not beacon.takes_part(bytes) }
+
+  claim beacon.vote(beacon.count_votes(copies, voters), :coarse) is none
+
+  prove every bit in 0..128 { beacon.lead(copies, voters, bit) == 0 }
+
+  a_run_of_ties_is_counted(beacon.count_votes(copies, voters), 40, 128, 8)
+}
