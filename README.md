@@ -102,7 +102,8 @@ fn alert(report: Report) -> Text {
 ```
 
 **Go on to the copies that aren't close, as `hear` does,** since more than one boat may be in trouble, even
-if the reading succeeds. It may print a call twice, if that call also has badly damaged copies.
+if the reading succeeds. It reads the list again for each call. If a call also has badly damaged copies,
+it may print that call again, perhaps with an older square.
 
 Call it as `hear([first, second[..size]])`, or for a list of lists,
 `hear(lists.map(bytes => bytes[..]))`. `unpack_copies` needs no heap, and takes under a microsecond for
@@ -119,8 +120,8 @@ the call's coarse part. It's **close** at five or fewer, unless it's set aside, 
 3. The **fine part** is that of the latest close 16-byte copy whose fine part makes a sound frame with the
    coarse part, since a boat drifts. That's so even if an earlier copy is sound alone. If there's none,
    it's put to a vote of the copies that aren't far. The vote only counts if it's within four bits of the
-   fine part of a 16-byte copy that took part. A copy whose coarse part is within one bit of the same call
-   with another emergency doesn't serve for that.
+   fine part of a 16-byte copy that took part. That can't be a copy with another emergency, which is one
+   whose coarse part is within one bit of that of the same vessel and cell in another emergency.
 
 In a vote, each bit takes the value that most copies give it. A short copy votes on the bits that it
 has, and a copy that's given twice votes twice. An even split is a tie, and so is a bit that no copy
@@ -186,6 +187,18 @@ Other damage may pass. In these examples the call is a fire at latitude 49,957,3
   each: 39, 36, 21 and 7, then 21, 7, 5 and 4, then 39, 36, 5 and 4. Each fails alone, but their vote has
   six wrong bits, and gives a square 5 km away.
 
+## What reading together misses
+Its steps can't always be right. tests/limits.tests shows each of these too.
+- **A second call can still be missed.** If no copy of either call has a sound coarse part, their copies
+  can spoil each other's vote, and `hear` finds neither. Nor does it find a call with too few copies to
+  mend their damage.
+- **An old square stands if the newer copies would need a vote.** One sound copy, and then three from
+  2.8 km north with a flipped bit in each part, give the old square, as `whole`.
+- **Noisier drifting copies can still mislead.** Three copies that were sent within 30 m of each other,
+  with two flipped bits each, can vote for a square 5.7 km away.
+- **Stray copies can outnumber a call.** Three copies that need a vote are lost beside four of silence
+  with a click in each.
+
 ## What's proved
 These hold for every report, and every frame that's read alone. Most are stated in proved.stet.
 - Unpacking a packed report gives the same report, from the frame or from its 16 bytes. No other frame
@@ -219,28 +232,40 @@ These hold for the text of every report's area, and are stated in proved_area_te
 - Each printed edge, read with its letter, is within half a thousandth of a minute of the area's own.
 - Every position in the report's area is in the printed area too.
 
-These hold for reading copies together. Most are stated in proved_copies.stet.
+These hold for reading copies together. Most are stated in proved_copies.stet and proved_drift.stet.
 - Suppose that every copy was sent as the same frame, and has at most five flipped bits, and that any
   vote has at most five bits that are tied or wrong. Then any area that's read contains the vessel, even
-  if copies are cut short. If no vote has a wrong bit, the report that was sent is read.
+  if copies are cut short. If no vote has a wrong bit, and some 16-byte copy has at most four flips in its
+  fine part, the report that was sent is read.
 - If a part is put to a vote that has no wrong bit and at most five ties, the vote finds the part that
-  was sent, however damaged each copy is. A vote with more than five ties finds nothing.
+  was sent, however damaged each copy is. That goes for the second vote on the coarse part too. For the
+  fine part, it counts just when a copy is within four bits of it, as step 3 says. A vote with more than
+  five ties finds nothing.
+- Suppose that one boat drifts within its cell, and each copy has at most one flipped bit. Then any report
+  that's read has the right vessel, emergency and cell, and any square is one that the boat sent. If its
+  emergency changes too, a reading with the right vessel and cell is still a report that it sent.
+- Every square comes from a close copy that has that fine part, or from a vote that's within four bits of
+  a copy that isn't far. Taking out a far copy doesn't change the square, or whether there is one, so long
+  as the same coarse part is settled.
+- The square that's read is never older than one that a close copy has intact.
+- A reading is `whole` just when some copy gives the same report alone.
+- `is_close` is true just when a copy isn't set aside, and its distance is five or less. Copies that are
+  close to one report are never `different_calls`.
 - Reading together fails as `different_calls` just when two copies each have a sound coarse part, and
   those differ in their vessel, emergency or cell.
-- Unless it fails that way, it keeps any coarse report that one copy gives alone, and if any copy is
-  sound alone, it gives the latest such copy's report, as `whole`.
+- Unless it fails that way, it keeps any coarse report that one copy gives alone, and succeeds if any
+  copy is sound alone.
 - A single copy gives just the report or coarse report that it gives alone.
 - The copies that are set aside are just those in step 1. Adding one, anywhere in the list, never
   changes the answer.
-- `unpack_copies` never panics, loops forever or allocates.
+- `unpack_copies` and `is_close` never panic, loop forever or allocate.
 
 Where the proofs stop:
 - They don't say that any other damage is noticed. See "What the checks miss". If a badly damaged copy
   passes its checks, it can overrule any number of good ones.
-- They don't cover a vote among a drifting boat's copies, since its frame changes every few meters. Rarely,
-  such a vote gives a square kilometers away, even with just one flipped bit in each copy.
-- They don't say that a second call is noticed. If none of its copies has a sound coarse part, you may
-  get just the other call's report, with no `different_calls`.
+- They don't cover a drifting boat's copies that have two or more flipped bits, or a vote on the coarse
+  part among copies with different emergencies.
+- They don't say that a second call is noticed. See "What reading together misses".
 - They assume that there's memory for an area's text.
 - They assume the standard library's claims. Allocation is checked in this package's native build, and
   not in your program or in JavaScript.
@@ -252,8 +277,10 @@ panics on a bad number. For numbers from outside, use `Position.of`, `Row.of`, `
 
 ## What's only tested
 - Which emergency has which code, and the words that each `Damage` and `Loss` prints.
-- Which copy's fine part is joined when several fit, and whether a reading is `joined` or `voted`.
-  `unpack_copies` is compared with a plain version of its steps, on noisy copies of several calls.
+- Which copies are left out of the second vote on the coarse part, that every copy that isn't far votes on
+  the fine part, and whether a reading is `joined` or `voted`. `unpack_copies` is compared with a plain
+  version of its steps, on noisy copies of several calls.
+- That `hear` ends, and prints each call in a mix of them. It's in demo/shore.stet.
 - That time grows only in step with the number of copies. test/many_copies.stet reads a million.
 - The nine times in ten, on 10,000 noisy calls from a boat that isn't moving.
 - That one vessel's offset is refused at the end of another's frame, for one pair of frames. For a few

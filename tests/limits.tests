@@ -1,6 +1,5 @@
-// Damage that gets past the checks, as README.md describes it. In each case a beacon could have
-// sent the bits that are read, so only a change to the layout could refuse them. These tests keep
-// that page true.
+// Damage that gets past the checks, and lists of copies that are misread, as README.md describes
+// them. These tests keep that page true.
 import beacon { Cell, Damage, Frame, Offset, Position, Report, pack, unpack, unpack_bytes }
 
 const off_cornwall = Position { latitude: 49_957_310, longitude: -5_206_480 }
@@ -50,4 +49,40 @@ test "copies that share their flips can vote for the wrong square" {
   wrong = Report { ..sample, offset: Offset { north: 500, east: 3772 } }
   expect beacon.unpack_copies([first, second, third])
     == beacon.Reading { report: wrong, how: :voted }
+}
+
+test "two calls that both need a vote can be missed" {
+  other = Report.at(235_092_299, :sinking, Position { latitude: 50_100_000, longitude: -5_500_000 })
+  copies = [120, 100, 80].flat_map(
+    bit => [sample, other].map(report => flipped(pack(report), [bit]).be_bytes())
+  )
+  expect beacon.unpack_copies(copies.map(bytes => bytes[..])) fails :coarse_lost
+}
+
+test "an old square stands if the newer copies would need a vote" {
+  a = sent_from(3292, 3740, [120, 30])
+  b = sent_from(3292, 3740, [66, 12])
+  c = sent_from(3292, 3740, [90, 3])
+  expect beacon.unpack_copies([a, b, c]).report.offset == Offset { north: 3292, east: 3740 }
+  expect beacon.unpack_copies([pack(sample).be_bytes(), a, b, c])
+    == beacon.Reading { report: sample, how: :whole }
+}
+
+test "a drifting boat's copies with two flips each can vote for the wrong square" {
+  a = sent_from(2295, 3740, [39, 21])
+  b = sent_from(2297, 3746, [39, 9])
+  c = sent_from(2288, 3740, [34, 13])
+  wrong = Report { ..sample, offset: Offset { north: 247, east: 3772 } }
+  expect beacon.unpack_copies([a, b, c]) == beacon.Reading { report: wrong, how: :voted }
+}
+
+test "stray copies can outnumber a call" {
+  call = [120, 100, 80].map(bit => flipped(pack(sample), [bit]).be_bytes())
+  clicks = [50, 60, 70, 80].map(bit => flipped(Frame {}, [bit]).be_bytes())
+  copies = call + clicks
+  expect beacon.unpack_copies(copies.map(bytes => bytes[..])) fails :coarse_lost
+}
+
+fn sent_from(north: beacon.Steps, east: beacon.Steps, flips: [Int]) -> [u8; 16] {
+  flipped(pack(Report { ..sample, offset: Offset { north, east } }), flips).be_bytes()
 }
