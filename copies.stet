@@ -172,8 +172,6 @@ internal fn count_outvoted(frame: Frame, leads: Leads) -> Int {
 
   var count = 0
   for bit in fine_part_bits..128 {
-    invariant count == outvoted_bits(frame, leads, bit)
-
     if leads[bit] != 0 and is_one(frame, bit) != (leads[bit] > 0) { count += 1 }
   }
 

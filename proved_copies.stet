@@ -50,7 +50,6 @@ pub proof fn light_copies_give_what_was_sent(report: Report, copies: [[u8]]) {
     coarse_flips_are_flips(5, bytes, report, report)
   }
 
-  a_reading_has_the_settled_coarse_part(copies)
   light_coarse_parts_are_read_right(report, copies)
   light_copies_all_vote_on_the_fine_part(report, copies)
   a_close_vote_is_never_wrong(report, copies, :all, :fine(without_offset(report)))
@@ -152,16 +151,12 @@ pub proof fn a_copy_that_is_set_aside_changes_nothing(copies: [[u8]], fewer: [[u
   claim if beacon.unpack_copies(fewer) fails loss { beacon.unpack_copies(copies) fails loss }
 
   set_aside_gives_nothing(copies[at])
-  prove copies == copies[..at] + [copies[at]] + copies[at + 1..]
   prove if beacon.sound_coarse_part(fewer) returns coarse {
     beacon.sound_coarse_part(copies) == coarse
   }
 
   votes_skip(copies, fewer, at, :all)
   votes_skip(copies, fewer, at, :not_outvoted_in(beacon.count_votes(fewer, :all)))
-  prove every report: Report {
-    beacon.arrived_whole(copies, report) == beacon.arrived_whole(fewer, report)
-  }
 
   if settled_coarse_part(fewer) is some(coarse) { the_fine_part_skips(copies, fewer, at, coarse) }
 }
@@ -233,11 +228,7 @@ pub proof fn a_single_copy_gives_what_it_gives_alone(copies: [[u8]]) {
   bytes = copies[0]
   prove beacon.sound_coarse_part(copies) == beacon.gives_coarse(bytes)
 
-  if beacon.takes_part(bytes) {
-    a_copy_is_read_by_its_parts(bytes)
-  } else {
-    set_aside_gives_nothing(bytes)
-  }
+  if beacon.takes_part(bytes) { a_copy_is_read_by_its_parts(bytes) }
 
   a_sound_coarse_part_joins_its_own_fine_part(bytes)
   a_single_copy_votes_for_itself(copies, :all, :coarse)
@@ -247,7 +238,6 @@ pub proof fn a_single_copy_gives_what_it_gives_alone(copies: [[u8]]) {
     :coarse,
   )
   if beacon.gives_coarse(bytes) is some(coarse) {
-    prove beacon.last_joined(copies, coarse) == beacon.gives_whole(bytes)
     a_single_copy_votes_for_itself(copies, :not_far_from(coarse), :fine(coarse))
   }
 }
@@ -259,7 +249,6 @@ pub proof fn a_reading_is_whole_if_a_copy_gives_it_alone(copies: [[u8]]) {
     }
   }
 
-  a_reading_has_the_settled_coarse_part(copies)
   prove every bytes in copies {
     if beacon.gives_whole(bytes) is some(report) {
       beacon.gives_coarse(bytes) == without_offset(report)
@@ -285,13 +274,10 @@ pub proof fn an_old_square_never_beats_a_newer_one(copies: [[u8]], at: Int, newe
   last_joined_is_no_older(copies, at, without_offset(newer))
   if best_reading_together(copies) is some(heard)
       and without_offset(heard) == without_offset(newer) {
-    prove beacon.last_joined(copies, without_offset(newer)) == heard
     prove every later in at..copies.size {
       if beacon.gives_joined(without_offset(newer), copies[later]) == heard {
         carries(copies[later], heard)
       }
-    } by {
-      joining_is_carrying(copies[later], heard)
     }
   }
 }
@@ -453,8 +439,6 @@ proof fn a_light_coarse_part_is_right_or_unsound(bytes: [u8], report: Report) {
   if beacon.takes_part(bytes) {
     a_copy_is_read_by_its_parts(bytes)
     a_close_part_is_right_or_unsound(report, beacon.padded(bytes), :coarse)
-  } else {
-    set_aside_gives_nothing(bytes)
   }
 }
 
@@ -531,6 +515,8 @@ proof fn the_same_voters_give_the_same_lead(copies: [[u8]], voters: Voters, bit:
 
   if copies.size > 0 {
     the_same_voters_give_the_same_lead(copies[..copies.size - 1], voters, bit)
+
+    // The last copy adds the same to each vote.
     last_copy_adds_its_ballot(copies, voters, bit)
     last_copy_adds_its_ballot(copies, :all, bit)
   }
@@ -635,7 +621,6 @@ proof fn a_light_copy_has_no_other_emergency(bytes: [u8], report: Report) {
 
   claim not is_far(bytes, report) and not is_of_another_emergency(bytes, report)
 
-  coarse_flips_are_flips(5, bytes, report, report)
   prove every emergency: Emergency {
     if emergency != report.emergency {
       not has_coarse_flips_up_to(1, bytes, pack(Report { ..report, emergency, offset: none }))
@@ -662,7 +647,6 @@ proof fn coarse_flips_are_flips(limit: Int, bytes: [u8], sent: Report, call: Rep
   claim has_coarse_flips_up_to(limit, bytes, pack(call))
 
   if 11 <= bytes.size <= 16 {
-    distances_add_up(beacon.padded(bytes), pack(sent), 128 - 8 * bytes.size, 40, 128)
     coarse_distance_ignores_the_offset(beacon.padded(bytes), sent, call)
   }
 }
@@ -722,6 +706,7 @@ proof fn a_report_has_one_coarse_part(report: Report, a: Frame, b: Frame) {
 
   claim same_coarse_part(a, b)
 
+  // In both frames, the check is all that the low word has of the coarse part.
   prove a.low >> 40 == layout.coarse_check.read(a) by bits
   prove b.low >> 40 == layout.coarse_check.read(b) by bits
 }
@@ -996,13 +981,8 @@ proof fn the_fine_part_skips(copies: [[u8]], fewer: [[u8]], at: Int, coarse: Rep
   claim beacon.last_joined(copies, coarse) == beacon.last_joined(fewer, coarse)
   claim beacon.vote_on_fine_part(copies, coarse) == beacon.vote_on_fine_part(fewer, coarse)
 
-  prove copies == copies[..at] + [copies[at]] + copies[at + 1..]
-
   last_joined_skips(copies[..at], copies[at], copies[at + 1..], coarse)
   votes_skip(copies, fewer, at, :not_far_from(coarse))
-  prove every voted: Report {
-    beacon.is_vouched_for(copies, coarse, voted) == beacon.is_vouched_for(fewer, coarse, voted)
-  }
 }
 
 proof fn votes_skip(copies: [[u8]], fewer: [[u8]], at: Int, voters: Voters) {
@@ -1011,7 +991,6 @@ proof fn votes_skip(copies: [[u8]], fewer: [[u8]], at: Int, voters: Voters) {
 
   claim beacon.count_votes(copies, voters) == beacon.count_votes(fewer, voters)
 
-  prove copies == copies[..at] + [copies[at]] + copies[at + 1..]
   prove every bit in 0..128 {
     beacon.lead(copies, voters, bit) == beacon.lead(fewer, voters, bit)
   } by {

@@ -66,14 +66,11 @@ proof fn a_source_with_one_flip_sent_the_square(bytes: [u8], sent: Report, heard
   coarse_flips_are_flips(1, bytes, sent, sent)
   joining_is_carrying(bytes, heard)
   if sent.emergency != heard.emergency {
-    prove without_offset(sent) == Report { ..heard, emergency: sent.emergency, offset: none }
-    prove is_of_another_emergency(bytes, heard)
     emergencies_are_eight_bits_apart(sent, heard)
     distances_form_a_triangle(frame, pack(sent), pack(heard), 40, 128)
   } else if carries(bytes, heard) {
     a_light_copy_gives_what_was_sent(bytes, sent)
   } else {
-    distances_add_up(frame, pack(sent), 0, 40, 128)
     distances_form_a_triangle(frame, pack(heard), pack(sent), 0, 40)
     a_close_part_is_right_or_unsound(sent, pack(heard), :fine(without_offset(sent)))
     an_intact_part_is_read(heard, pack(heard), :fine(without_offset(heard)))
@@ -100,6 +97,8 @@ proof fn one_flip_each_gives_the_coarse_part(report: Report, copies: [[u8]]) {
     light_coarse_parts_are_read_right(report, copies)
   } else {
     sound_coarse_parts_are_what_was_sent(report, copies)
+
+    // Neither vote has any voters.
     no_voters_find_nothing(copies, :all)
     no_voters_find_nothing(copies, :not_outvoted_in(beacon.count_votes(copies, :all)))
   }
