@@ -1,21 +1,8 @@
-import codec
 import crc
+import ./tests/samples { coarse_sample, flipped, frame_of, from_hex, sample }
 
 const library_crc24 = crc.HighCrc.of(0x65b, 24)
 const library_crc16 = crc.HighCrc.of(0x3d65, 16)
-
-const sample = Report {
-  vessel: 235_009_802,
-  emergency: :fire,
-  cell: Cell { row: 1399, column: 1747 },
-  offset: Offset { north: 2292, east: 3740 },
-}
-
-const coarse_sample = Report { ..sample, offset: none }
-
-fn flipped(frame: Frame, bit: Int) -> Frame { frame.bit_xor(U128 { low: 1 }.shl(bit)) }
-
-fn from_hex(hex: Str) -> List<u8> { codec.from_hex(hex) else panic("a test's frame isn't hex") }
 
 // Returns the sample's frame with one field replaced, and checks that are right for it.
 fn forged(field: layout.Field, value: u64) -> Frame {
@@ -89,43 +76,43 @@ test "each emergency keeps its code" {
 test "unpacking undoes packing" (report: Report) { expect unpack(pack(report)) == report }
 
 test "a flipped bit in the coarse part fails the coarse check" {
-  expect unpack(flipped(pack(sample), each(40..128))) fails :coarse_check
+  expect unpack(frame_of(flipped(pack(sample).be_bytes(), [each(40..128)]))) fails :coarse_check
 }
 
 test "a flipped bit in the fine part fails the fine check, and leaves the coarse fix" {
-  expect unpack(flipped(pack(each(sample, coarse_sample)), each(0..40))) fails Damage.fine_check(
-    coarse_sample
-  )
+  heard = flipped(pack(each(sample, coarse_sample)).be_bytes(), [each(0..40)])
+  expect unpack(frame_of(heard)) fails Damage.fine_check(coarse_sample)
 }
 
 test "no two or three flipped bits get through, or leave a wrong coarse fix" {
-  frame = pack(each(sample, coarse_sample))
+  bytes = pack(each(sample, coarse_sample)).be_bytes()
   for first in 0..128 {
     // The first bit is the highest, so it says whether the coarse part was hit.
     damage = if first >= 40 { Damage.coarse_check } else { Damage.fine_check(coarse_sample) }
     for second in 0..first {
-      twice = flipped(flipped(frame, first), second)
-      expect unpack(twice) fails damage
-      for third in 0..second { expect unpack(flipped(twice, third)) fails damage }
+      twice = flipped(bytes, [first, second])
+      expect unpack(frame_of(twice)) fails damage
+      for third in 0..second {
+        expect unpack(frame_of(flipped(twice, [third]))) fails damage
+      }
     }
   }
 }
 
 test "four flipped bits in the fine part fail the fine check, and leave the coarse fix" {
-  var frame = pack(each(sample, coarse_sample))
-  for bit in [39, 35, 28, 23] { frame = flipped(frame, bit) }
-  expect unpack(frame) fails Damage.fine_check(coarse_sample)
+  heard = flipped(pack(each(sample, coarse_sample)).be_bytes(), [39, 35, 28, 23])
+  expect unpack(frame_of(heard)) fails Damage.fine_check(coarse_sample)
 }
 
 test "no one to five flipped bits in the fine part get through" {
-  expect_flips_to_be_caught(pack(each(sample, coarse_sample)), 40, 5)
+  expect_flips_to_be_caught(pack(each(sample, coarse_sample)).be_bytes(), 40, 5)
 }
 
 // Tries each way to flip from one to `most` of the bits that are lower than `below`.
-fn expect_flips_to_be_caught(frame: Frame, below: Int, most: Int) {
+fn expect_flips_to_be_caught(bytes: [u8], below: Int, most: Int) {
   for bit in 0..below {
-    heard = flipped(frame, bit)
-    expect unpack(heard) fails Damage.fine_check(coarse_sample)
+    heard = flipped(bytes, [bit])
+    expect unpack(frame_of(heard)) fails Damage.fine_check(coarse_sample)
     if most > 1 { expect_flips_to_be_caught(heard, bit, most - 1) }
   }
 }
@@ -228,7 +215,7 @@ test "a frame that stops after its coarse part leaves the coarse fix" (report: R
 test "what there is of a short frame is still checked" {
   size = each(11..16)
   for bit in 40..128 {
-    expect unpack_bytes(flipped(pack(sample), bit).be_bytes()[..size]) fails :coarse_check
+    expect unpack_bytes(flipped(pack(sample).be_bytes(), [bit])[..size]) fails :coarse_check
   }
 
   expect unpack_bytes(forged(layout.reserved, 1).be_bytes()[..size]) fails :reserved_bits

@@ -1,8 +1,8 @@
 // A report's area in degrees and minutes.
 import beacon { Latitude, Longitude, Position, Report, unpack_bytes }
-import codec
+import ./samples { from_hex }
 
-const frame = codec.from_hex("0e01f70a55ddb4c0d27d588f5e9ee51a") else panic("the frame isn't hex")
+const frame = from_hex("0e01f70a55ddb4c0d27d588f5e9ee51a")
 
 fn report_at(latitude: Latitude, longitude: Longitude) -> Report {
   Report.at(235_009_802, :fire, Position { latitude, longitude })

@@ -4,8 +4,8 @@ import beacon {
 }
 import random
 import ./samples {
-  coarse_sample, flipped, flipped_run, from_hex, pure_static, sample, second_boat, sent, sinking,
-  zeros,
+  coarse_sample, flipped, flipped_run, frame_of, from_hex, pure_static, sample, second_boat, sent,
+  sinking, zeros,
 }
 
 const moved_sample = Report { ..sample, offset: Offset { north: 2293, east: 3740 } }
@@ -291,8 +291,7 @@ test "stray copies that are fewer than a call's never lose it" (report: Report, 
       else => flipped(ones, [rng.below(128)])
     }
 
-    heard = beacon.Frame { high: stray.load_be64(0), low: stray.load_be64(8) }
-    if heard.bit_xor(frame).shr(40).count_ones() > 25 { copies.push(stray) }
+    if frame_of(stray).bit_xor(frame).shr(40).count_ones() > 25 { copies.push(stray) }
   }
 
   rng.shuffle(edit copies)

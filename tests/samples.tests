@@ -1,5 +1,5 @@
 // The calls that several files of tests use, and ways to damage them.
-import beacon { Cell, Offset, Report }
+import beacon { Cell, Frame, Offset, Report }
 import codec
 
 pub const sample = Report {
@@ -11,6 +11,7 @@ pub const sample = Report {
 
 pub const coarse_sample = Report { ..sample, offset: none }
 
+// The sample's frame, as it's sent.
 pub const sent = from_hex("0e01f70a55ddb4c0d27d588f5e9da2b5")
 
 // The same boat, now sinking.
@@ -24,6 +25,11 @@ pub const zeros = List.filled(16, u8(0))
 
 pub fn from_hex(hex: Str) -> List<u8> { codec.from_hex(hex) else panic("a test's frame isn't hex") }
 
+pub fn frame_of(bytes: [u8]) -> Frame {
+  Frame { high: bytes.load_be64(0), low: bytes.load_be64(8) }
+}
+
+// Bits have their numbers in README.md's table, so bit 127 is the highest bit of the first byte.
 pub fn flipped(frame: [u8], bits: [Int]) -> List<u8> {
   var bytes = copy frame
   for bit in bits { bytes[15 - bit / 8] ^= u8(1) << (bit % 8) }
