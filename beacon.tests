@@ -1,8 +1,5 @@
-import crc
+import ./tests/plain_frames { plain_pack }
 import ./tests/samples { coarse_sample, flipped, frame_of, from_hex, sample }
-
-const library_crc24 = crc.HighCrc.of(0x65b, 24)
-const library_crc16 = crc.HighCrc.of(0x3d65, 16)
 
 // Returns the sample's frame with one field replaced, and checks that are right for it.
 fn forged(field: layout.Field, value: u64) -> Frame {
@@ -17,31 +14,7 @@ fn overwrite(edit frame: Frame, field: layout.Field, value: u64) {
   frame = frame.bit_xor(U128 { low: field.read(frame) ^ value }.shl(field.lowest_bit))
 }
 
-// A round trip would still pass if pack and unpack shared a mistake, so this follows README.md's
-// table one bit at a time, with the standard library's CRCs.
-fn plain_pack(report: Report) -> [u8; 16] {
-  var bytes = [u8(0); 16], at = 0
-  put_bits(edit bytes, edit at, Int(report.vessel), 32)
-  put_bits(edit bytes, edit at, Int(report.emergency), 3)
-  put_bits(edit bytes, edit at, report.cell.row, 11)
-  put_bits(edit bytes, edit at, report.cell.column, 12)
-  put_bits(edit bytes, edit at, 0, 6)
-  coarse_check = library_crc24.update_raw(0xff_ffff, bytes[..8]) ^ 0xff_ffff
-  put_bits(edit bytes, edit at, Int(coarse_check), 24)
-  put_bits(edit bytes, edit at, report.offset.map(offset => offset.north + 1) else 4095, 12)
-  put_bits(edit bytes, edit at, report.offset.map(offset => offset.east + 1) else 4095, 12)
-  fine_check = library_crc16.update_raw(0xffff, bytes[8..14])
-  put_bits(edit bytes, edit at, Int(fine_check), 16)
-  bytes
-}
-
-fn put_bits(edit bytes: [u8], edit at: Int, value: Int, width: Int) {
-  for bit in reverse 0..width {
-    if (value >> bit) & 1 == 1 { bytes[at / 8] |= u8(0x80) >> (at % 8) }
-    at += 1
-  }
-}
-
+// A round trip would still pass if pack and unpack shared a mistake.
 test "pack matches a plain version" (report: Report) {
   expect pack(report).be_bytes() == plain_pack(report)
 }

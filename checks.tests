@@ -1,7 +1,4 @@
-import crc
-
-const library_crc24 = crc.HighCrc.of(0x65b, 24)
-const library_crc16 = crc.HighCrc.of(0x3d65, 16)
+import ./tests/plain_frames { library_crc16, library_crc24 }
 
 test "crc24 agrees with the standard library" (message: u64) {
   expect crc24(message) == library_crc24.update_raw(0xff_ffff, message.be_bytes())

@@ -2,7 +2,7 @@
 // checks frames with the plain receiver, so it shares no code with the package.
 import beacon { Emergency, How, Loss, Reading, Report }
 import random
-import ./receiver { Fields, plain_reading, sent }
+import ./plain_frames { Fields, plain_frame, plain_pack, plain_reading }
 
 type Outcome = found(Reading) | lost(Loss)
 
@@ -35,10 +35,10 @@ test "the noisy copies reach each kind of answer" {
 
 // The odds work out at 89.5%, and a sample of this size is within about 1% of that.
 test "three copies with 2% of their bits flipped give the square about nine times in ten" {
-  :sound(report) = plain_reading(sent(Fields {})) else panic("the sample frame isn't sound")
+  :sound(report) = plain_reading(plain_frame(Fields {})) else panic("the sample frame isn't sound")
   var rng = random.new(1), squares = 0
   for _ in 0..10_000 {
-    var copies = List.filled(3, bits_of(sent(Fields {})))
+    var copies = List.filled(3, bits_of(plain_frame(Fields {})))
     for edit bits in copies {
       for edit bit in bits {
         if rng.below(50) == 0 { bit = not bit }
@@ -58,15 +58,15 @@ fn noisy_copies(edit rng: random.Rng) -> List<List<u8>> {
   var copies = List<List<u8>>()
   for _ in 0..rng.below(7) {
     var bits = match rng.below(16) {
-      0 => bits_of(sent(Fields { vessel: 7 }))
-      1 => bits_of(sent(Fields { reserved: 1 }))
-      2 => bits_of(sent(Fields { row: 1800 }))
-      3 => bits_of(sent(Fields { north: 2294 }))
-      4 => bits_of(sent(Fields { north: 4095, east: 4095 }))
-      5 => bits_of(sent(Fields { east: 0 }))
+      0 => bits_of(plain_frame(Fields { vessel: 7 }))
+      1 => bits_of(plain_frame(Fields { reserved: 1 }))
+      2 => bits_of(plain_frame(Fields { row: 1800 }))
+      3 => bits_of(plain_frame(Fields { north: 2294 }))
+      4 => bits_of(plain_frame(Fields { north: 4095, east: 4095 }))
+      5 => bits_of(plain_frame(Fields { east: 0 }))
       6 | 7 => two_runs(rng.below(129), rng.below(2) == 0)
-      8 => bits_of(sent(Fields { emergency: :sinking }))
-      else => bits_of(sent(Fields {}))
+      8 => bits_of(plain_frame(Fields { emergency: :sinking }))
+      else => bits_of(plain_frame(Fields {}))
     }
 
     for _ in 0..rng.below(6) {
@@ -163,9 +163,7 @@ fn vote(copies: [Bits], start: Int, end: Int) -> List<Bits> {
 fn has_another_emergency(bits: [Bool], start: [Bool]) -> Bool {
   call = coarse_of(start) else panic("the settled coarse part isn't sound")
   Emergency.all.filter(emergency => emergency != call.emergency).any(emergency => {
-    other =
-      sent(Fields { vessel: call.vessel, emergency, row: call.cell.row, column: call.cell.column })
-    differences(bits[..88], bits_of(other)[..88]) <= 1
+    differences(bits[..88], bits_of(plain_pack(Report { ..call, emergency }))[..88]) <= 1
   })
 }
 
