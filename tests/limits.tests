@@ -65,7 +65,8 @@ test "a drifting boat's copies with two flips each can vote for the wrong square
 }
 
 test "stray copies can outnumber a call" {
-  call = [120, 100, 80].map(bit => flipped(sent, [bit]))
+  flips = each<List<List<Int>>>([[120], [100], [80]], [[120, 30], [66, 12], [90, 3]])
+  call = flips.map(bits => flipped(sent, bits))
   clicks = [50, 60, 70, 80].map(bit => flipped(zeros, [bit]))
   copies = call + clicks
   expect beacon.unpack_copies(copies.map(bytes => bytes[..])) fails :coarse_lost
