@@ -1,7 +1,10 @@
 import beacon { Emergency, Position, Report }
 import random
 import system { FakeStdout }
-import ../tests/samples { flipped, flipped_run, pure_static, second_boat, sent, sinking }
+import ../tests/samples {
+  flipped, flipped_run, north_of_edge, northward, pure_static, second_boat, sent, sinking,
+  south_of_edge,
+}
 
 const readme: Str = embed "../README.md"
 const source: Str = embed "shore.stet"
@@ -38,6 +41,19 @@ test "each of two different calls is read from its own copies" {
   expect printed(copies) == ["{fire} (joined)", "{second_call} (joined)"]
 }
 
+test "different calls are printed in the order of their first sound coarse parts" {
+  expect printed([flipped(second_boat, [120]), sent, second_boat])
+    == ["{fire} (whole)", "{second_call} (whole)"]
+}
+
+test "a boat that crosses a cell's edge is printed once for each cell" {
+  longitudes = "005°12.390'W to 005°12.388'W"
+  expect printed([south_of_edge, north_of_edge]) == [
+    "vessel 235009802, fire: search 49°59.998'N to 50°00.000'N, {longitudes} (whole)",
+    "vessel 235009802, fire: search 50°00.000'N to 50°00.002'N, {longitudes} (whole)",
+  ]
+}
+
 test "a change of emergency is heard" {
   expect printed([sent] + noisy(sinking))
     == ["{fire} (whole)", "vessel 235009802, sinking: search {square} (voted)"]
@@ -55,6 +71,15 @@ test "it ends even if no copy is close to the call that's found" {
   copies = [127, 117, 107].map(highest => flipped_run(sent, highest, highest - 5))
   expect printed(copies) == ["{fire} (voted)"]
 }
+
+test "a call's badly damaged copies can print it again, with an older square" {
+  older = [127, 117, 107].map(highest => flipped_run(sent, highest, highest - 5))
+  newer_square = "49°58.938'N to 49°58.940'N, 005°12.390'W to 005°12.388'W"
+  expect printed(older + [northward])
+    == ["vessel 235009802, fire: search {newer_square} (whole)", "{fire} (voted)"]
+}
+
+test "no copies print nothing" { expect printed([]).is_empty() }
 
 test "static prints no area" {
   expect printed([pure_static]) == ["the coarse part couldn't be read from the copies"]

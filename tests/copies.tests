@@ -4,14 +4,13 @@ import beacon {
 }
 import random
 import ./samples {
-  coarse_sample, flipped, flipped_run, frame_of, from_hex, pure_static, sample, second_boat, sent,
-  sinking, zeros,
+  coarse_sample, flipped, flipped_run, frame_of, from_hex, northward, pure_static, sample,
+  second_boat, sent, sinking, zeros,
 }
 
 const moved_sample = Report { ..sample, offset: Offset { north: 2293, east: 3740 } }
 const northward_sample = Report { ..sample, offset: Offset { north: 3292, east: 3740 } }
 
-const northward = from_hex("0e01f70a55ddb4c0d27d58cdde9d289d")
 const moved = from_hex("0e01f70a55ddb4c0d27d588f6e9dd8af")
 const other_vessel = from_hex("0e02be3055ddb4c0176229")
 

@@ -14,11 +14,18 @@ pub const coarse_sample = Report { ..sample, offset: none }
 // The sample's frame, as it's sent.
 pub const sent = from_hex("0e01f70a55ddb4c0d27d588f5e9da2b5")
 
+// The same boat, 2.8 km further north.
+pub const northward = from_hex("0e01f70a55ddb4c0d27d58cdde9d289d")
+
 // The same boat, now sinking.
 pub const sinking = from_hex("0e01f70a35ddb4c05417398f5e9dfcf0")
 
 // Vessel 235092299, sinking two rows north and two columns west.
 pub const second_boat = from_hex("0e03394b35e5b44095f54f0010017611")
+
+// The same boat in two squares that touch, on either side of the cells' edge at 50° N.
+pub const south_of_edge = from_hex("0e01f70a55ddb4c0d27d58fa0e9d122f")
+pub const north_of_edge = from_hex("0e01f70a55e1b4c0b54fef001e9da176")
 
 pub const pure_static = from_hex("c87cf9e40c6b34d97572d3d0b42f3b30")
 pub const zeros = List.filled(16, u8(0))
