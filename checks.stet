@@ -40,18 +40,6 @@ pub fn crc16(message: Bits48) -> u16 {
   u16.wrap(partial ^ (partial <<% 6) ^ (partial <<% 10) ^ (partial <<% 13))
 }
 
-pub proof fn crc24_notices_a_flip(message: u64, bit: Int) {
-  require 0 <= bit < 64
-
-  claim crc24(message ^ (u64(1) << bit)) != crc24(message) by bits
-}
-
-pub proof fn crc16_notices_a_flip(message: Bits48, bit: Int) {
-  require 0 <= bit < 48
-
-  claim crc16(message ^ (u64(1) << bit)) != crc16(message) by bits
-}
-
 // The textbook definition of a CRC, which only the claims use.
 fn divide_bit_by_bit(message: u64, size: Int, polynomial: u64, width: Int) -> u64 {
   require 0 <= size <= 64, 1 <= width <= 32

@@ -65,24 +65,6 @@ pub proof fn each_field_holds_its_own_value(report: Report) {
   fields_are_at_their_bits(pack(report))
 }
 
-pub fn flipped_bit_fails_its_check(report: Report, bit: Int) -> Bool {
-  require 0 <= bit < 128
-
-  claim result
-
-  frame = pack(report)
-  proof flip_breaks_a_check(frame, bit)
-  if bit < 40 {
-    proof fine_damage_spares_coarse_part(report, frame, flipped(frame, bit))
-  }
-
-  _ = unpack(flipped(frame, bit)) catch damage {
-    return if bit >= 40 { damage is :coarse_check } else { damage is :fine_check(_) }
-  }
-
-  false
-}
-
 pub proof fn reserved_bits_are_sent_as_zero(report: Report) {
   claim bits(pack(report), 69, 64) == 0
 }
@@ -106,30 +88,6 @@ pub fn coarse_fix_survives_any_fine_damage(report: Report, noise: u64) -> Bool {
   heard.vessel == report.vessel
     and heard.emergency == report.emergency
     and heard.cell == report.cell
-}
-
-// From the beacon's position to the shore's search area, whether or not a bit is flipped on the
-// way.
-pub fn search_area_has_the_vessel(
-  vessel: u32,
-  emergency: Emergency,
-  position: Position,
-  flipped_bit: Int?,
-) -> Bool {
-  require flipped_bit is none or flipped_bit is some(bit) and 0 <= bit < 128
-
-  claim result
-
-  report = Report.at(vessel, emergency, position)
-  var frame = pack(report)
-  if flipped_bit is some(bit) {
-    proof flip_breaks_a_check(frame, bit)
-    frame = flipped(frame, bit)
-  }
-
-  heard = best_reading(frame) else return flipped_bit is not none
-  area = heard.area()
-  area.south <= position.latitude <= area.north and area.west <= position.longitude <= area.east
 }
 
 // For any frame, whatever mix of faults it has.
@@ -158,19 +116,6 @@ pub proof fn bytes_fail_their_first_bad_check(frame: Frame, size: Int) {
 
 // A short frame takes its own path through the code, so the rules above are proved again for one.
 
-pub fn flipped_bit_fails_a_short_frame(report: Report, bit: Int, size: Int) -> Bool {
-  require 40 <= bit < 128, 11 <= size < 16
-
-  claim result
-
-  frame = flipped(pack(report), bit)
-  proof flip_breaks_a_check(pack(report), bit)
-  proof bytes_fail_their_first_bad_check(frame, size)
-  proof fields_are_at_their_bits(frame)
-  _ = beacon.unpack_bytes(frame.be_bytes()[..size]) catch damage { return damage is :coarse_check }
-  false
-}
-
 pub fn reserved_bits_are_refused_at_any_size(frame: Frame, size: Int) -> Bool {
   require bits(frame, 69, 64) != 0, 0 <= size <= 16
 
@@ -192,6 +137,8 @@ pub fn coarse_fix_survives_being_cut_short(report: Report, noise: u64, size: Int
   best_reading_of(frame.be_bytes()[..size]) == Report { ..report, offset: none }
 }
 
+// With one flip, this is SPEC.md's rule that flipping any single bit makes the checks fail.
+//
 // `flips` has the highest bit first, so that one says whether the coarse part was hit. If it was,
 // nothing is read. If not, the shore gets the coarse fix that was sent, and no offset.
 pub proof fn up_to_five_flips_are_caught(report: Report, flips: [Bit], size: Int) {
@@ -205,6 +152,9 @@ pub proof fn up_to_five_flips_are_caught(report: Report, flips: [Bit], size: Int
   claim if flips[0] < 40 and size == 16 {
     beacon.unpack_bytes(bytes) fails Damage.fine_check(coarse)
   }
+
+  claim if flips[0] >= 40 { unpack(frame) fails Damage.coarse_check }
+  claim if flips[0] < 40 { unpack(frame) fails Damage.fine_check(coarse) }
 
   flips_break_a_check(pack(report), flips)
   if flips[0] < 40 { fine_damage_spares_coarse_part(report, pack(report), frame) }
@@ -262,7 +212,7 @@ pub proof fn two_runs_are_never_a_report(first_run: Int, ones_first: Bool, size:
   spec frame = if ones_first { zeros_then_ones.bit_not() } else { zeros_then_ones }
   claim best_reading_of(frame.be_bytes()[..size]) is none
 
-  two_runs_fail_the_coarse_check(first_run)
+  prove not beacon.passes_coarse_check(frame) by { cut_runs_fail_the_coarse_check(first_run, 0) }
   bytes_fail_their_first_bad_check(frame, size)
   fields_are_at_their_bits(frame)
 }
@@ -337,13 +287,6 @@ proof fn fields_are_at_their_bits(frame: Frame) {
   claim layout.under_fine_check.read(frame) == bits(frame, 63, 16)
 }
 
-proof fn two_runs_fail_the_coarse_check(first_run: Int) {
-  require 0 <= first_run <= 128
-
-  claim not beacon.passes_coarse_check(u128.max_value.shr(first_run)) by bits
-  claim not beacon.passes_coarse_check(u128.max_value.shr(first_run).bit_not()) by bits
-}
-
 proof fn a_report_has_one_frame(report: Report, a: Frame, b: Frame) {
   require beacon.holds_coarse_fix(a, report), beacon.holds_offset(a, report.offset)
   require beacon.holds_coarse_fix(b, report), beacon.holds_offset(b, report.offset)
@@ -363,38 +306,6 @@ proof fn equal_fields_give_equal_bits(a: Frame, b: Frame) {
 
   claim layout.under_fine_check.read(a) == layout.under_fine_check.read(b) by bits
   claim if layout.fine_check.read(a) == layout.fine_check.read(b) { a.low == b.low } by bits
-}
-
-proof fn flip_breaks_a_check(frame: Frame, bit: Int) {
-  require 0 <= bit < 128, beacon.passes_coarse_check(frame), beacon.passes_fine_check(frame)
-
-  claim if bit >= 40 { not beacon.passes_coarse_check(flipped(frame, bit)) }
-  claim if bit < 40 { not beacon.passes_fine_check(flipped(frame, bit)) }
-  claim if bit < 40 { same_coarse_part(frame, flipped(frame, bit)) }
-
-  // The flip changes either a check's message or its stored value, but not both.
-  heard = flipped(frame, bit)
-  message = layout.under_fine_check.read(frame)
-  if bit >= 64 {
-    prove heard.high == frame.high ^ (u64(1) << (bit - 64))
-    prove layout.coarse_check.read(heard) == layout.coarse_check.read(frame)
-    checks.crc24_notices_a_flip(frame.high, bit - 64)
-    inverted_words_still_differ(checks.crc24(heard.high), checks.crc24(frame.high))
-  } else if bit >= 40 {
-    prove heard.high == frame.high
-    prove layout.coarse_check.read(heard) != layout.coarse_check.read(frame)
-  } else if bit >= 16 {
-    prove layout.under_fine_check.read(heard) == message ^ (u64(1) << (bit - 16))
-    prove layout.fine_check.read(heard) == layout.fine_check.read(frame)
-    checks.crc16_notices_a_flip(message, bit - 16)
-  } else {
-    prove layout.under_fine_check.read(heard) == message
-    prove layout.fine_check.read(heard) != layout.fine_check.read(frame)
-  }
-}
-
-proof fn inverted_words_still_differ(a: u64, b: u64) {
-  claim if a != b { a ^ 0xff_ffff != b ^ 0xff_ffff } by bits
 }
 
 // A flip changes a check's mismatch by a mark that depends only on the bit, so flips go unnoticed
