@@ -4,6 +4,8 @@
 pub module
 
 part copies
+part copies/bits, copies/dead_air, copies/parts, copies/vote
+part copies/definitions, copies/vote_lemmas
 
 must be proved
 must not panic
