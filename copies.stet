@@ -151,7 +151,7 @@ internal fn joined_with(coarse: Report, bytes: [u8]) -> Report? {
 }
 
 internal fn arrived_whole(copies: [[u8]], report: Report) -> Bool {
-  claim result == any bytes in copies { gives_whole(bytes) == report }
+  claim result == any bytes in copies { whole_alone(bytes) == report }
 
   copies.any(bytes => whole_alone(bytes) == report)
 }
@@ -166,7 +166,7 @@ internal fn vote_on_fine_part(copies: [[u8]], coarse: Report) -> Report? {
 }
 
 internal fn is_vouched_for(copies: [[u8]], coarse: Report, voted: Report) -> Bool {
-  claim result == any bytes in copies { is_witness(bytes, coarse, voted) }
+  claim result == any bytes in copies { vouches_for(bytes, coarse, voted) }
 
   copies.any(bytes => vouches_for(bytes, coarse, voted))
 }

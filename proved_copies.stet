@@ -78,7 +78,7 @@ pub proof fn a_clear_vote_finds_the_part_that_was_sent(report: Report, copies: [
   a_clear_vote_is_right(report, copies, :not_outvoted_in(first), :coarse)
   a_clear_vote_is_right(report, copies, :not_far_from(coarse), :fine(coarse))
   prove every bytes in copies {
-    beacon.is_witness(bytes, coarse, report) == backs(bytes, report)
+    beacon.vouches_for(bytes, coarse, report) == backs(bytes, report)
   } by {
     a_witness_backs_the_vote(bytes, report)
   }
@@ -100,7 +100,7 @@ pub proof fn light_copies_are_read_if_their_votes_are_clear(report: Report, copi
   a_clear_vote_is_right(report, copies, :all, :coarse)
   a_clear_vote_is_right(report, copies, :all, :fine(coarse))
   prove every bytes in copies {
-    if has_fine_part_within(4, bytes, sent) { beacon.is_witness(bytes, coarse, report) }
+    if has_fine_part_within(4, bytes, sent) { beacon.vouches_for(bytes, coarse, report) }
   } by {
     a_light_copy_has_no_other_emergency(bytes, report)
     a_witness_backs_the_vote(bytes, report)
@@ -109,9 +109,9 @@ pub proof fn light_copies_are_read_if_their_votes_are_clear(report: Report, copi
 
 pub proof fn close_copies_are_within_five_bits(bytes: [u8], report: Report) {
   claim beacon.is_close(bytes, report)
-    == (beacon.takes_part(bytes) and has_coarse_flips_up_to(5, bytes, pack(report)))
+    == (not beacon.is_set_aside(bytes) and has_coarse_flips_up_to(5, bytes, pack(report)))
 
-  if beacon.takes_part(bytes) { distance_from_counts_bits(report, bytes) }
+  if not beacon.is_set_aside(bytes) { distance_from_counts_bits(report, bytes) }
 }
 
 // So README.md's example gets past `different_calls`.
@@ -173,8 +173,8 @@ pub proof fn a_square_comes_from_a_copy(copies: [[u8]]) {
   if beacon.unpack_copies(copies) returns reading {
     (report, coarse) = (reading.report, without_offset(reading.report))
     prove every bytes in copies {
-      (beacon.gives_joined(coarse, bytes) == report) == carries(bytes, report)
-        and beacon.is_witness(bytes, coarse, report) == backs(bytes, report)
+      (beacon.joined_with(coarse, bytes) == report) == carries(bytes, report)
+        and beacon.vouches_for(bytes, coarse, report) == backs(bytes, report)
     } by {
       joining_is_carrying(bytes, report)
       a_witness_backs_the_vote(bytes, report)
@@ -212,7 +212,7 @@ pub proof fn reading_together_keeps_what_one_copy_gives(copies: [[u8]], at: Int)
 
   claim if beacon.unpack_bytes(copies[at]) succeeds { beacon.unpack_copies(copies) succeeds }
 
-  prove beacon.gives_coarse(copies[at])
+  prove beacon.coarse_alone(copies[at])
     == best_reading_of(copies[at]).map(alone => without_offset(alone))
 
   a_reading_has_the_settled_coarse_part(copies)
@@ -226,9 +226,9 @@ pub proof fn a_single_copy_gives_what_it_gives_alone(copies: [[u8]]) {
   claim (beacon.unpack_copies(copies) succeeds) == (beacon.unpack_bytes(copies[0]) succeeds)
 
   bytes = copies[0]
-  prove beacon.sound_coarse_part(copies) == beacon.gives_coarse(bytes)
+  prove beacon.sound_coarse_part(copies) == beacon.coarse_alone(bytes)
 
-  if beacon.takes_part(bytes) { a_copy_is_read_by_its_parts(bytes) }
+  if not beacon.is_set_aside(bytes) { a_copy_is_read_by_its_parts(bytes) }
 
   a_sound_coarse_part_joins_its_own_fine_part(bytes)
   a_single_copy_votes_for_itself(copies, :all, :coarse)
@@ -237,7 +237,7 @@ pub proof fn a_single_copy_gives_what_it_gives_alone(copies: [[u8]]) {
     :not_outvoted_in(beacon.count_votes(copies, :all)),
     :coarse,
   )
-  if beacon.gives_coarse(bytes) is some(coarse) {
+  if beacon.coarse_alone(bytes) is some(coarse) {
     a_single_copy_votes_for_itself(copies, :not_far_from(coarse), :fine(coarse))
   }
 }
@@ -250,9 +250,9 @@ pub proof fn a_reading_is_whole_if_a_copy_gives_it_alone(copies: [[u8]]) {
   }
 
   prove every bytes in copies {
-    if beacon.gives_whole(bytes) is some(report) {
-      beacon.gives_coarse(bytes) == without_offset(report)
-        and beacon.gives_joined(without_offset(report), bytes) == report
+    if beacon.whole_alone(bytes) is some(report) {
+      beacon.coarse_alone(bytes) == without_offset(report)
+        and beacon.joined_with(without_offset(report), bytes) == report
     }
   } by {
     a_sound_coarse_part_joins_its_own_fine_part(bytes)
@@ -275,7 +275,7 @@ pub proof fn an_old_square_never_beats_a_newer_one(copies: [[u8]], at: Int, newe
   if best_reading_together(copies) is some(heard)
       and without_offset(heard) == without_offset(newer) {
     prove every later in at..copies.size {
-      if beacon.gives_joined(without_offset(newer), copies[later]) == heard {
+      if beacon.joined_with(without_offset(newer), copies[later]) == heard {
         carries(copies[later], heard)
       }
     }
@@ -310,7 +310,7 @@ spec fn has_coarse_flips_up_to(limit: Int, bytes: [u8], sent: Frame) -> Bool {
 
 spec fn has_fine_part_within(limit: Int, bytes: [u8], sent: Frame) -> Bool {
   bytes.size == 16
-    and beacon.takes_part(bytes)
+    and not beacon.is_set_aside(bytes)
     and distance(beacon.padded(bytes), sent, 0, 40) <= limit
 }
 
@@ -340,7 +340,7 @@ spec fn is_far(bytes: [u8], report: Report) -> Bool {
 spec fn is_intact(bytes: [u8], sent: Frame, start: Int, end: Int) -> Bool {
   require 0 <= start <= end <= 128
 
-  beacon.takes_part(bytes)
+  not beacon.is_set_aside(beacon.bounded(bytes))
     and 128 - 8 * bytes.size <= start
     and beacon.agree(beacon.padded(bytes), sent, start, end)
 }
@@ -424,7 +424,7 @@ proof fn sound_coarse_parts_are_what_was_sent(report: Report, copies: [[u8]]) {
     == if has_intact_part(copies, sent, 40, 128) { coarse } else { none }
 
   prove every bytes in copies {
-    beacon.gives_coarse(bytes) == if is_intact(bytes, sent, 40, 128) { coarse } else { none }
+    beacon.coarse_alone(bytes) == if is_intact(bytes, sent, 40, 128) { coarse } else { none }
   } by {
     a_light_coarse_part_is_right_or_unsound(bytes, report)
   }
@@ -433,10 +433,10 @@ proof fn sound_coarse_parts_are_what_was_sent(report: Report, copies: [[u8]]) {
 proof fn a_light_coarse_part_is_right_or_unsound(bytes: [u8], report: Report) {
   require has_coarse_flips_up_to(5, bytes, pack(report))
 
-  claim beacon.gives_coarse(bytes)
+  claim beacon.coarse_alone(bytes)
     == if is_intact(bytes, pack(report), 40, 128) { without_offset(report) } else { none }
 
-  if beacon.takes_part(bytes) {
+  if not beacon.is_set_aside(bytes) {
     a_copy_is_read_by_its_parts(bytes)
     a_close_part_is_right_or_unsound(report, beacon.padded(bytes), :coarse)
   }
@@ -454,8 +454,8 @@ proof fn light_coarse_parts_are_read_right(report: Report, copies: [[u8]]) {
   sound_coarse_parts_are_what_was_sent(report, copies)
   if doubtful_bits(copies, :all, sent, 40, 128) <= 5 {
     second = Voters.not_outvoted_in(beacon.count_votes(copies, :all))
-    prove every bytes in copies { beacon.is_voter(bytes, second) == beacon.takes_part(bytes) } by {
-      if beacon.takes_part(bytes) {
+    prove every bytes in copies { second.include(bytes) != beacon.is_set_aside(bytes) } by {
+      if not beacon.is_set_aside(bytes) {
         only_flipped_or_doubtful_bits_are_outvoted(copies, beacon.padded(bytes), sent, 128)
       }
     }
@@ -488,16 +488,16 @@ proof fn light_copies_all_vote_on_the_fine_part(report: Report, copies: [[u8]]) 
   spec voters = Voters.not_far_from(without_offset(report))
   claim beacon.count_votes(copies, voters) == beacon.count_votes(copies, :all)
 
-  prove every bytes in copies { beacon.is_voter(bytes, voters) == beacon.takes_part(bytes) } by {
+  prove every bytes in copies { voters.include(bytes) != beacon.is_set_aside(bytes) } by {
     coarse_flips_are_flips(5, bytes, report, without_offset(report))
-    if beacon.takes_part(bytes) { distance_from_counts_bits(without_offset(report), bytes) }
+    if not beacon.is_set_aside(bytes) { distance_from_counts_bits(without_offset(report), bytes) }
   }
 
   the_same_voters_give_the_same_leads(copies, voters)
 }
 
 proof fn the_same_voters_give_the_same_leads(copies: [[u8]], voters: Voters) {
-  require every bytes in copies { beacon.is_voter(bytes, voters) == beacon.takes_part(bytes) }
+  require every bytes in copies { voters.include(bytes) != beacon.is_set_aside(bytes) }
 
   claim beacon.count_votes(copies, voters) == beacon.count_votes(copies, :all)
 
@@ -509,7 +509,7 @@ proof fn the_same_voters_give_the_same_leads(copies: [[u8]], voters: Voters) {
 }
 
 proof fn the_same_voters_give_the_same_lead(copies: [[u8]], voters: Voters, bit: Int) {
-  require every bytes in copies { beacon.is_voter(bytes, voters) == beacon.takes_part(bytes) }
+  require every bytes in copies { voters.include(bytes) != beacon.is_set_aside(bytes) }
 
   claim beacon.lead(copies, voters, bit) == beacon.lead(copies, :all, bit)
 
@@ -538,11 +538,11 @@ proof fn a_reading_has_the_settled_coarse_part(copies: [[u8]]) {
 }
 
 proof fn a_sound_coarse_part_joins_its_own_fine_part(bytes: [u8]) {
-  claim if beacon.gives_coarse(bytes) is some(coarse) {
-    beacon.gives_joined(coarse, bytes) == beacon.gives_whole(bytes)
+  claim if beacon.coarse_alone(bytes) is some(coarse) {
+    beacon.joined_with(coarse, bytes) == beacon.whole_alone(bytes)
   }
 
-  if beacon.gives_coarse(bytes) is some(coarse) {
+  if beacon.coarse_alone(bytes) is some(coarse) {
     a_copy_is_read_by_its_parts(bytes)
     a_report_has_one_coarse_part(coarse, beacon.padded(bytes), pack(coarse))
     the_same_coarse_part_is_at_no_distance(beacon.padded(bytes), pack(coarse))
@@ -550,7 +550,7 @@ proof fn a_sound_coarse_part_joins_its_own_fine_part(bytes: [u8]) {
 }
 
 proof fn joining_is_carrying(bytes: [u8], report: Report) {
-  claim (beacon.gives_joined(without_offset(report), bytes) == report) == carries(bytes, report)
+  claim (beacon.joined_with(without_offset(report), bytes) == report) == carries(bytes, report)
 
   if bytes.size == 16 {
     (frame, coarse) = (beacon.padded(bytes), without_offset(report))
@@ -579,9 +579,9 @@ proof fn a_report_has_one_fine_part(report: Report, frame: Frame) {
 proof fn last_joined_is_no_older(copies: [[u8]], at: Int, coarse: Report) {
   require 0 <= at < copies.size
 
-  claim if beacon.gives_joined(coarse, copies[at]) is not none {
+  claim if beacon.joined_with(coarse, copies[at]) is not none {
     any later in at..copies.size {
-      beacon.gives_joined(coarse, copies[later]) == beacon.last_joined(copies, coarse)
+      beacon.joined_with(coarse, copies[later]) == beacon.last_joined(copies, coarse)
     }
   }
 
@@ -591,7 +591,7 @@ proof fn last_joined_is_no_older(copies: [[u8]], at: Int, coarse: Report) {
 }
 
 proof fn a_witness_backs_the_vote(bytes: [u8], report: Report) {
-  claim beacon.is_witness(bytes, without_offset(report), report) == backs(bytes, report)
+  claim beacon.vouches_for(bytes, without_offset(report), report) == backs(bytes, report)
 
   if bytes.size == 16 {
     coarse = without_offset(report)
@@ -638,7 +638,7 @@ proof fn last_copy_adds_its_ballot(copies: [[u8]], voters: Voters, bit: Int) {
   spec last = copies[copies.size - 1]
   claim beacon.lead(copies, voters, bit)
     == beacon.lead(copies[..copies.size - 1], voters, bit)
-      + (if beacon.is_voter(last, voters) { beacon.ballot(last, bit) } else { 0 })
+      + (if voters.include(last) { beacon.ballot(last, bit) } else { 0 })
 }
 
 proof fn coarse_flips_are_flips(limit: Int, bytes: [u8], sent: Report, call: Report) {
@@ -656,8 +656,8 @@ spec fn gives_what_was_sent(bytes: [u8], report: Report) -> Bool {
   coarse = without_offset(report)
   has_coarse = is_intact(bytes, pack(report), 40, 128)
   has_fine = is_intact(bytes, pack(report), 0, 40)
-  beacon.gives_coarse(bytes) == (if has_coarse { coarse } else { none })
-    and beacon.gives_joined(coarse, bytes) == (if has_fine { report } else { none })
+  beacon.coarse_alone(beacon.bounded(bytes)) == (if has_coarse { coarse } else { none })
+    and beacon.joined_with(coarse, beacon.bounded(bytes)) == (if has_fine { report } else { none })
 }
 
 proof fn a_light_copy_gives_what_was_sent(bytes: [u8], report: Report) {
@@ -665,7 +665,7 @@ proof fn a_light_copy_gives_what_was_sent(bytes: [u8], report: Report) {
 
   claim gives_what_was_sent(bytes, report)
 
-  if beacon.takes_part(bytes) {
+  if not beacon.is_set_aside(bytes) {
     frame = beacon.padded(bytes)
     coarse = without_offset(report)
     a_copy_is_read_by_its_parts(bytes)
@@ -683,13 +683,13 @@ proof fn a_copy_is_read_by_its_parts(bytes: [u8]) {
   require 11 <= bytes.size <= 16
 
   spec frame = beacon.padded(bytes)
-  claim beacon.gives_coarse(bytes) == Part.coarse.read(frame)
+  claim beacon.coarse_alone(bytes) == Part.coarse.read(frame)
   claim if bytes.size < 16 {
-    beacon.gives_whole(bytes) is none
-  } else if beacon.gives_coarse(bytes) is some(coarse) {
-    beacon.gives_whole(bytes) == Part.fine(coarse).read(frame)
+    beacon.whole_alone(bytes) is none
+  } else if beacon.coarse_alone(bytes) is some(coarse) {
+    beacon.whole_alone(bytes) == Part.fine(coarse).read(frame)
   } else {
-    beacon.gives_whole(bytes) is none
+    beacon.whole_alone(bytes) is none
   }
 
   bytes_fail_their_first_bad_check(frame, bytes.size)
@@ -886,12 +886,12 @@ proof fn a_single_copy_votes_for_itself(copies: [[u8]], voters: Voters, part: Pa
 
   spec bytes = copies[0]
   spec found = beacon.vote(beacon.count_votes(copies, voters), part)
-  spec has_part = beacon.is_voter(bytes, voters) and 128 - 8 * bytes.size <= part.start()
+  spec has_part = voters.include(bytes) and 128 - 8 * bytes.size <= part.start()
   claim found is none or has_part and found == part.read(beacon.padded(bytes))
 
   leads = beacon.count_votes(copies, voters)
   prove every bit in 0..128 {
-    leads[bit] == if beacon.is_voter(bytes, voters) { beacon.ballot(bytes, bit) } else { 0 }
+    leads[bit] == if voters.include(bytes) { beacon.ballot(bytes, bit) } else { 0 }
   } by {
     last_copy_adds_its_ballot(copies, voters, bit)
   }
@@ -976,7 +976,7 @@ proof fn cut_runs_fail_the_coarse_check(zeros: Int, missing: Int) {
 
 proof fn the_fine_part_skips(copies: [[u8]], fewer: [[u8]], at: Int, coarse: Report) {
   require 0 <= at < copies.size, fewer == copies[..at] + copies[at + 1..]
-  require not beacon.is_voter(copies[at], :not_far_from(coarse))
+  require not Voters.not_far_from(coarse).include(copies[at])
 
   claim beacon.last_joined(copies, coarse) == beacon.last_joined(fewer, coarse)
   claim beacon.vote_on_fine_part(copies, coarse) == beacon.vote_on_fine_part(fewer, coarse)
@@ -987,7 +987,7 @@ proof fn the_fine_part_skips(copies: [[u8]], fewer: [[u8]], at: Int, coarse: Rep
 
 proof fn votes_skip(copies: [[u8]], fewer: [[u8]], at: Int, voters: Voters) {
   require 0 <= at < copies.size, fewer == copies[..at] + copies[at + 1..]
-  require not beacon.is_voter(copies[at], voters)
+  require not voters.include(copies[at])
 
   claim beacon.count_votes(copies, voters) == beacon.count_votes(fewer, voters)
 
@@ -999,7 +999,7 @@ proof fn votes_skip(copies: [[u8]], fewer: [[u8]], at: Int, voters: Voters) {
 }
 
 proof fn lead_skips(before: [[u8]], aside: [u8], after: [[u8]], voters: Voters, bit: Int) {
-  require not beacon.is_voter(aside, voters)
+  require not voters.include(aside)
 
   claim beacon.lead(before + [aside] + after, voters, bit)
     == beacon.lead(before + after, voters, bit)
@@ -1015,14 +1015,14 @@ proof fn leads_add_up(a: [[u8]], b: [[u8]], voters: Voters, bit: Int) {
 }
 
 proof fn set_aside_gives_nothing(bytes: [u8]) {
-  require not beacon.takes_part(bytes)
+  require beacon.is_set_aside(bytes)
 
-  claim beacon.gives_coarse(bytes) is none and beacon.gives_whole(bytes) is none
-  claim every coarse: Report { beacon.gives_joined(coarse, bytes) is none }
+  claim beacon.coarse_alone(bytes) is none and beacon.whole_alone(bytes) is none
+  claim every coarse: Report { beacon.joined_with(coarse, bytes) is none }
 }
 
 proof fn last_joined_skips(before: [[u8]], aside: [u8], after: [[u8]], coarse: Report) {
-  require beacon.gives_joined(coarse, aside) is none
+  require beacon.joined_with(coarse, aside) is none
 
   claim beacon.last_joined(before + [aside] + after, coarse)
     == beacon.last_joined(before + after, coarse)

@@ -88,7 +88,7 @@ proof fn one_flip_each_gives_the_coarse_part(report: Report, copies: [[u8]]) {
   }
 
   a_reading_has_the_settled_coarse_part(copies)
-  if any bytes in copies { beacon.takes_part(bytes) } {
+  if any bytes in copies { not beacon.is_set_aside(bytes) } {
     doubtful = doubtful_list(copies, sent, 128)
     if doubtful.size >= 3 {
       three_bits_have_support(copies, sent, doubtful[0], doubtful[1], doubtful[2])
@@ -122,7 +122,7 @@ proof fn three_bits_have_support(copies: [[u8]], sent: Frame, a: Int, b: Int, c:
   claim support(copies, :all, sent, a)
       + support(copies, :all, sent, b)
       + support(copies, :all, sent, c)
-    >= Int(any bytes in copies { beacon.takes_part(bytes) })
+    >= Int(any bytes in copies { not beacon.is_set_aside(bytes) })
 
   if copies.last() is some(last) {
     rest = copies[..copies.size - 1]
@@ -130,7 +130,7 @@ proof fn three_bits_have_support(copies: [[u8]], sent: Frame, a: Int, b: Int, c:
     last_copy_adds_its_ballot(copies, :all, a)
     last_copy_adds_its_ballot(copies, :all, b)
     last_copy_adds_its_ballot(copies, :all, c)
-    if beacon.takes_part(last) {
+    if not beacon.is_set_aside(last) {
       two_differences_are_counted(beacon.padded(last), sent, a, b)
       two_differences_are_counted(beacon.padded(last), sent, a, c)
       two_differences_are_counted(beacon.padded(last), sent, b, c)
@@ -150,7 +150,7 @@ proof fn two_differences_are_counted(a: Frame, b: Frame, low: Int, high: Int) {
 }
 
 proof fn no_voters_find_nothing(copies: [[u8]], voters: Voters) {
-  require every bytes in copies { not beacon.takes_part(bytes) }
+  require every bytes in copies { beacon.is_set_aside(bytes) }
 
   claim beacon.vote(beacon.count_votes(copies, voters), :coarse) is none
 

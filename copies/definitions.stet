@@ -2,48 +2,36 @@
 
 part of beacon
 
-internal spec fn takes_part(bytes: [u8]) -> Bool { bytes.size <= 16 and not is_set_aside(bytes) }
-
-internal spec fn is_voter(bytes: [u8], voters: Voters) -> Bool {
-  bytes.size <= 16 and voters.include(bytes)
-}
-
-internal spec fn gives_coarse(bytes: [u8]) -> Report? {
-  if bytes.size <= 16 { coarse_alone(bytes) } else { none }
-}
-
-internal spec fn gives_whole(bytes: [u8]) -> Report? {
-  if bytes.size <= 16 { whole_alone(bytes) } else { none }
-}
-
-internal spec fn gives_joined(coarse: Report, bytes: [u8]) -> Report? {
-  if bytes.size <= 16 { joined_with(coarse, bytes) } else { none }
-}
-
-internal spec fn is_witness(bytes: [u8], coarse: Report, voted: Report) -> Bool {
-  bytes.size <= 16 and vouches_for(bytes, coarse, voted)
+// A proof's lists may be of any size, but code only takes one that fits in memory. So a definition
+// passes a copy through this before it gives it to the code. A copy that's too long becomes an
+// empty one, which the code treats the same way, since both are the wrong size.
+internal spec fn bounded(bytes: [u8]) -> [u8] {
+  if bytes.size <= 16 { bytes } else { [] }
 }
 
 internal spec fn has_different_calls(copies: [[u8]]) -> Bool {
   any a in copies {
     any b in copies {
-      gives_coarse(a) is some(first) and gives_coarse(b) is some(second) and first != second
+      coarse_alone(bounded(a)) is some(first)
+        and coarse_alone(bounded(b)) is some(second)
+        and first != second
     }
   }
 }
 
 // It's none if no copy has a sound coarse part.
 internal spec fn is_only_coarse_part(copies: [[u8]], coarse: Report?) -> Bool {
-  (every bytes in copies { gives_coarse(bytes) is none or gives_coarse(bytes) == coarse })
-    and (coarse is none or any bytes in copies { gives_coarse(bytes) == coarse })
+  (every bytes in copies {
+    coarse_alone(bounded(bytes)) is none or coarse_alone(bounded(bytes)) == coarse
+  }) and (coarse is none or any bytes in copies { coarse_alone(bounded(bytes)) == coarse })
 }
 
 internal spec fn last_joined(copies: [[u8]], coarse: Report) -> Report? {
-  claim (result is none) == every bytes in copies { gives_joined(coarse, bytes) is none }
-  claim result is none or any bytes in copies { gives_joined(coarse, bytes) == result }
+  claim (result is none) == every bytes in copies { joined_with(coarse, bounded(bytes)) is none }
+  claim result is none or any bytes in copies { joined_with(coarse, bounded(bytes)) == result }
 
   last = copies.last() else return none
-  gives_joined(coarse, last) else last_joined(copies[..copies.size - 1], coarse)
+  joined_with(coarse, bounded(last)) else last_joined(copies[..copies.size - 1], coarse)
 }
 
 // What a copy gives a bit: 1 for a one, -1 for a zero, or 0 if it doesn't reach that far.
@@ -52,8 +40,14 @@ internal spec fn ballot(bytes: [u8], bit: Int) -> Int {
   if is_one(padded(bytes), bit) { 1 } else { -1 }
 }
 
+// It's opaque so that a proof about a sum of these doesn't search the code of `include`.
+internal spec fn counted_ballot(bytes: [u8], voters: Voters, bit: Int) -> Int {
+  opaque
+  if voters.include(bounded(bytes)) { ballot(bytes, bit) } else { 0 }
+}
+
 internal spec fn lead(copies: [[u8]], voters: Voters, bit: Int) -> Int {
-  copies.sum(bytes => if is_voter(bytes, voters) { ballot(bytes, bit) } else { 0 })
+  copies.sum(bytes => counted_ballot(bytes, voters, bit))
 }
 
 internal spec fn outvoted_bits(frame: Frame, leads: Leads, end: Int) -> Int {
