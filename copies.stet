@@ -31,9 +31,12 @@ const far_beyond = 20
 // A copy that's outvoted on more bits than this is left out of the second vote on the coarse part.
 const max_outvoted = 20
 
-// A copy with one flipped bit is then within five bits of what it sent, which is too few to make
-// another sound part.
-const max_corrections = 4
+// The rule on a drifting boat is about copies that have up to this many flipped bits each.
+const max_drift_flips = 1
+
+// A copy can only vouch for a voted fine part that differs from its own in at most this many bits.
+// With the copy's own flip, that's five from what it sent, which is too few for another sound part.
+const max_vouching_distance = 5 - max_drift_flips
 
 // Returns what can still be trusted in the copies, which is all but the offset, or nothing.
 pub fn Loss.coarse_report(self) -> Report? {
@@ -53,8 +56,11 @@ pub fn Loss.coarse_report(self) -> Report? {
 pub fn unpack_copies(copies: [[u8]]) -> Reading fails Loss {
   claim never allocates
 
+  // Step 2. There's no pass for step 1, since a list of the copies that are left would need a heap.
   arrived = sound_coarse_part(copies)
   coarse = arrived else vote_on_coarse_part(copies) else fail :coarse_lost
+
+  // Step 3.
   if latest_joined(copies, coarse) is some(report) {
     if arrived_whole(copies, report) { return Reading { report, how: :whole } }
     return Reading { report, how: if arrived is none { :voted } else { :joined } }
@@ -89,7 +95,8 @@ internal fn is_set_aside(bytes: [u8]) -> Bool {
   false
 }
 
-// Which copies take part in a vote, apart from those that are set aside.
+// Which copies take part in step 2's first vote, in its second, and in step 3's. One that's set
+// aside never does.
 internal type Voters = all | not_outvoted_in(Leads) | not_far_from(Report)
 
 internal fn Voters.include(self, bytes: [u8]) -> Bool {
@@ -126,6 +133,7 @@ internal fn coarse_alone(bytes: [u8]) -> Report? {
   Report { ..report, offset: none }
 }
 
+// If the first vote finds nothing, the second leaves out the copies that were most unlike it.
 internal fn vote_on_coarse_part(copies: [[u8]]) -> Report? {
   first = count_votes(copies, :all)
   vote(first, :coarse) else vote(count_votes(copies, :not_outvoted_in(first)), :coarse)
@@ -133,11 +141,12 @@ internal fn vote_on_coarse_part(copies: [[u8]]) -> Report? {
 
 // Step 3: find the fine part.
 
+// Returns the report from the latest close copy whose fine part fits the coarse part.
 internal fn latest_joined(copies: [[u8]], coarse: Report) -> Report? {
-  claim result == last_joined(copies, coarse)
+  claim result == latest_joined_spec(copies, coarse)
 
   for at, bytes in reverse copies {
-    invariant last_joined(copies, coarse) == last_joined(copies[..at], coarse)
+    invariant latest_joined_spec(copies, coarse) == latest_joined_spec(copies[..at], coarse)
 
     if joined_with(coarse, bytes) is some(report) { return report }
   }
@@ -172,20 +181,21 @@ internal fn is_vouched_for(copies: [[u8]], coarse: Report, voted: Report) -> Boo
 }
 
 // A drifting boat's copies differ, so their vote can be a sound fine part that none of them sent.
+// It only counts if some copy vouches for it, by having nearly the same fine part.
 internal fn vouches_for(bytes: [u8], coarse: Report, voted: Report) -> Bool {
   bytes.size == frame_size
     and Voters.not_far_from(coarse).include(bytes)
-    and Part.fine(coarse).distance(padded(bytes), pack(voted)) <= max_corrections
+    and Part.fine(coarse).distance(padded(bytes), pack(voted)) <= max_vouching_distance
     and not has_another_emergency(bytes, coarse)
 }
 
-// Such a copy isn't far, but its fine part was checked against another coarse part, so being near
-// it says nothing.
+// Returns whether a copy may be the same boat's, from the same cell, with another emergency. Such a
+// copy isn't far, but its fine check was made for another coarse part, so it can't vouch.
 internal fn has_another_emergency(bytes: [u8], coarse: Report) -> Bool {
   require coarse_part_size <= bytes.size <= frame_size
 
   Emergency.all.any(
     emergency => emergency != coarse.emergency
-      and distance_from(Report { ..coarse, emergency }, bytes) <= 1
+      and distance_from(Report { ..coarse, emergency }, bytes) <= max_drift_flips
   )
 }

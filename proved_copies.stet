@@ -71,16 +71,16 @@ pub proof fn a_clear_vote_finds_the_part_that_was_sent(report: Report, copies: [
 
   claim if is_clear_vote(copies, :not_far_from(coarse), sent, 0, 40) {
     beacon.vote_on_fine_part(copies, coarse)
-      == if any bytes in copies { backs(bytes, report) } { report } else { none }
+      == if any bytes in copies { vouches_for_spec(bytes, report) } { report } else { none }
   }
 
   a_clear_vote_is_right(report, copies, :all, :coarse)
   a_clear_vote_is_right(report, copies, :not_outvoted_in(first), :coarse)
   a_clear_vote_is_right(report, copies, :not_far_from(coarse), :fine(coarse))
   prove every bytes in copies {
-    beacon.vouches_for(bytes, coarse, report) == backs(bytes, report)
+    beacon.vouches_for(bytes, coarse, report) == vouches_for_spec(bytes, report)
   } by {
-    a_witness_backs_the_vote(bytes, report)
+    vouching_matches_its_spec(bytes, report)
   }
 }
 
@@ -103,7 +103,7 @@ pub proof fn light_copies_are_read_if_their_votes_are_clear(report: Report, copi
     if has_fine_part_within(4, bytes, sent) { beacon.vouches_for(bytes, coarse, report) }
   } by {
     a_light_copy_has_no_other_emergency(bytes, report)
-    a_witness_backs_the_vote(bytes, report)
+    vouching_matches_its_spec(bytes, report)
   }
 }
 
@@ -165,7 +165,8 @@ pub proof fn a_copy_that_is_set_aside_changes_nothing(copies: [[u8]], fewer: [[u
 pub proof fn a_square_comes_from_a_copy(copies: [[u8]]) {
   claim if beacon.unpack_copies(copies) returns reading {
     any bytes in copies {
-      carries(bytes, reading.report) or reading.how == :voted and backs(bytes, reading.report)
+      carries(bytes, reading.report)
+        or reading.how == :voted and vouches_for_spec(bytes, reading.report)
     }
   }
 
@@ -174,10 +175,10 @@ pub proof fn a_square_comes_from_a_copy(copies: [[u8]]) {
     (report, coarse) = (reading.report, without_offset(reading.report))
     prove every bytes in copies {
       (beacon.joined_with(coarse, bytes) == report) == carries(bytes, report)
-        and beacon.vouches_for(bytes, coarse, report) == backs(bytes, report)
+        and beacon.vouches_for(bytes, coarse, report) == vouches_for_spec(bytes, report)
     } by {
       joining_is_carrying(bytes, report)
-      a_witness_backs_the_vote(bytes, report)
+      vouching_matches_its_spec(bytes, report)
     }
   }
 }
@@ -271,7 +272,7 @@ pub proof fn an_old_square_never_beats_a_newer_one(copies: [[u8]], at: Int, newe
 
   a_reading_has_the_settled_coarse_part(copies)
   joining_is_carrying(copies[at], newer)
-  last_joined_is_no_older(copies, at, without_offset(newer))
+  latest_joined_is_no_older(copies, at, without_offset(newer))
   if best_reading_together(copies) is some(heard)
       and without_offset(heard) == without_offset(newer) {
     prove every later in at..copies.size {
@@ -314,14 +315,14 @@ spec fn has_fine_part_within(limit: Int, bytes: [u8], sent: Frame) -> Bool {
     and distance(beacon.padded(bytes), sent, 0, 40) <= limit
 }
 
-// Whether a copy lets a vote for this report's fine part count.
-spec fn backs(bytes: [u8], report: Report) -> Bool {
+// Whether a copy vouches for this report's fine part, so that a vote for it counts.
+spec fn vouches_for_spec(bytes: [u8], report: Report) -> Bool {
   has_fine_part_within(4, bytes, pack(report))
     and not is_far(bytes, report)
-    and not is_of_another_emergency(bytes, report)
+    and not has_another_emergency_spec(bytes, report)
 }
 
-spec fn is_of_another_emergency(bytes: [u8], report: Report) -> Bool {
+spec fn has_another_emergency_spec(bytes: [u8], report: Report) -> Bool {
   any emergency: Emergency {
     emergency != report.emergency
       and has_coarse_flips_up_to(1, bytes, pack(Report { ..report, emergency, offset: none }))
@@ -407,7 +408,7 @@ proof fn sound_parts_are_what_was_sent(report: Report, copies: [[u8]]) {
   spec has_coarse = has_intact_part(copies, sent, 40, 128)
   spec has_fine = has_intact_part(copies, sent, 0, 40)
   claim beacon.sound_coarse_part(copies) == if has_coarse { coarse } else { none }
-  claim beacon.last_joined(copies, coarse) == if has_fine { report } else { none }
+  claim beacon.latest_joined_spec(copies, coarse) == if has_fine { report } else { none }
 
   prove every bytes in copies { gives_what_was_sent(bytes, report) } by {
     a_light_copy_gives_what_was_sent(bytes, report)
@@ -474,7 +475,7 @@ proof fn only_flipped_or_doubtful_bits_are_outvoted(
   require 40 <= end <= 128
   decreases end
 
-  claim beacon.outvoted_bits(frame, beacon.count_votes(copies, :all), end)
+  claim beacon.count_outvoted_spec(frame, beacon.count_votes(copies, :all), end)
     <= distance(frame, sent, 40, end) + doubtful_bits(copies, :all, sent, 40, end)
 
   if end > 40 {
@@ -576,22 +577,22 @@ proof fn a_report_has_one_fine_part(report: Report, frame: Frame) {
   }
 }
 
-proof fn last_joined_is_no_older(copies: [[u8]], at: Int, coarse: Report) {
+proof fn latest_joined_is_no_older(copies: [[u8]], at: Int, coarse: Report) {
   require 0 <= at < copies.size
 
   claim if beacon.joined_with(coarse, copies[at]) is not none {
     any later in at..copies.size {
-      beacon.joined_with(coarse, copies[later]) == beacon.last_joined(copies, coarse)
+      beacon.joined_with(coarse, copies[later]) == beacon.latest_joined_spec(copies, coarse)
     }
   }
 
   if at < copies.size - 1 {
-    last_joined_is_no_older(copies[..copies.size - 1], at, coarse)
+    latest_joined_is_no_older(copies[..copies.size - 1], at, coarse)
   }
 }
 
-proof fn a_witness_backs_the_vote(bytes: [u8], report: Report) {
-  claim beacon.vouches_for(bytes, without_offset(report), report) == backs(bytes, report)
+proof fn vouching_matches_its_spec(bytes: [u8], report: Report) {
+  claim beacon.vouches_for(bytes, without_offset(report), report) == vouches_for_spec(bytes, report)
 
   if bytes.size == 16 {
     coarse = without_offset(report)
@@ -606,7 +607,7 @@ proof fn other_emergencies_are_found(bytes: [u8], report: Report) {
   require bytes.size == 16
 
   claim beacon.has_another_emergency(bytes, without_offset(report))
-    == is_of_another_emergency(bytes, report)
+    == has_another_emergency_spec(bytes, report)
 
   prove every emergency: Emergency {
     (beacon.distance_from(Report { ..report, emergency, offset: none }, bytes) <= 1)
@@ -619,7 +620,7 @@ proof fn other_emergencies_are_found(bytes: [u8], report: Report) {
 proof fn a_light_copy_has_no_other_emergency(bytes: [u8], report: Report) {
   require bytes.size == 16, is_light_copy(bytes, pack(report))
 
-  claim not is_far(bytes, report) and not is_of_another_emergency(bytes, report)
+  claim not is_far(bytes, report) and not has_another_emergency_spec(bytes, report)
 
   prove every emergency: Emergency {
     if emergency != report.emergency {
@@ -978,10 +979,10 @@ proof fn the_fine_part_skips(copies: [[u8]], fewer: [[u8]], at: Int, coarse: Rep
   require 0 <= at < copies.size, fewer == copies[..at] + copies[at + 1..]
   require not Voters.not_far_from(coarse).include(copies[at])
 
-  claim beacon.last_joined(copies, coarse) == beacon.last_joined(fewer, coarse)
+  claim beacon.latest_joined_spec(copies, coarse) == beacon.latest_joined_spec(fewer, coarse)
   claim beacon.vote_on_fine_part(copies, coarse) == beacon.vote_on_fine_part(fewer, coarse)
 
-  last_joined_skips(copies[..at], copies[at], copies[at + 1..], coarse)
+  latest_joined_skips(copies[..at], copies[at], copies[at + 1..], coarse)
   votes_skip(copies, fewer, at, :not_far_from(coarse))
 }
 
@@ -1021,13 +1022,13 @@ proof fn set_aside_gives_nothing(bytes: [u8]) {
   claim every coarse: Report { beacon.joined_with(coarse, bytes) is none }
 }
 
-proof fn last_joined_skips(before: [[u8]], aside: [u8], after: [[u8]], coarse: Report) {
+proof fn latest_joined_skips(before: [[u8]], aside: [u8], after: [[u8]], coarse: Report) {
   require beacon.joined_with(coarse, aside) is none
 
-  claim beacon.last_joined(before + [aside] + after, coarse)
-    == beacon.last_joined(before + after, coarse)
+  claim beacon.latest_joined_spec(before + [aside] + after, coarse)
+    == beacon.latest_joined_spec(before + after, coarse)
 
   if after.size > 0 {
-    last_joined_skips(before, aside, after[..after.size - 1], coarse)
+    latest_joined_skips(before, aside, after[..after.size - 1], coarse)
   }
 }

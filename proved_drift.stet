@@ -28,7 +28,9 @@ pub proof fn a_drifting_boat_only_gets_a_square_that_it_sent(
   if beacon.unpack_copies(copies) returns reading and is_same_boat_and_cell(reading.report, boat) {
     a_square_comes_from_a_copy(copies)
     prove every bytes in copies {
-      if carries(bytes, reading.report) or backs(bytes, reading.report) { sent.has(reading.report) }
+      if carries(bytes, reading.report) or vouches_for_spec(bytes, reading.report) {
+        sent.has(reading.report)
+      }
     } by {
       prove every report in sent {
         if has_flips_up_to(1, bytes, pack(report)) { report == reading.report }
@@ -57,7 +59,7 @@ pub proof fn a_drifting_boat_only_gets_a_square_that_it_sent(
 proof fn a_source_with_one_flip_sent_the_square(bytes: [u8], sent: Report, heard: Report) {
   require is_same_boat_and_cell(sent, heard),
     has_flips_up_to(1, bytes, pack(sent)),
-    carries(bytes, heard) or backs(bytes, heard)
+    carries(bytes, heard) or vouches_for_spec(bytes, heard)
 
   claim heard == sent
 

@@ -1,4 +1,5 @@
 // The claims about copies are written in terms of these definitions, which are never compiled.
+// One whose name ends in `_spec` says what the function of that name has to return.
 
 part of beacon
 
@@ -26,12 +27,12 @@ internal spec fn is_only_coarse_part(copies: [[u8]], coarse: Report?) -> Bool {
   }) and (coarse is none or any bytes in copies { coarse_alone(bounded(bytes)) == coarse })
 }
 
-internal spec fn last_joined(copies: [[u8]], coarse: Report) -> Report? {
+internal spec fn latest_joined_spec(copies: [[u8]], coarse: Report) -> Report? {
   claim (result is none) == every bytes in copies { joined_with(coarse, bounded(bytes)) is none }
   claim result is none or any bytes in copies { joined_with(coarse, bounded(bytes)) == result }
 
   last = copies.last() else return none
-  joined_with(coarse, bounded(last)) else last_joined(copies[..copies.size - 1], coarse)
+  joined_with(coarse, bounded(last)) else latest_joined_spec(copies[..copies.size - 1], coarse)
 }
 
 // What a copy gives a bit: 1 for a one, -1 for a zero, or 0 if it doesn't reach that far.
@@ -50,12 +51,12 @@ internal spec fn lead(copies: [[u8]], voters: Voters, bit: Int) -> Int {
   copies.sum(bytes => counted_ballot(bytes, voters, bit))
 }
 
-internal spec fn outvoted_bits(frame: Frame, leads: Leads, end: Int) -> Int {
+internal spec fn count_outvoted_spec(frame: Frame, leads: Leads, end: Int) -> Int {
   require 40 <= end <= 128
 
   if end == 40 { return 0 }
   side = if is_one(frame, end - 1) { 1 } else { -1 }
-  outvoted_bits(frame, leads, end - 1) + Int(side * leads[end - 1] < 0)
+  count_outvoted_spec(frame, leads, end - 1) + Int(side * leads[end - 1] < 0)
 }
 
 // Whether a frame's part has the value that most copies give, at each bit that isn't tied.

@@ -96,7 +96,7 @@ fn filled(leads: Leads, part: Part, filling: Size) -> Frame {
 
 // Counts the bits of the coarse part on which most copies differ from `frame`. A tie isn't one.
 internal fn count_outvoted(frame: Frame, leads: Leads) -> Int {
-  claim result == outvoted_bits(frame, leads, 128)
+  claim result == count_outvoted_spec(frame, leads, 128)
 
   var count = 0
   for bit in fine_part_bits..128 {

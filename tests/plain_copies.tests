@@ -114,9 +114,9 @@ fn plain_outcome(copies: [List<u8>]) -> Outcome {
   }
 
   voters = kept.filter(bits => differences(bits[..88], start) <= 20)
-  witnesses = voters.filter(bits => bits.size == 128 and not has_another_emergency(bits, start))
+  can_vouch = voters.filter(bits => bits.size == 128 and not has_another_emergency(bits, start))
   ends =
-    vote(voters, 88, 128).filter(end => witnesses.any(bits => differences(bits[88..], end) <= 4))
+    vote(voters, 88, 128).filter(end => can_vouch.any(bits => differences(bits[88..], end) <= 4))
   if ends.filter_map(end => whole_of(start + end)) is [report] {
     return :found(Reading { report, how: :voted })
   }
