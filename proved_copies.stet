@@ -701,17 +701,6 @@ proof fn a_copy_is_read_by_its_parts(bytes: [u8]) {
   }
 }
 
-proof fn a_report_has_one_coarse_part(report: Report, a: Frame, b: Frame) {
-  require beacon.holds_coarse_fix(a, report), beacon.passes_coarse_check(a)
-  require beacon.holds_coarse_fix(b, report), beacon.passes_coarse_check(b)
-
-  claim same_coarse_part(a, b)
-
-  // In both frames, the check is all that the low word has of the coarse part.
-  prove a.low >> 40 == layout.coarse_check.read(a) by bits
-  prove b.low >> 40 == layout.coarse_check.read(b) by bits
-}
-
 proof fn joining_a_frame_to_its_own_coarse_part(coarse: Report, frame: Frame) {
   require same_coarse_part(frame, pack(coarse))
 
