@@ -6,8 +6,11 @@
 // beacon.stet's line doesn't reach this file, which it doesn't import.
 must be proved
 
-part proved_area_text, proved_copies, proved_distance, proved_drift
-part lemmas/area_text, lemmas/fields, lemmas/flips
+part proved_area_text, proved_copies
+
+part lemmas/area_text, lemmas/dead_air, lemmas/distance, lemmas/drift, lemmas/emergencies
+part lemmas/fields, lemmas/flips, lemmas/light_copies, lemmas/parts, lemmas/skipped_copies
+part lemmas/steps, lemmas/votes
 
 import u128 { U128 }
 import ./beacon {

@@ -107,6 +107,57 @@ pub proof fn light_copies_are_read_if_their_votes_are_clear(report: Report, copi
   }
 }
 
+// `sent` is the reports that one boat sent from one cell. If its emergency changed, this supposes
+// that the vessel and the cell are read right.
+pub proof fn a_drifting_boat_only_gets_a_square_that_it_sent(
+  boat: Report,
+  sent: [Report],
+  copies: [[u8]],
+) {
+  require every report in sent { is_same_boat_and_cell(report, boat) }
+  require every bytes in copies {
+    any report in sent { has_flips_up_to(1, bytes, pack(report)) }
+  }
+
+  claim if beacon.unpack_copies(copies) returns reading
+      and is_same_boat_and_cell(reading.report, boat) {
+    sent.has(reading.report)
+  }
+
+  claim if every report in sent { report.emergency == boat.emergency } {
+    if best_reading_together(copies) is some(heard) {
+      without_offset(heard) == without_offset(boat)
+    }
+  }
+
+  if beacon.unpack_copies(copies) returns reading and is_same_boat_and_cell(reading.report, boat) {
+    a_square_comes_from_a_copy(copies)
+    prove every bytes in copies {
+      if carries(bytes, reading.report) or vouches_for_spec(bytes, reading.report) {
+        sent.has(reading.report)
+      }
+    } by {
+      prove every report in sent {
+        if has_flips_up_to(1, bytes, pack(report)) { report == reading.report }
+      } by {
+        a_source_with_one_flip_sent_the_square(bytes, report, reading.report)
+      }
+    }
+  }
+
+  if every report in sent { report.emergency == boat.emergency } {
+    prove every bytes in copies { has_coarse_flips_up_to(1, bytes, pack(boat)) } by {
+      prove every report in sent {
+        if has_flips_up_to(1, bytes, pack(report)) { has_coarse_flips_up_to(1, bytes, pack(boat)) }
+      } by {
+        coarse_flips_are_flips(1, bytes, report, boat)
+      }
+    }
+
+    one_flip_each_gives_the_coarse_part(boat, copies)
+  }
+}
+
 pub proof fn close_copies_are_within_five_bits(bytes: [u8], report: Report) {
   claim beacon.is_close(bytes, report)
     == (not beacon.is_set_aside(bytes) and has_coarse_flips_up_to(5, bytes, pack(report)))
@@ -294,6 +345,10 @@ pub proof fn only_differing_coarse_parts_are_different_calls(copies: [[u8]]) {
   }
 }
 
+spec fn distance(a: Frame, b: Frame, start: Int, end: Int) -> Int {
+  range_list(start, end).count(bit => has_one(a, bit) != has_one(b, bit))
+}
+
 spec fn is_light_copy(bytes: [u8], sent: Frame) -> Bool { has_flips_up_to(5, bytes, sent) }
 
 // This counts the bits that arrived. It doesn't matter what a copy of the wrong size holds.
@@ -396,628 +451,3 @@ fn best_reading_together(copies: [[u8]]) -> Report? {
 }
 
 spec fn without_offset(report: Report) -> Report { Report { ..report, offset: none } }
-
-// The rest of this file is lemmas for the rules above.
-
-proof fn sound_parts_are_what_was_sent(report: Report, copies: [[u8]]) {
-  spec sent = pack(report)
-  spec coarse = without_offset(report)
-
-  require every bytes in copies { is_light_copy(bytes, sent) }
-
-  spec has_coarse = has_intact_part(copies, sent, 40, 128)
-  spec has_fine = has_intact_part(copies, sent, 0, 40)
-  claim beacon.sound_coarse_part(copies) == if has_coarse { coarse } else { none }
-  claim beacon.latest_joined_spec(copies, coarse) == if has_fine { report } else { none }
-
-  prove every bytes in copies { gives_what_was_sent(bytes, report) } by {
-    a_light_copy_gives_what_was_sent(bytes, report)
-  }
-}
-
-proof fn sound_coarse_parts_are_what_was_sent(report: Report, copies: [[u8]]) {
-  spec sent = pack(report)
-  spec coarse = without_offset(report)
-
-  require every bytes in copies { has_coarse_flips_up_to(5, bytes, sent) }
-
-  claim beacon.sound_coarse_part(copies)
-    == if has_intact_part(copies, sent, 40, 128) { coarse } else { none }
-
-  prove every bytes in copies {
-    beacon.coarse_alone(bytes) == if is_intact(bytes, sent, 40, 128) { coarse } else { none }
-  } by {
-    a_light_coarse_part_is_right_or_unsound(bytes, report)
-  }
-}
-
-proof fn a_light_coarse_part_is_right_or_unsound(bytes: [u8], report: Report) {
-  require has_coarse_flips_up_to(5, bytes, pack(report))
-
-  claim beacon.coarse_alone(bytes)
-    == if is_intact(bytes, pack(report), 40, 128) { without_offset(report) } else { none }
-
-  if not beacon.is_set_aside(bytes) {
-    a_copy_is_read_by_its_parts(bytes)
-    a_close_part_is_right_or_unsound(report, beacon.padded(bytes), :coarse)
-  }
-}
-
-// A light copy is outvoted on ten bits at most, so a second vote is the same as the first.
-proof fn light_coarse_parts_are_read_right(report: Report, copies: [[u8]]) {
-  spec sent = pack(report)
-
-  require every bytes in copies { has_coarse_flips_up_to(5, bytes, sent) }
-  require has_intact_part(copies, sent, 40, 128) or doubtful_bits(copies, :all, sent, 40, 128) <= 5
-
-  claim settled_coarse_part(copies) is none or settled_coarse_part(copies) == without_offset(report)
-
-  sound_coarse_parts_are_what_was_sent(report, copies)
-  if doubtful_bits(copies, :all, sent, 40, 128) <= 5 {
-    second = Voters.not_outvoted_in(beacon.count_votes(copies, :all))
-    prove every bytes in copies { second.include(bytes) != beacon.is_set_aside(bytes) } by {
-      if not beacon.is_set_aside(bytes) {
-        only_flipped_or_doubtful_bits_are_outvoted(copies, beacon.padded(bytes), sent, 128)
-      }
-    }
-
-    the_same_voters_give_the_same_leads(copies, second)
-    a_close_vote_is_never_wrong(report, copies, :all, :coarse)
-  }
-}
-
-proof fn only_flipped_or_doubtful_bits_are_outvoted(
-  copies: [[u8]],
-  frame: Frame,
-  sent: Frame,
-  end: Int,
-) {
-  require 40 <= end <= 128
-  decreases end
-
-  claim beacon.count_outvoted_spec(frame, beacon.count_votes(copies, :all), end)
-    <= distance(frame, sent, 40, end) + doubtful_bits(copies, :all, sent, 40, end)
-
-  if end > 40 {
-    only_flipped_or_doubtful_bits_are_outvoted(copies, frame, sent, end - 1)
-  }
-}
-
-proof fn light_copies_all_vote_on_the_fine_part(report: Report, copies: [[u8]]) {
-  require every bytes in copies { is_light_copy(bytes, pack(report)) }
-
-  spec voters = Voters.not_far_from(without_offset(report))
-  claim beacon.count_votes(copies, voters) == beacon.count_votes(copies, :all)
-
-  prove every bytes in copies { voters.include(bytes) != beacon.is_set_aside(bytes) } by {
-    coarse_flips_are_flips(5, bytes, report, without_offset(report))
-    if not beacon.is_set_aside(bytes) { distance_from_counts_bits(without_offset(report), bytes) }
-  }
-
-  the_same_voters_give_the_same_leads(copies, voters)
-}
-
-proof fn the_same_voters_give_the_same_leads(copies: [[u8]], voters: Voters) {
-  require every bytes in copies { voters.include(bytes) != beacon.is_set_aside(bytes) }
-
-  claim beacon.count_votes(copies, voters) == beacon.count_votes(copies, :all)
-
-  prove every bit in 0..128 {
-    beacon.lead(copies, voters, bit) == beacon.lead(copies, :all, bit)
-  } by {
-    the_same_voters_give_the_same_lead(copies, voters, bit)
-  }
-}
-
-proof fn the_same_voters_give_the_same_lead(copies: [[u8]], voters: Voters, bit: Int) {
-  require every bytes in copies { voters.include(bytes) != beacon.is_set_aside(bytes) }
-
-  claim beacon.lead(copies, voters, bit) == beacon.lead(copies, :all, bit)
-
-  if copies.size > 0 {
-    the_same_voters_give_the_same_lead(copies[..copies.size - 1], voters, bit)
-
-    // The last copy adds the same to each vote.
-    last_copy_adds_its_ballot(copies, voters, bit)
-    last_copy_adds_its_ballot(copies, :all, bit)
-  }
-}
-
-fn settled_coarse_part(copies: [[u8]]) -> Report? {
-  arrived = beacon.sound_coarse_part(copies) catch _ { return none }
-  arrived else beacon.vote_on_coarse_part(copies)
-}
-
-proof fn a_reading_has_the_settled_coarse_part(copies: [[u8]]) {
-  claim if best_reading_together(copies) is some(heard) {
-    settled_coarse_part(copies) == without_offset(heard)
-  } else {
-    settled_coarse_part(copies) is none
-  }
-
-  prove settled_coarse_part(copies)?.offset is none
-}
-
-proof fn a_sound_coarse_part_joins_its_own_fine_part(bytes: [u8]) {
-  claim if beacon.coarse_alone(bytes) is some(coarse) {
-    beacon.joined_with(coarse, bytes) == beacon.whole_alone(bytes)
-  }
-
-  if beacon.coarse_alone(bytes) is some(coarse) {
-    a_copy_is_read_by_its_parts(bytes)
-    a_report_has_one_coarse_part(coarse, beacon.padded(bytes), pack(coarse))
-    the_same_coarse_part_is_at_no_distance(beacon.padded(bytes), pack(coarse))
-  }
-}
-
-proof fn joining_is_carrying(bytes: [u8], report: Report) {
-  claim (beacon.joined_with(without_offset(report), bytes) == report) == carries(bytes, report)
-
-  if bytes.size == 16 {
-    (frame, coarse) = (beacon.padded(bytes), without_offset(report))
-    distance_from_counts_bits(coarse, bytes)
-    coarse_distance_ignores_the_offset(frame, report, coarse)
-    an_intact_part_is_read(report, frame, :fine(coarse))
-    a_report_has_one_fine_part(report, frame)
-  }
-}
-
-proof fn a_report_has_one_fine_part(report: Report, frame: Frame) {
-  claim if beacon.with_fine_part(without_offset(report), frame) == report {
-    beacon.agree(frame, pack(report), 0, 40)
-  }
-
-  start = pack(without_offset(report))
-  fine_mask = u64(0xff_ffff_ffff)
-  joined = Frame { high: start.high, low: (start.low & ~fine_mask) | (frame.low & fine_mask) }
-  if beacon.with_fine_part(without_offset(report), frame) == report {
-    prove unpack(joined) == report
-    a_report_has_one_frame(report, joined, pack(report))
-    beacon.agreeing_bits_are_equal(frame, joined)
-  }
-}
-
-proof fn latest_joined_is_no_older(copies: [[u8]], at: Int, coarse: Report) {
-  require 0 <= at < copies.size
-
-  claim if beacon.joined_with(coarse, copies[at]) is not none {
-    any later in at..copies.size {
-      beacon.joined_with(coarse, copies[later]) == beacon.latest_joined_spec(copies, coarse)
-    }
-  }
-
-  if at < copies.size - 1 {
-    latest_joined_is_no_older(copies[..copies.size - 1], at, coarse)
-  }
-}
-
-proof fn vouching_matches_its_spec(bytes: [u8], report: Report) {
-  claim beacon.vouches_for(bytes, without_offset(report), report) == vouches_for_spec(bytes, report)
-
-  if bytes.size == 16 {
-    coarse = without_offset(report)
-    distance_from_counts_bits(coarse, bytes)
-    coarse_distance_ignores_the_offset(beacon.padded(bytes), report, coarse)
-    ones_count_differences(beacon.padded(bytes), pack(report), 0, 40)
-    other_emergencies_are_found(bytes, report)
-  }
-}
-
-proof fn other_emergencies_are_found(bytes: [u8], report: Report) {
-  require bytes.size == 16
-
-  claim beacon.has_another_emergency(bytes, without_offset(report))
-    == has_another_emergency_spec(bytes, report)
-
-  prove every emergency: Emergency {
-    (beacon.distance_from(Report { ..report, emergency, offset: none }, bytes) <= 1)
-      == has_coarse_flips_up_to(1, bytes, pack(Report { ..report, emergency, offset: none }))
-  } by {
-    distance_from_counts_bits(Report { ..report, emergency, offset: none }, bytes)
-  }
-}
-
-proof fn a_light_copy_has_no_other_emergency(bytes: [u8], report: Report) {
-  require bytes.size == 16, is_light_copy(bytes, pack(report))
-
-  claim not is_far(bytes, report) and not has_another_emergency_spec(bytes, report)
-
-  prove every emergency: Emergency {
-    if emergency != report.emergency {
-      not has_coarse_flips_up_to(1, bytes, pack(Report { ..report, emergency, offset: none }))
-    }
-  } by {
-    other = Report { ..report, emergency, offset: none }
-    emergencies_are_eight_bits_apart(report, other)
-    distances_form_a_triangle(beacon.padded(bytes), pack(report), pack(other), 40, 128)
-  }
-}
-
-proof fn last_copy_adds_its_ballot(copies: [[u8]], voters: Voters, bit: Int) {
-  require copies.size > 0
-
-  spec last = copies[copies.size - 1]
-  claim beacon.lead(copies, voters, bit)
-    == beacon.lead(copies[..copies.size - 1], voters, bit)
-      + (if voters.include(last) { beacon.ballot(last, bit) } else { 0 })
-}
-
-proof fn coarse_flips_are_flips(limit: Int, bytes: [u8], sent: Report, call: Report) {
-  require without_offset(sent) == without_offset(call), has_flips_up_to(limit, bytes, pack(sent))
-
-  claim has_coarse_flips_up_to(limit, bytes, pack(call))
-
-  if 11 <= bytes.size <= 16 {
-    coarse_distance_ignores_the_offset(beacon.padded(bytes), sent, call)
-  }
-}
-
-// Each part that arrived intact is read, and no other part is.
-spec fn gives_what_was_sent(bytes: [u8], report: Report) -> Bool {
-  coarse = without_offset(report)
-  has_coarse = is_intact(bytes, pack(report), 40, 128)
-  has_fine = is_intact(bytes, pack(report), 0, 40)
-  beacon.coarse_alone(beacon.bounded(bytes)) == (if has_coarse { coarse } else { none })
-    and beacon.joined_with(coarse, beacon.bounded(bytes)) == (if has_fine { report } else { none })
-}
-
-proof fn a_light_copy_gives_what_was_sent(bytes: [u8], report: Report) {
-  require is_light_copy(bytes, pack(report))
-
-  claim gives_what_was_sent(bytes, report)
-
-  if not beacon.is_set_aside(bytes) {
-    frame = beacon.padded(bytes)
-    coarse = without_offset(report)
-    a_copy_is_read_by_its_parts(bytes)
-    distances_add_up(frame, pack(report), 128 - 8 * bytes.size, 40, 128)
-    coarse_flips_are_flips(5, bytes, report, coarse)
-    distance_from_counts_bits(coarse, bytes)
-    a_close_part_is_right_or_unsound(report, frame, :coarse)
-    a_close_part_is_right_or_unsound(report, frame, :fine(coarse))
-  } else {
-    set_aside_gives_nothing(bytes)
-  }
-}
-
-proof fn a_copy_is_read_by_its_parts(bytes: [u8]) {
-  require 11 <= bytes.size <= 16
-
-  spec frame = beacon.padded(bytes)
-  claim beacon.coarse_alone(bytes) == Part.coarse.read(frame)
-  claim if bytes.size < 16 {
-    beacon.whole_alone(bytes) is none
-  } else if beacon.coarse_alone(bytes) is some(coarse) {
-    beacon.whole_alone(bytes) == Part.fine(coarse).read(frame)
-  } else {
-    beacon.whole_alone(bytes) is none
-  }
-
-  bytes_fail_their_first_bad_check(frame, bytes.size)
-  fields_are_at_their_bits(frame)
-  if Part.coarse.read(frame) is some(coarse) {
-    a_report_has_one_coarse_part(coarse, frame, pack(coarse))
-    joining_a_frame_to_its_own_coarse_part(coarse, frame)
-  }
-}
-
-proof fn joining_a_frame_to_its_own_coarse_part(coarse: Report, frame: Frame) {
-  require same_coarse_part(frame, pack(coarse))
-
-  claim if unpack(frame) returns report { beacon.with_fine_part(coarse, frame) == report }
-  claim if unpack(frame) fails { beacon.with_fine_part(coarse, frame) is none }
-
-  low_word_is_rejoined(pack(coarse).low, frame.low)
-}
-
-proof fn low_word_is_rejoined(start: u64, low: u64) {
-  spec fine_mask = u64(0xff_ffff_ffff)
-  claim if start >> 40 == low >> 40 { (start & ~fine_mask) | (low & fine_mask) == low } by bits
-}
-
-proof fn a_close_vote_is_never_wrong(report: Report, copies: [[u8]], voters: Voters, part: Part) {
-  require is_part_of(part, report)
-
-  spec found = beacon.vote(beacon.count_votes(copies, voters), part)
-  claim if doubtful_bits(copies, voters, pack(report), part.start(), part.end()) <= 5 {
-    found is none or found == sent_in(part, report)
-  }
-
-  leads = beacon.count_votes(copies, voters)
-  if doubtful_bits(copies, voters, pack(report), part.start(), part.end()) <= 5 {
-    prove every frame: Frame {
-      if beacon.follows(frame, leads, part) {
-        part.read(frame) is none or part.read(frame) == sent_in(part, report)
-      }
-    } by {
-      only_doubtful_bits_differ(copies, voters, frame, pack(report), part.start(), part.end())
-      a_close_part_is_right_or_unsound(report, frame, part)
-    }
-  }
-}
-
-proof fn a_clear_vote_is_right(report: Report, copies: [[u8]], voters: Voters, part: Part) {
-  require is_part_of(part, report)
-
-  claim if is_clear_vote(copies, voters, pack(report), part.start(), part.end()) {
-    beacon.vote(beacon.count_votes(copies, voters), part) == sent_in(part, report)
-  }
-
-  if is_clear_vote(copies, voters, pack(report), part.start(), part.end()) {
-    a_close_vote_is_never_wrong(report, copies, voters, part)
-    ties_are_doubtful(copies, voters, pack(report), part.start(), part.end())
-    an_intact_part_is_read(report, pack(report), part)
-  }
-}
-
-proof fn only_doubtful_bits_differ(
-  copies: [[u8]],
-  voters: Voters,
-  frame: Frame,
-  sent: Frame,
-  start: Int,
-  end: Int,
-) {
-  require 0 <= start <= end <= 128
-  require every bit in start..end { support(copies, voters, frame, bit) >= 0 }
-  decreases end - start
-
-  claim distance(frame, sent, start, end) <= doubtful_bits(copies, voters, sent, start, end)
-
-  if start < end {
-    only_doubtful_bits_differ(copies, voters, frame, sent, start, end - 1)
-  }
-}
-
-proof fn ties_are_doubtful(copies: [[u8]], voters: Voters, sent: Frame, start: Int, end: Int) {
-  require 0 <= start <= end <= 128
-  decreases end - start
-
-  claim beacon.count_ties(beacon.count_votes(copies, voters), start, end)
-    <= doubtful_bits(copies, voters, sent, start, end)
-
-  if start < end { ties_are_doubtful(copies, voters, sent, start, end - 1) }
-}
-
-proof fn an_intact_part_is_read(report: Report, frame: Frame, part: Part) {
-  require is_part_of(part, report)
-
-  claim if beacon.agree(frame, pack(report), part.start(), part.end()) {
-    part.read(frame) == sent_in(part, report)
-  }
-
-  if beacon.agree(frame, pack(report), part.start(), part.end()) {
-    beacon.only_its_bits_are_read(part, frame, pack(report))
-    a_report_has_one_coarse_part(report, pack(report), pack(without_offset(report)))
-    joining_a_frame_to_its_own_coarse_part(without_offset(report), pack(report))
-    prove unpack(pack(report)) == report
-  }
-}
-
-// The bits that differ are a list of flips, and one to five of those always break a check.
-proof fn a_close_part_is_right_or_unsound(report: Report, frame: Frame, part: Part) {
-  require is_part_of(part, report)
-
-  spec is_as_sent = beacon.agree(frame, pack(report), part.start(), part.end())
-  claim if distance(frame, pack(report), part.start(), part.end()) <= 5 {
-    part.read(frame) == if is_as_sent { sent_in(part, report) } else { none }
-  }
-
-  sent = pack(report)
-  flips = differences(frame, sent, part.start(), part.end())
-  differences_are_flips(frame, sent, part.start(), part.end())
-  if flips.size == 0 {
-    an_intact_part_is_read(report, frame, part)
-  } else if flips.size <= 5 {
-    flips_make_a_part_unsound(report, flips, part)
-    beacon.only_its_bits_are_read(part, frame, with_flips(sent, flips))
-  }
-}
-
-proof fn flips_make_a_part_unsound(report: Report, flips: [Bit], part: Part) {
-  require is_part_of(part, report), is_descending(flips), 1 <= flips.size <= 5
-  require part.start() <= flips[0] < part.end()
-
-  claim part.read(with_flips(pack(report), flips)) is none
-
-  flips_break_a_check(pack(report), flips)
-  if part is :fine(coarse) {
-    a_report_has_one_coarse_part(report, pack(report), pack(coarse))
-    joining_a_frame_to_its_own_coarse_part(coarse, with_flips(pack(report), flips))
-  }
-}
-
-proof fn differences_are_flips(frame: Frame, sent: Frame, start: Int, end: Int) {
-  require 0 <= start <= end <= 128
-  decreases end - start
-
-  spec flips = differences(frame, sent, start, end)
-  claim flips.size == distance(frame, sent, start, end)
-  claim beacon.agree(with_flips(sent, flips), frame, start, end)
-  claim beacon.agree(with_flips(sent, flips), sent, 0, start)
-
-  if start < end {
-    differences_are_flips(frame, sent, start + 1, end)
-    distances_add_up(frame, sent, start, start + 1, end)
-    a_flip_changes_one_bit(with_flips(sent, differences(frame, sent, start + 1, end)), start)
-  }
-}
-
-proof fn a_flip_changes_one_bit(frame: Frame, bit: Int) {
-  require 0 <= bit < 128
-
-  claim every at in 0..128 {
-    beacon.is_one(flipped(frame, bit), at) == (beacon.is_one(frame, at) != (at == bit))
-  }
-}
-
-spec fn differences(a: Frame, b: Frame, start: Int, end: Int) -> [Bit] {
-  require 0 <= start <= end <= 128
-  decreases end - start
-
-  claim is_descending(result) and every bit in result { start <= bit < end }
-  claim (result.size == 0) == beacon.agree(a, b, start, end)
-
-  if start == end { return [] }
-  higher = differences(a, b, start + 1, end)
-  if has_one(a, start) != has_one(b, start) { higher + [start] } else { higher }
-}
-
-spec fn is_part_of(part: Part, report: Report) -> Bool {
-  part == :coarse or part == :fine(without_offset(report))
-}
-
-spec fn sent_in(part: Part, report: Report) -> Report {
-  if part is :coarse { without_offset(report) } else { report }
-}
-
-proof fn a_single_copy_votes_for_itself(copies: [[u8]], voters: Voters, part: Part) {
-  require copies.size == 1
-
-  spec bytes = copies[0]
-  spec found = beacon.vote(beacon.count_votes(copies, voters), part)
-  spec has_part = voters.include(bytes) and 128 - 8 * bytes.size <= part.start()
-  claim found is none or has_part and found == part.read(beacon.padded(bytes))
-
-  leads = beacon.count_votes(copies, voters)
-  prove every bit in 0..128 {
-    leads[bit] == if voters.include(bytes) { beacon.ballot(bytes, bit) } else { 0 }
-  } by {
-    last_copy_adds_its_ballot(copies, voters, bit)
-  }
-
-  if has_part {
-    prove every frame: Frame {
-      if beacon.follows(frame, leads, part) { part.read(frame) == part.read(beacon.padded(bytes)) }
-    } by {
-      beacon.only_its_bits_are_read(part, frame, beacon.padded(bytes))
-    }
-  } else {
-    a_run_of_ties_is_counted(leads, part.start(), part.end(), 8)
-  }
-}
-
-proof fn a_run_of_ties_is_counted(leads: beacon.Leads, start: Int, end: Int, ties: Int) {
-  require 0 <= start <= start + ties <= end <= 128,
-    every bit in start..start + ties { leads[bit] == 0 }
-  decreases ties
-
-  claim beacon.count_ties(leads, start, end) >= ties
-
-  if ties > 0 { a_run_of_ties_is_counted(leads, start + 1, end, ties - 1) }
-}
-
-proof fn dead_air_is_two_runs(frame: Frame, size: Int) {
-  require 11 <= size <= 16
-
-  spec bytes = frame.be_bytes()[..size]
-  claim beacon.is_dead_air(bytes) == is_two_runs(frame, size)
-
-  missing = 128 - 8 * size
-  padding_leaves_what_arrived(frame, size)
-
-  // Ones and then zeros are the inverse of zeros and then ones.
-  carry_finds_zeros_then_ones(frame.bit_not().shr(missing))
-  carry_finds_zeros_then_ones(frame.shr(missing))
-}
-
-proof fn padding_leaves_what_arrived(frame: Frame, size: Int) {
-  require 11 <= size <= 16
-
-  spec missing = 128 - 8 * size
-  spec padded = beacon.padded(frame.be_bytes()[..size])
-  claim padded.shr(missing) == frame.shr(missing)
-  claim padded.bit_not().shr(missing) == frame.bit_not().shr(missing)
-}
-
-proof fn carry_finds_zeros_then_ones(word: U128) {
-  claim beacon.is_zeros_then_ones(word) == ends_in_its_ones(word)
-
-  prove if beacon.is_zeros_then_ones(word) {
-    word == u128.max_value.shr(word.leading_zeros())
-  } by bits
-
-  prove every zeros in 0..129 { beacon.is_zeros_then_ones(u128.max_value.shr(zeros)) } by bits
-}
-
-proof fn dead_air_fails_the_coarse_check(frame: Frame, size: Int) {
-  require 11 <= size <= 16
-
-  claim if is_two_runs(frame, size) { not beacon.passes_coarse_check(frame) }
-
-  missing = 128 - 8 * size
-  prove same_coarse_part(frame, frame.shr(missing).shl(missing))
-  prove same_coarse_part(frame, frame.bit_not().shr(missing).shl(missing).bit_not())
-
-  prove every zeros in 0..129 {
-    not beacon.passes_coarse_check(u128.max_value.shr(zeros).shl(missing))
-      and not beacon.passes_coarse_check(u128.max_value.shr(zeros).shl(missing).bit_not())
-  } by {
-    cut_runs_fail_the_coarse_check(zeros, missing)
-  }
-}
-
-proof fn cut_runs_fail_the_coarse_check(zeros: Int, missing: Int) {
-  require 0 <= zeros <= 128, 0 <= missing <= 40
-
-  claim not beacon.passes_coarse_check(u128.max_value.shr(zeros).shl(missing)) by bits
-  claim not beacon.passes_coarse_check(u128.max_value.shr(zeros).shl(missing).bit_not()) by bits
-}
-
-proof fn the_fine_part_skips(copies: [[u8]], fewer: [[u8]], at: Int, coarse: Report) {
-  require 0 <= at < copies.size, fewer == copies[..at] + copies[at + 1..]
-  require not Voters.not_far_from(coarse).include(copies[at])
-
-  claim beacon.latest_joined_spec(copies, coarse) == beacon.latest_joined_spec(fewer, coarse)
-  claim beacon.vote_on_fine_part(copies, coarse) == beacon.vote_on_fine_part(fewer, coarse)
-
-  latest_joined_skips(copies[..at], copies[at], copies[at + 1..], coarse)
-  votes_skip(copies, fewer, at, :not_far_from(coarse))
-}
-
-proof fn votes_skip(copies: [[u8]], fewer: [[u8]], at: Int, voters: Voters) {
-  require 0 <= at < copies.size, fewer == copies[..at] + copies[at + 1..]
-  require not voters.include(copies[at])
-
-  claim beacon.count_votes(copies, voters) == beacon.count_votes(fewer, voters)
-
-  prove every bit in 0..128 {
-    beacon.lead(copies, voters, bit) == beacon.lead(fewer, voters, bit)
-  } by {
-    lead_skips(copies[..at], copies[at], copies[at + 1..], voters, bit)
-  }
-}
-
-proof fn lead_skips(before: [[u8]], aside: [u8], after: [[u8]], voters: Voters, bit: Int) {
-  require not voters.include(aside)
-
-  claim beacon.lead(before + [aside] + after, voters, bit)
-    == beacon.lead(before + after, voters, bit)
-
-  leads_add_up(before + [aside], after, voters, bit)
-  leads_add_up(before, [aside], voters, bit)
-  leads_add_up(before, after, voters, bit)
-  prove beacon.lead([aside], voters, bit) == 0
-}
-
-proof fn leads_add_up(a: [[u8]], b: [[u8]], voters: Voters, bit: Int) {
-  claim beacon.lead(a + b, voters, bit) == beacon.lead(a, voters, bit) + beacon.lead(b, voters, bit)
-}
-
-proof fn set_aside_gives_nothing(bytes: [u8]) {
-  require beacon.is_set_aside(bytes)
-
-  claim beacon.coarse_alone(bytes) is none and beacon.whole_alone(bytes) is none
-  claim every coarse: Report { beacon.joined_with(coarse, bytes) is none }
-}
-
-proof fn latest_joined_skips(before: [[u8]], aside: [u8], after: [[u8]], coarse: Report) {
-  require beacon.joined_with(coarse, aside) is none
-
-  claim beacon.latest_joined_spec(before + [aside] + after, coarse)
-    == beacon.latest_joined_spec(before + after, coarse)
-
-  if after.size > 0 {
-    latest_joined_skips(before, aside, after[..after.size - 1], coarse)
-  }
-}

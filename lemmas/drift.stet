@@ -1,61 +1,9 @@
-// The rule in NOTES.md about a boat that drifts, for every list of its copies.
+// Lemmas about a drifting boat's copies, which have at most one flipped bit each.
 
 part of proved
 
-// `sent` is the reports that one boat sent from one cell. If its emergency changed, this supposes
-// that the vessel and the cell are read right.
-pub proof fn a_drifting_boat_only_gets_a_square_that_it_sent(
-  boat: Report,
-  sent: [Report],
-  copies: [[u8]],
-) {
-  require every report in sent { is_same_boat_and_cell(report, boat) }
-  require every bytes in copies {
-    any report in sent { has_flips_up_to(1, bytes, pack(report)) }
-  }
-
-  claim if beacon.unpack_copies(copies) returns reading
-      and is_same_boat_and_cell(reading.report, boat) {
-    sent.has(reading.report)
-  }
-
-  claim if every report in sent { report.emergency == boat.emergency } {
-    if best_reading_together(copies) is some(heard) {
-      without_offset(heard) == without_offset(boat)
-    }
-  }
-
-  if beacon.unpack_copies(copies) returns reading and is_same_boat_and_cell(reading.report, boat) {
-    a_square_comes_from_a_copy(copies)
-    prove every bytes in copies {
-      if carries(bytes, reading.report) or vouches_for_spec(bytes, reading.report) {
-        sent.has(reading.report)
-      }
-    } by {
-      prove every report in sent {
-        if has_flips_up_to(1, bytes, pack(report)) { report == reading.report }
-      } by {
-        a_source_with_one_flip_sent_the_square(bytes, report, reading.report)
-      }
-    }
-  }
-
-  if every report in sent { report.emergency == boat.emergency } {
-    prove every bytes in copies { has_coarse_flips_up_to(1, bytes, pack(boat)) } by {
-      prove every report in sent {
-        if has_flips_up_to(1, bytes, pack(report)) { has_coarse_flips_up_to(1, bytes, pack(boat)) }
-      } by {
-        coarse_flips_are_flips(1, bytes, report, boat)
-      }
-    }
-
-    one_flip_each_gives_the_coarse_part(boat, copies)
-  }
-}
-
-// The rest of this file is lemmas for that rule.
-
-// One flip and four corrections are too few to turn one sound fine part into another.
+// A copy's one flip, and the four bits that it may be from a vote, are too few to turn one sound
+// fine part into another.
 proof fn a_source_with_one_flip_sent_the_square(bytes: [u8], sent: Report, heard: Report) {
   require is_same_boat_and_cell(sent, heard),
     has_flips_up_to(1, bytes, pack(sent)),
@@ -149,14 +97,4 @@ proof fn two_differences_are_counted(a: Frame, b: Frame, low: Int, high: Int) {
 
   distances_add_up(a, b, 40, low + 1, 128)
   distances_add_up(a, b, low + 1, high + 1, 128)
-}
-
-proof fn no_voters_find_nothing(copies: [[u8]], voters: Voters) {
-  require every bytes in copies { beacon.is_set_aside(bytes) }
-
-  claim beacon.vote(beacon.count_votes(copies, voters), :coarse) is none
-
-  prove every bit in 0..128 { beacon.lead(copies, voters, bit) == 0 }
-
-  a_run_of_ties_is_counted(beacon.count_votes(copies, voters), 40, 128, 8)
 }

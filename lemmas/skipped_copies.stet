@@ -1,0 +1,61 @@
+// Lemmas that show that a copy that a step skips makes no difference to it.
+
+part of proved
+
+proof fn set_aside_gives_nothing(bytes: [u8]) {
+  require beacon.is_set_aside(bytes)
+
+  claim beacon.coarse_alone(bytes) is none and beacon.whole_alone(bytes) is none
+  claim every coarse: Report { beacon.joined_with(coarse, bytes) is none }
+}
+
+proof fn the_fine_part_skips(copies: [[u8]], fewer: [[u8]], at: Int, coarse: Report) {
+  require 0 <= at < copies.size, fewer == copies[..at] + copies[at + 1..]
+  require not Voters.not_far_from(coarse).include(copies[at])
+
+  claim beacon.latest_joined_spec(copies, coarse) == beacon.latest_joined_spec(fewer, coarse)
+  claim beacon.vote_on_fine_part(copies, coarse) == beacon.vote_on_fine_part(fewer, coarse)
+
+  latest_joined_skips(copies[..at], copies[at], copies[at + 1..], coarse)
+  votes_skip(copies, fewer, at, :not_far_from(coarse))
+}
+
+proof fn latest_joined_skips(before: [[u8]], aside: [u8], after: [[u8]], coarse: Report) {
+  require beacon.joined_with(coarse, aside) is none
+
+  claim beacon.latest_joined_spec(before + [aside] + after, coarse)
+    == beacon.latest_joined_spec(before + after, coarse)
+
+  if after.size > 0 {
+    latest_joined_skips(before, aside, after[..after.size - 1], coarse)
+  }
+}
+
+proof fn votes_skip(copies: [[u8]], fewer: [[u8]], at: Int, voters: Voters) {
+  require 0 <= at < copies.size, fewer == copies[..at] + copies[at + 1..]
+  require not voters.include(copies[at])
+
+  claim beacon.count_votes(copies, voters) == beacon.count_votes(fewer, voters)
+
+  prove every bit in 0..128 {
+    beacon.lead(copies, voters, bit) == beacon.lead(fewer, voters, bit)
+  } by {
+    lead_skips(copies[..at], copies[at], copies[at + 1..], voters, bit)
+  }
+}
+
+proof fn lead_skips(before: [[u8]], aside: [u8], after: [[u8]], voters: Voters, bit: Int) {
+  require not voters.include(aside)
+
+  claim beacon.lead(before + [aside] + after, voters, bit)
+    == beacon.lead(before + after, voters, bit)
+
+  leads_add_up(before + [aside], after, voters, bit)
+  leads_add_up(before, [aside], voters, bit)
+  leads_add_up(before, after, voters, bit)
+  prove beacon.lead([aside], voters, bit) == 0
+}
+
+proof fn leads_add_up(a: [[u8]], b: [[u8]], voters: Voters, bit: Int) {
+  claim beacon.lead(a + b, voters, bit) == beacon.lead(a, voters, bit) + beacon.lead(b, voters, bit)
+}

@@ -1,0 +1,165 @@
+// Lemmas about what a vote finds.
+
+part of proved
+
+proof fn a_close_vote_is_never_wrong(report: Report, copies: [[u8]], voters: Voters, part: Part) {
+  require is_part_of(part, report)
+
+  spec found = beacon.vote(beacon.count_votes(copies, voters), part)
+  claim if doubtful_bits(copies, voters, pack(report), part.start(), part.end()) <= 5 {
+    found is none or found == sent_in(part, report)
+  }
+
+  leads = beacon.count_votes(copies, voters)
+  if doubtful_bits(copies, voters, pack(report), part.start(), part.end()) <= 5 {
+    prove every frame: Frame {
+      if beacon.follows(frame, leads, part) {
+        part.read(frame) is none or part.read(frame) == sent_in(part, report)
+      }
+    } by {
+      only_doubtful_bits_differ(copies, voters, frame, pack(report), part.start(), part.end())
+      a_close_part_is_right_or_unsound(report, frame, part)
+    }
+  }
+}
+
+proof fn a_clear_vote_is_right(report: Report, copies: [[u8]], voters: Voters, part: Part) {
+  require is_part_of(part, report)
+
+  claim if is_clear_vote(copies, voters, pack(report), part.start(), part.end()) {
+    beacon.vote(beacon.count_votes(copies, voters), part) == sent_in(part, report)
+  }
+
+  if is_clear_vote(copies, voters, pack(report), part.start(), part.end()) {
+    a_close_vote_is_never_wrong(report, copies, voters, part)
+    ties_are_doubtful(copies, voters, pack(report), part.start(), part.end())
+    an_intact_part_is_read(report, pack(report), part)
+  }
+}
+
+proof fn only_doubtful_bits_differ(
+  copies: [[u8]],
+  voters: Voters,
+  frame: Frame,
+  sent: Frame,
+  start: Int,
+  end: Int,
+) {
+  require 0 <= start <= end <= 128
+  require every bit in start..end { support(copies, voters, frame, bit) >= 0 }
+  decreases end - start
+
+  claim distance(frame, sent, start, end) <= doubtful_bits(copies, voters, sent, start, end)
+
+  if start < end {
+    only_doubtful_bits_differ(copies, voters, frame, sent, start, end - 1)
+  }
+}
+
+proof fn ties_are_doubtful(copies: [[u8]], voters: Voters, sent: Frame, start: Int, end: Int) {
+  require 0 <= start <= end <= 128
+  decreases end - start
+
+  claim beacon.count_ties(beacon.count_votes(copies, voters), start, end)
+    <= doubtful_bits(copies, voters, sent, start, end)
+
+  if start < end { ties_are_doubtful(copies, voters, sent, start, end - 1) }
+}
+
+proof fn only_flipped_or_doubtful_bits_are_outvoted(
+  copies: [[u8]],
+  frame: Frame,
+  sent: Frame,
+  end: Int,
+) {
+  require 40 <= end <= 128
+  decreases end
+
+  claim beacon.count_outvoted_spec(frame, beacon.count_votes(copies, :all), end)
+    <= distance(frame, sent, 40, end) + doubtful_bits(copies, :all, sent, 40, end)
+
+  if end > 40 {
+    only_flipped_or_doubtful_bits_are_outvoted(copies, frame, sent, end - 1)
+  }
+}
+
+proof fn the_same_voters_give_the_same_leads(copies: [[u8]], voters: Voters) {
+  require every bytes in copies { voters.include(bytes) != beacon.is_set_aside(bytes) }
+
+  claim beacon.count_votes(copies, voters) == beacon.count_votes(copies, :all)
+
+  prove every bit in 0..128 {
+    beacon.lead(copies, voters, bit) == beacon.lead(copies, :all, bit)
+  } by {
+    the_same_voters_give_the_same_lead(copies, voters, bit)
+  }
+}
+
+proof fn the_same_voters_give_the_same_lead(copies: [[u8]], voters: Voters, bit: Int) {
+  require every bytes in copies { voters.include(bytes) != beacon.is_set_aside(bytes) }
+
+  claim beacon.lead(copies, voters, bit) == beacon.lead(copies, :all, bit)
+
+  if copies.size > 0 {
+    the_same_voters_give_the_same_lead(copies[..copies.size - 1], voters, bit)
+
+    // The last copy adds the same to each vote.
+    last_copy_adds_its_ballot(copies, voters, bit)
+    last_copy_adds_its_ballot(copies, :all, bit)
+  }
+}
+
+proof fn last_copy_adds_its_ballot(copies: [[u8]], voters: Voters, bit: Int) {
+  require copies.size > 0
+
+  spec last = copies[copies.size - 1]
+  claim beacon.lead(copies, voters, bit)
+    == beacon.lead(copies[..copies.size - 1], voters, bit)
+      + (if voters.include(last) { beacon.ballot(last, bit) } else { 0 })
+}
+
+proof fn a_single_copy_votes_for_itself(copies: [[u8]], voters: Voters, part: Part) {
+  require copies.size == 1
+
+  spec bytes = copies[0]
+  spec found = beacon.vote(beacon.count_votes(copies, voters), part)
+  spec has_part = voters.include(bytes) and 128 - 8 * bytes.size <= part.start()
+  claim found is none or has_part and found == part.read(beacon.padded(bytes))
+
+  leads = beacon.count_votes(copies, voters)
+  prove every bit in 0..128 {
+    leads[bit] == if voters.include(bytes) { beacon.ballot(bytes, bit) } else { 0 }
+  } by {
+    last_copy_adds_its_ballot(copies, voters, bit)
+  }
+
+  if has_part {
+    prove every frame: Frame {
+      if beacon.follows(frame, leads, part) { part.read(frame) == part.read(beacon.padded(bytes)) }
+    } by {
+      beacon.only_its_bits_are_read(part, frame, beacon.padded(bytes))
+    }
+  } else {
+    a_run_of_ties_is_counted(leads, part.start(), part.end(), 8)
+  }
+}
+
+proof fn no_voters_find_nothing(copies: [[u8]], voters: Voters) {
+  require every bytes in copies { beacon.is_set_aside(bytes) }
+
+  claim beacon.vote(beacon.count_votes(copies, voters), :coarse) is none
+
+  prove every bit in 0..128 { beacon.lead(copies, voters, bit) == 0 }
+
+  a_run_of_ties_is_counted(beacon.count_votes(copies, voters), 40, 128, 8)
+}
+
+proof fn a_run_of_ties_is_counted(leads: beacon.Leads, start: Int, end: Int, ties: Int) {
+  require 0 <= start <= start + ties <= end <= 128,
+    every bit in start..start + ties { leads[bit] == 0 }
+  decreases ties
+
+  claim beacon.count_ties(leads, start, end) >= ties
+
+  if ties > 0 { a_run_of_ties_is_counted(leads, start + 1, end, ties - 1) }
+}
