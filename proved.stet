@@ -14,7 +14,8 @@ part lemmas/steps, lemmas/votes
 
 import u128 { U128 }
 import ./beacon {
-  Cell, Damage, Emergency, Frame, Loss, Offset, Part, Position, Report, Voters, pack, unpack,
+  Cell, Damage, Emergency, Frame, Loss, Offset, Part, Position, Report, Span, Voters, coarse_bits,
+  fine_bits, pack, unpack,
 }
 import ./chart { angle_of, east_of, is_edge, north_of, south_of, west_of }
 import ./checks

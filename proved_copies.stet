@@ -14,8 +14,10 @@ pub proof fn lightly_damaged_copies_never_mislead(
   spec sent = pack(report)
 
   require every bytes in copies { is_light_copy(bytes, sent) }
-  require has_intact_part(copies, sent, 40, 128) or doubtful_bits(copies, :all, sent, 40, 128) <= 5
-  require has_intact_part(copies, sent, 0, 40) or doubtful_bits(copies, :all, sent, 0, 40) <= 5
+  require has_intact_part(copies, sent, coarse_bits)
+    or doubtful_bits(copies, :all, sent, coarse_bits) <= 5
+  require has_intact_part(copies, sent, fine_bits)
+    or doubtful_bits(copies, :all, sent, fine_bits) <= 5
 
   claim if best_reading_together(copies) is some(heard) {
     heard.vessel == vessel
@@ -32,14 +34,16 @@ pub proof fn light_copies_give_what_was_sent(report: Report, copies: [[u8]]) {
   spec sent = pack(report)
 
   require every bytes in copies { is_light_copy(bytes, sent) }
-  require has_intact_part(copies, sent, 40, 128) or doubtful_bits(copies, :all, sent, 40, 128) <= 5
+  require has_intact_part(copies, sent, coarse_bits)
+    or doubtful_bits(copies, :all, sent, coarse_bits) <= 5
 
   claim not (beacon.unpack_copies(copies) fails Loss.different_calls)
   claim if best_reading_together(copies) is some(heard) {
     without_offset(heard) == without_offset(report)
   }
 
-  claim if has_intact_part(copies, sent, 0, 40) or doubtful_bits(copies, :all, sent, 0, 40) <= 5 {
+  claim if has_intact_part(copies, sent, fine_bits)
+      or doubtful_bits(copies, :all, sent, fine_bits) <= 5 {
     if beacon.unpack_copies(copies) returns reading { reading.report == report }
   }
 
@@ -60,16 +64,16 @@ pub proof fn a_clear_vote_finds_the_part_that_was_sent(report: Report, copies: [
   spec sent = pack(report)
   spec coarse = without_offset(report)
   spec first = beacon.count_votes(copies, :all)
-  claim if is_clear_vote(copies, :all, sent, 40, 128) {
+  claim if is_clear_vote(copies, :all, sent, coarse_bits) {
     beacon.vote_on_coarse_part(copies) == coarse
   }
 
   claim if beacon.vote(first, :coarse) is none
-      and is_clear_vote(copies, :not_outvoted_in(first), sent, 40, 128) {
+      and is_clear_vote(copies, :not_outvoted_in(first), sent, coarse_bits) {
     beacon.vote_on_coarse_part(copies) == coarse
   }
 
-  claim if is_clear_vote(copies, :not_far_from(coarse), sent, 0, 40) {
+  claim if is_clear_vote(copies, :not_far_from(coarse), sent, fine_bits) {
     beacon.vote_on_fine_part(copies, coarse)
       == if any bytes in copies { vouches_for_spec(bytes, report) } { report } else { none }
   }
@@ -88,8 +92,9 @@ pub proof fn light_copies_are_read_if_their_votes_are_clear(report: Report, copi
   spec sent = pack(report)
 
   require every bytes in copies { is_light_copy(bytes, sent) }
-  require has_intact_part(copies, sent, 40, 128) or is_clear_vote(copies, :all, sent, 40, 128)
-  require has_intact_part(copies, sent, 0, 40) or is_clear_vote(copies, :all, sent, 0, 40)
+  require has_intact_part(copies, sent, coarse_bits)
+    or is_clear_vote(copies, :all, sent, coarse_bits)
+  require has_intact_part(copies, sent, fine_bits) or is_clear_vote(copies, :all, sent, fine_bits)
   require any bytes in copies { has_fine_part_within(4, bytes, sent) }
 
   claim beacon.unpack_copies(copies).report == report
@@ -345,8 +350,14 @@ pub proof fn only_differing_coarse_parts_are_different_calls(copies: [[u8]]) {
   }
 }
 
-spec fn distance(a: Frame, b: Frame, start: Int, end: Int) -> Int {
-  range_list(start, end).count(bit => has_one(a, bit) != has_one(b, bit))
+spec fn distance(a: Frame, b: Frame, span: Span) -> Int {
+  range_list(span.start, span.end).count(bit => has_one(a, bit) != has_one(b, bit))
+}
+
+spec fn bits_that_arrived(bytes: [u8]) -> Span {
+  require bytes.size <= 16
+
+  Span { start: 128 - 8 * bytes.size, end: 128 }
 }
 
 spec fn is_light_copy(bytes: [u8], sent: Frame) -> Bool { has_flips_up_to(5, bytes, sent) }
@@ -354,20 +365,24 @@ spec fn is_light_copy(bytes: [u8], sent: Frame) -> Bool { has_flips_up_to(5, byt
 // This counts the bits that arrived. It doesn't matter what a copy of the wrong size holds.
 spec fn has_flips_up_to(limit: Int, bytes: [u8], sent: Frame) -> Bool {
   if 11 <= bytes.size <= 16 {
-    distance(beacon.padded(bytes), sent, 128 - 8 * bytes.size, 128) <= limit
+    distance(beacon.padded(bytes), sent, bits_that_arrived(bytes)) <= limit
   } else {
     true
   }
 }
 
 spec fn has_coarse_flips_up_to(limit: Int, bytes: [u8], sent: Frame) -> Bool {
-  if 11 <= bytes.size <= 16 { distance(beacon.padded(bytes), sent, 40, 128) <= limit } else { true }
+  if 11 <= bytes.size <= 16 {
+    distance(beacon.padded(bytes), sent, coarse_bits) <= limit
+  } else {
+    true
+  }
 }
 
 spec fn has_fine_part_within(limit: Int, bytes: [u8], sent: Frame) -> Bool {
   bytes.size == 16
     and not beacon.is_set_aside(bytes)
-    and distance(beacon.padded(bytes), sent, 0, 40) <= limit
+    and distance(beacon.padded(bytes), sent, fine_bits) <= limit
 }
 
 // Whether a copy vouches for this report's fine part, so that a vote for it counts.
@@ -389,28 +404,24 @@ spec fn is_same_boat_and_cell(a: Report, b: Report) -> Bool {
 }
 
 spec fn is_far(bytes: [u8], report: Report) -> Bool {
-  11 <= bytes.size <= 16 and distance(beacon.padded(bytes), pack(report), 40, 128) > 20
+  11 <= bytes.size <= 16 and distance(beacon.padded(bytes), pack(report), coarse_bits) > 20
 }
 
-// Whether a copy isn't set aside, and has all of the bits in `start..end` as they were sent.
-spec fn is_intact(bytes: [u8], sent: Frame, start: Int, end: Int) -> Bool {
-  require 0 <= start <= end <= 128
-
+// Whether a copy isn't set aside, and has all of the bits in `span` as they were sent.
+spec fn is_intact(bytes: [u8], sent: Frame, span: Span) -> Bool {
   not beacon.is_set_aside(beacon.bounded(bytes))
-    and 128 - 8 * bytes.size <= start
-    and beacon.agree(beacon.padded(bytes), sent, start, end)
+    and 128 - 8 * bytes.size <= span.start
+    and beacon.agree(beacon.padded(bytes), sent, span)
 }
 
 // Whether a copy is close to a report, and has its fine part intact.
 spec fn carries(bytes: [u8], report: Report) -> Bool {
-  is_intact(bytes, pack(report), 0, 40)
-    and distance(beacon.padded(bytes), pack(report), 40, 128) <= 5
+  is_intact(bytes, pack(report), fine_bits)
+    and distance(beacon.padded(bytes), pack(report), coarse_bits) <= 5
 }
 
-spec fn has_intact_part(copies: [[u8]], sent: Frame, start: Int, end: Int) -> Bool {
-  require 0 <= start <= end <= 128
-
-  any bytes in copies { is_intact(bytes, sent, start, end) }
+spec fn has_intact_part(copies: [[u8]], sent: Frame, span: Span) -> Bool {
+  any bytes in copies { is_intact(bytes, sent, span) }
 }
 
 // How many more copies have a bit right than wrong. It's 0 for a tie.
@@ -423,14 +434,14 @@ spec fn support(copies: [[u8]], voters: Voters, sent: Frame, bit: Int) -> Int {
 }
 
 // How many bits of a vote are tied or wrong.
-spec fn doubtful_bits(copies: [[u8]], voters: Voters, sent: Frame, start: Int, end: Int) -> Int {
-  range_list(start, end).count(bit => support(copies, voters, sent, bit) <= 0)
+spec fn doubtful_bits(copies: [[u8]], voters: Voters, sent: Frame, span: Span) -> Int {
+  range_list(span.start, span.end).count(bit => support(copies, voters, sent, bit) <= 0)
 }
 
 // Whether a vote has no wrong bit, and at most five ties.
-spec fn is_clear_vote(copies: [[u8]], voters: Voters, sent: Frame, start: Int, end: Int) -> Bool {
-  (every bit in start..end { support(copies, voters, sent, bit) >= 0 })
-    and doubtful_bits(copies, voters, sent, start, end) <= 5
+spec fn is_clear_vote(copies: [[u8]], voters: Voters, sent: Frame, span: Span) -> Bool {
+  (every bit in span.start..span.end { support(copies, voters, sent, bit) >= 0 })
+    and doubtful_bits(copies, voters, sent, span) <= 5
 }
 
 spec fn has_one(frame: Frame, bit: Int) -> Bool { 0 <= bit < 128 and beacon.is_one(frame, bit) }

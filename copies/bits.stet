@@ -2,6 +2,9 @@
 
 part of beacon
 
+// A frame's bits from `start` up to, but not including, `end`.
+internal data Span { start: Int, end: Int } where 0 <= start <= end <= 128
+
 // Returns a frame that has zeros for the bits that didn't arrive.
 internal fn padded(bytes: [u8]) -> Frame {
   require coarse_part_size <= bytes.size <= frame_size

@@ -3,6 +3,10 @@
 
 part of beacon
 
+// A frame's two parts. They're written out, so that a slip in `Part.span` can't change a rule too.
+internal const coarse_bits = Span { start: 40, end: 128 }
+internal const fine_bits = Span { start: 0, end: 40 }
+
 // A proof's lists may be of any size, but code only takes one that fits in memory. So a definition
 // passes a copy through this before it gives it to the code. A copy that's too long becomes an
 // empty one, which the code treats the same way, since both are the wrong size.
@@ -51,29 +55,39 @@ internal spec fn lead(copies: [[u8]], voters: Voters, bit: Int) -> Int {
   copies.sum(bytes => counted_ballot(bytes, voters, bit))
 }
 
-internal spec fn count_outvoted_spec(frame: Frame, leads: Leads, end: Int) -> Int {
-  require 40 <= end <= 128
+internal spec fn count_outvoted_spec(frame: Frame, leads: Leads, span: Span) -> Int {
+  decreases span.end - span.start
 
-  if end == 40 { return 0 }
-  side = if is_one(frame, end - 1) { 1 } else { -1 }
-  count_outvoted_spec(frame, leads, end - 1) + Int(side * leads[end - 1] < 0)
+  if span.start == span.end { return 0 }
+  bit = span.end - 1
+  side = if is_one(frame, bit) { 1 } else { -1 }
+  count_outvoted_spec(frame, leads, span.below(bit)) + Int(side * leads[bit] < 0)
 }
 
 // Whether a frame's part has the value that most copies give, at each bit that isn't tied.
 internal spec fn follows(frame: Frame, leads: Leads, part: Part) -> Bool {
-  every bit in part.start()..part.end() {
+  every bit in part.span().start..part.span().end {
     leads[bit] == 0 or is_one(frame, bit) == (leads[bit] > 0)
   }
 }
 
-internal spec fn agree(a: Frame, b: Frame, start: Int, end: Int) -> Bool {
-  require 0 <= start <= end <= 128
+// The two spans that `bit` cuts this one into. The second begins with it.
+internal spec fn Span.below(self, bit: Int) -> Span {
+  require @start <= bit <= @end
 
-  every bit in start..end { is_one(a, bit) == is_one(b, bit) }
+  Span { ..self, end: bit }
 }
 
-internal spec fn count_ties(leads: Leads, start: Int, end: Int) -> Int {
-  require 0 <= start <= end <= 128
+internal spec fn Span.from(self, bit: Int) -> Span {
+  require @start <= bit <= @end
 
-  leads[start..end].count(lead => lead == 0)
+  Span { ..self, start: bit }
+}
+
+internal spec fn agree(a: Frame, b: Frame, span: Span) -> Bool {
+  every bit in span.start..span.end { is_one(a, bit) == is_one(b, bit) }
+}
+
+internal spec fn count_ties(leads: Leads, span: Span) -> Int {
+  leads[span.start..span.end].count(lead => lead == 0)
 }

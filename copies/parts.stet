@@ -8,12 +8,12 @@ const fine_part_bits = 8 * (frame_size - coarse_part_size)
 // What a vote is on. A fine part can only be checked once the coarse part has been settled.
 internal type Part = coarse | fine(Report)
 
-internal fn Part.start(self) -> Int {
-  if self is :coarse { fine_part_bits } else { 0 }
-}
-
-internal fn Part.end(self) -> Int {
-  if self is :coarse { 128 } else { fine_part_bits }
+internal fn Part.span(self) -> Span {
+  if self is :coarse {
+    Span { start: fine_part_bits, end: 128 }
+  } else {
+    Span { start: 0, end: fine_part_bits }
+  }
 }
 
 // Returns the report if this part of `frame` is sound.
@@ -36,7 +36,8 @@ internal fn with_fine_part(coarse: Report, frame: Frame) -> Report? {
 
 // Returns how many of this part's bits differ between two frames.
 internal fn Part.distance(self, a: Frame, b: Frame) -> Int {
-  mask = u128.max_value.shl(@start()).bit_and(u128.max_value.shr(128 - @end()))
+  span = @span()
+  mask = u128.max_value.shl(span.start).bit_and(u128.max_value.shr(128 - span.end))
   a.bit_xor(b).bit_and(mask).count_ones()
 }
 

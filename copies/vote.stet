@@ -39,7 +39,7 @@ internal fn vote(leads: Leads, part: Part) -> Report? {
     any frame: Frame { follows(frame, leads, part) and part.read(frame) == report }
   }
 
-  claim if count_ties(leads, part.start(), part.end()) > 5 {
+  claim if count_ties(leads, part.span()) > 5 {
     result is none
   } else if result is none {
     every frame: Frame {
@@ -47,7 +47,8 @@ internal fn vote(leads: Leads, part: Part) -> Report? {
     }
   }
 
-  ties = leads[part.start()..part.end()].count(lead => lead == 0)
+  span = part.span()
+  ties = leads[span.start..span.end].count(lead => lead == 0)
   if ties > max_ties { return none }
   for filling in 0..1 << ties {
     invariant every tried in 0..filling { part.read(filled(leads, part, tried)) is none }
@@ -68,21 +69,19 @@ internal fn vote(leads: Leads, part: Part) -> Report? {
 fn filled(leads: Leads, part: Part, filling: Size) -> Frame {
   claim follows(result, leads, part)
   claim every wanted: Frame {
-    if follows(wanted, leads, part)
-        and filling == filling_for(wanted, leads, part.start(), part.end()) {
-      agree(result, wanted, part.start(), part.end())
+    if follows(wanted, leads, part) and filling == filling_for(wanted, leads, part.span()) {
+      agree(result, wanted, part.span())
     }
   }
 
+  span = part.span()
   var frame = u128.zero, rest = filling
-  for bit in part.start()..part.end() {
+  for bit in span.start..span.end {
     invariant every left in bit..128 { not is_one(frame, left) }
 
     invariant every wanted: Frame {
-      if follows(wanted, leads, part)
-          and filling == filling_for(wanted, leads, part.start(), part.end()) {
-        agree(frame, wanted, part.start(), bit)
-          and rest == filling_for(wanted, leads, bit, part.end())
+      if follows(wanted, leads, part) and filling == filling_for(wanted, leads, span) {
+        agree(frame, wanted, span.below(bit)) and rest == filling_for(wanted, leads, span.from(bit))
       }
     }
 
@@ -96,10 +95,12 @@ fn filled(leads: Leads, part: Part, filling: Size) -> Frame {
 
 // Counts the bits of the coarse part on which most copies differ from `frame`. A tie isn't one.
 internal fn count_outvoted(frame: Frame, leads: Leads) -> Int {
-  claim result == count_outvoted_spec(frame, leads, 128)
+  claim result == count_outvoted_spec(frame, leads, coarse_bits)
 
   var count = 0
   for bit in fine_part_bits..128 {
+    invariant count == count_outvoted_spec(frame, leads, coarse_bits.below(bit))
+
     if leads[bit] != 0 and is_one(frame, bit) != (leads[bit] > 0) { count += 1 }
   }
 

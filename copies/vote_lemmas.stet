@@ -3,29 +3,28 @@
 part of beacon
 
 // The filling that gives each tie the value that it has in `frame`.
-spec fn filling_for(frame: Frame, leads: Leads, start: Int, end: Int) -> Int {
-  require 0 <= start <= end <= 128
-  decreases end - start
+spec fn filling_for(frame: Frame, leads: Leads, span: Span) -> Int {
+  decreases span.end - span.start
 
-  claim 0 <= result < 1 << count_ties(leads, start, end)
+  claim 0 <= result < 1 << count_ties(leads, span)
 
-  if start == end { return 0 }
-  rest = filling_for(frame, leads, start + 1, end)
-  if leads[start] == 0 { 2 * rest + Int(is_one(frame, start)) } else { rest }
+  if span.start == span.end { return 0 }
+  rest = filling_for(frame, leads, span.from(span.start + 1))
+  if leads[span.start] == 0 { 2 * rest + Int(is_one(frame, span.start)) } else { rest }
 }
 
 proof fn some_filling_gives(frame: Frame, leads: Leads, part: Part) {
-  require follows(frame, leads, part), count_ties(leads, part.start(), part.end()) <= 5
+  require follows(frame, leads, part), count_ties(leads, part.span()) <= 5
 
-  spec filling = filling_for(frame, leads, part.start(), part.end())
-  claim 0 <= filling < 1 << count_ties(leads, part.start(), part.end())
+  spec filling = filling_for(frame, leads, part.span())
+  claim 0 <= filling < 1 << count_ties(leads, part.span())
   claim part.read(filled(leads, part, filling)) == part.read(frame)
 
   only_its_bits_are_read(part, filled(leads, part, filling), frame)
 }
 
 internal proof fn only_its_bits_are_read(part: Part, a: Frame, b: Frame) {
-  require agree(a, b, part.start(), part.end())
+  require agree(a, b, part.span())
 
   claim part.read(a) == part.read(b)
 
@@ -33,8 +32,8 @@ internal proof fn only_its_bits_are_read(part: Part, a: Frame, b: Frame) {
 }
 
 internal proof fn agreeing_bits_are_equal(a: Frame, b: Frame) {
-  claim agree(a, b, 40, 128) == (a.high == b.high and a.low >> 40 == b.low >> 40)
-  claim agree(a, b, 0, 40) == (a.low & 0xff_ffff_ffff == b.low & 0xff_ffff_ffff)
+  claim agree(a, b, coarse_bits) == (a.high == b.high and a.low >> 40 == b.low >> 40)
+  claim agree(a, b, fine_bits) == (a.low & 0xff_ffff_ffff == b.low & 0xff_ffff_ffff)
 
   prove (every bit in 0..40 { is_one(a, bit) == is_one(b, bit) })
     == (a.low & 0xff_ffff_ffff == b.low & 0xff_ffff_ffff) by bits

@@ -2,39 +2,42 @@
 
 part of proved
 
-proof fn distances_add_up(a: Frame, b: Frame, start: Int, middle: Int, end: Int) {
-  require start <= middle <= end
+proof fn distances_add_up(a: Frame, b: Frame, span: Span, middle: Int) {
+  require span.start <= middle <= span.end
 
-  claim distance(a, b, start, end) == distance(a, b, start, middle) + distance(a, b, middle, end)
+  claim distance(a, b, span)
+    == distance(a, b, span.below(middle)) + distance(a, b, span.from(middle))
 }
 
-proof fn distances_form_a_triangle(middle: Frame, a: Frame, b: Frame, start: Int, end: Int) {
-  require start <= end
-  decreases end - start
+proof fn distances_form_a_triangle(middle: Frame, a: Frame, b: Frame, span: Span) {
+  decreases span.end - span.start
 
-  claim distance(a, b, start, end)
-    <= distance(middle, a, start, end) + distance(middle, b, start, end)
+  claim distance(a, b, span) <= distance(middle, a, span) + distance(middle, b, span)
 
-  if start < end { distances_form_a_triangle(middle, a, b, start, end - 1) }
+  if span.start < span.end {
+    distances_form_a_triangle(middle, a, b, span.below(span.end - 1))
+  }
 }
 
-proof fn agreeing_frames_are_equally_far(frame: Frame, a: Frame, b: Frame, start: Int, end: Int) {
-  require 0 <= start <= end <= 128, beacon.agree(a, b, start, end)
-  decreases end - start
+proof fn agreeing_frames_are_equally_far(frame: Frame, a: Frame, b: Frame, span: Span) {
+  require beacon.agree(a, b, span)
+  decreases span.end - span.start
 
-  claim distance(frame, a, start, end) == distance(frame, b, start, end)
+  claim distance(frame, a, span) == distance(frame, b, span)
 
-  if start < end { agreeing_frames_are_equally_far(frame, a, b, start, end - 1) }
+  if span.start < span.end {
+    agreeing_frames_are_equally_far(frame, a, b, span.below(span.end - 1))
+  }
 }
 
 proof fn coarse_distance_ignores_the_offset(frame: Frame, a: Report, b: Report) {
   require without_offset(a) == without_offset(b)
 
-  claim distance(frame, pack(a), 40, 128) == distance(frame, pack(b), 40, 128)
+  claim distance(frame, pack(a), coarse_bits) == distance(frame, pack(b), coarse_bits)
 
   a_report_has_one_coarse_part(a, pack(a), pack(b))
   beacon.agreeing_bits_are_equal(pack(a), pack(b))
-  agreeing_frames_are_equally_far(frame, pack(a), pack(b), 40, 128)
+  agreeing_frames_are_equally_far(frame, pack(a), pack(b), coarse_bits)
 }
 
 proof fn the_same_coarse_part_is_at_no_distance(a: Frame, b: Frame) {
@@ -44,43 +47,41 @@ proof fn the_same_coarse_part_is_at_no_distance(a: Frame, b: Frame) {
 proof fn distance_from_counts_bits(report: Report, bytes: [u8]) {
   require 11 <= bytes.size <= 16
 
-  claim beacon.distance_from(report, bytes) == distance(beacon.padded(bytes), pack(report), 40, 128)
+  claim beacon.distance_from(report, bytes)
+    == distance(beacon.padded(bytes), pack(report), coarse_bits)
 
-  ones_count_differences(beacon.padded(bytes), pack(report), 40, 128)
+  ones_count_differences(beacon.padded(bytes), pack(report), coarse_bits)
 }
 
 // The code counts the ones in a word, and the claims count bits one at a time.
-proof fn ones_count_differences(a: Frame, b: Frame, start: Int, end: Int) {
-  require 0 <= start <= end <= 128
-  decreases end - start
+proof fn ones_count_differences(a: Frame, b: Frame, span: Span) {
+  decreases span.end - span.start
 
-  claim only_bits(a.bit_xor(b), start, end).count_ones() == distance(a, b, start, end)
+  claim only_bits(a.bit_xor(b), span).count_ones() == distance(a, b, span)
 
-  if start < end {
-    ones_count_differences(a, b, start, end - 1)
-    one_more_bit_is_counted(a, b, start, end - 1)
+  if span.start < span.end {
+    ones_count_differences(a, b, span.below(span.end - 1))
+    one_more_bit_is_counted(a, b, span.start, span.end - 1)
   } else {
-    no_bits_have_no_ones(a.bit_xor(b), start)
+    no_bits_have_no_ones(a.bit_xor(b), span.start)
   }
 }
 
-spec fn only_bits(word: U128, start: Int, end: Int) -> U128 {
-  require 0 <= start <= end <= 128
-
-  word.bit_and(u128.max_value.shl(start).bit_and(u128.max_value.shr(128 - end)))
+spec fn only_bits(word: U128, span: Span) -> U128 {
+  word.bit_and(u128.max_value.shl(span.start).bit_and(u128.max_value.shr(128 - span.end)))
 }
 
 proof fn no_bits_have_no_ones(word: U128, start: Int) {
   require 0 <= start <= 128
 
-  claim only_bits(word, start, start).count_ones() == 0 by bits
+  claim only_bits(word, Span { start, end: start }).count_ones() == 0 by bits
 }
 
 proof fn one_more_bit_is_counted(a: Frame, b: Frame, start: Int, bit: Int) {
   require 0 <= start <= bit < 128
 
-  spec before = only_bits(a.bit_xor(b), start, bit)
-  spec after = only_bits(a.bit_xor(b), start, bit + 1)
+  spec before = only_bits(a.bit_xor(b), Span { start, end: bit })
+  spec after = only_bits(a.bit_xor(b), Span { start, end: bit + 1 })
   claim after.count_ones() == before.count_ones() + Int(has_one(a, bit) != has_one(b, bit))
 
   prove not beacon.is_one(before, bit) by bits

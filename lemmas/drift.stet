@@ -17,11 +17,11 @@ proof fn a_source_with_one_flip_sent_the_square(bytes: [u8], sent: Report, heard
   joining_is_carrying(bytes, heard)
   if sent.emergency != heard.emergency {
     emergencies_are_eight_bits_apart(sent, heard)
-    distances_form_a_triangle(frame, pack(sent), pack(heard), 40, 128)
+    distances_form_a_triangle(frame, pack(sent), pack(heard), coarse_bits)
   } else if carries(bytes, heard) {
     a_light_copy_gives_what_was_sent(bytes, sent)
   } else {
-    distances_form_a_triangle(frame, pack(heard), pack(sent), 0, 40)
+    distances_form_a_triangle(frame, pack(heard), pack(sent), fine_bits)
     a_close_part_is_right_or_unsound(sent, pack(heard), :fine(without_offset(sent)))
     an_intact_part_is_read(heard, pack(heard), :fine(without_offset(heard)))
   }
@@ -39,7 +39,7 @@ proof fn one_flip_each_gives_the_coarse_part(report: Report, copies: [[u8]]) {
 
   a_reading_has_the_settled_coarse_part(copies)
   if any bytes in copies { not beacon.is_set_aside(bytes) } {
-    doubtful = doubtful_list(copies, sent, 128)
+    doubtful = doubtful_list(copies, sent, coarse_bits)
     if doubtful.size >= 3 {
       three_bits_have_support(copies, sent, doubtful[0], doubtful[1], doubtful[2])
     }
@@ -54,20 +54,24 @@ proof fn one_flip_each_gives_the_coarse_part(report: Report, copies: [[u8]]) {
   }
 }
 
-spec fn doubtful_list(copies: [[u8]], sent: Frame, end: Int) -> [Int] {
-  require 40 <= end <= 128
+spec fn doubtful_list(copies: [[u8]], sent: Frame, span: Span) -> [Int] {
+  decreases span.end - span.start
 
-  claim result.size == doubtful_bits(copies, :all, sent, 40, end)
-  claim every bit in result { 40 <= bit < end and support(copies, :all, sent, bit) <= 0 }
+  claim result.size == doubtful_bits(copies, :all, sent, span)
+  claim every bit in result {
+    span.start <= bit < span.end and support(copies, :all, sent, bit) <= 0
+  }
+
   claim every at in 1..result.size { result[at - 1] < result[at] }
 
-  if end == 40 { return [] }
-  lower = doubtful_list(copies, sent, end - 1)
-  if support(copies, :all, sent, end - 1) <= 0 { lower + [end - 1] } else { lower }
+  if span.start == span.end { return [] }
+  lower = doubtful_list(copies, sent, span.below(span.end - 1))
+  if support(copies, :all, sent, span.end - 1) <= 0 { lower + [span.end - 1] } else { lower }
 }
 
 proof fn three_bits_have_support(copies: [[u8]], sent: Frame, a: Int, b: Int, c: Int) {
-  require 40 <= a < b < c < 128, every bytes in copies { has_coarse_flips_up_to(1, bytes, sent) }
+  require coarse_bits.start <= a < b < c < coarse_bits.end
+  require every bytes in copies { has_coarse_flips_up_to(1, bytes, sent) }
 
   claim support(copies, :all, sent, a)
       + support(copies, :all, sent, b)
@@ -89,12 +93,12 @@ proof fn three_bits_have_support(copies: [[u8]], sent: Frame, a: Int, b: Int, c:
 }
 
 proof fn two_differences_are_counted(a: Frame, b: Frame, low: Int, high: Int) {
-  require 40 <= low < high < 128
+  require coarse_bits.start <= low < high < coarse_bits.end
 
   claim if has_one(a, low) != has_one(b, low) and has_one(a, high) != has_one(b, high) {
-    distance(a, b, 40, 128) >= 2
+    distance(a, b, coarse_bits) >= 2
   }
 
-  distances_add_up(a, b, 40, low + 1, 128)
-  distances_add_up(a, b, low + 1, high + 1, 128)
+  distances_add_up(a, b, coarse_bits, low + 1)
+  distances_add_up(a, b, coarse_bits.from(low + 1), high + 1)
 }

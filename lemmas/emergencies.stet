@@ -28,16 +28,16 @@ proof fn a_light_copy_has_no_other_emergency(bytes: [u8], report: Report) {
   } by {
     other = Report { ..report, emergency, offset: none }
     emergencies_are_eight_bits_apart(report, other)
-    distances_form_a_triangle(beacon.padded(bytes), pack(report), pack(other), 40, 128)
+    distances_form_a_triangle(beacon.padded(bytes), pack(report), pack(other), coarse_bits)
   }
 }
 
 proof fn emergencies_are_eight_bits_apart(a: Report, b: Report) {
   require is_same_boat_and_cell(a, b), a.emergency != b.emergency
 
-  claim distance(pack(a), pack(b), 40, 128) >= 8
+  claim distance(pack(a), pack(b), coarse_bits) >= 8
 
-  ones_count_differences(pack(a), pack(b), 40, 128)
+  ones_count_differences(pack(a), pack(b), coarse_bits)
   frames_with_other_emergencies_differ(pack(a), pack(b))
 }
 
@@ -56,7 +56,7 @@ proof fn frames_with_other_emergencies_differ(a: Frame, b: Frame) {
   a_change_of_code_adds_its_mark(a.high, Int(code))
   inverting_both_changes_nothing(checks.crc24(a.high), checks.crc24(b.high))
   prove change.low >> 40 == layout.coarse_check.read(a) ^ layout.coarse_check.read(b) by bits
-  prove only_bits(change, 40, 128)
+  prove only_bits(change, coarse_bits)
     == U128 { high: change.high, low: (change.low >> 40) << 40 } by bits
   each_change_of_code_has_eight_ones(Int(code))
 }

@@ -8,8 +8,8 @@ proof fn sound_parts_are_what_was_sent(report: Report, copies: [[u8]]) {
 
   require every bytes in copies { is_light_copy(bytes, sent) }
 
-  spec has_coarse = has_intact_part(copies, sent, 40, 128)
-  spec has_fine = has_intact_part(copies, sent, 0, 40)
+  spec has_coarse = has_intact_part(copies, sent, coarse_bits)
+  spec has_fine = has_intact_part(copies, sent, fine_bits)
   claim beacon.sound_coarse_part(copies) == if has_coarse { coarse } else { none }
   claim beacon.latest_joined_spec(copies, coarse) == if has_fine { report } else { none }
 
@@ -21,8 +21,8 @@ proof fn sound_parts_are_what_was_sent(report: Report, copies: [[u8]]) {
 // Each part that arrived intact is read, and no other part is.
 spec fn gives_what_was_sent(bytes: [u8], report: Report) -> Bool {
   coarse = without_offset(report)
-  has_coarse = is_intact(bytes, pack(report), 40, 128)
-  has_fine = is_intact(bytes, pack(report), 0, 40)
+  has_coarse = is_intact(bytes, pack(report), coarse_bits)
+  has_fine = is_intact(bytes, pack(report), fine_bits)
   beacon.coarse_alone(beacon.bounded(bytes)) == (if has_coarse { coarse } else { none })
     and beacon.joined_with(coarse, beacon.bounded(bytes)) == (if has_fine { report } else { none })
 }
@@ -36,7 +36,7 @@ proof fn a_light_copy_gives_what_was_sent(bytes: [u8], report: Report) {
     frame = beacon.padded(bytes)
     coarse = without_offset(report)
     a_copy_is_read_by_its_parts(bytes)
-    distances_add_up(frame, pack(report), 128 - 8 * bytes.size, 40, 128)
+    distances_add_up(frame, pack(report), bits_that_arrived(bytes), coarse_bits.start)
     coarse_flips_are_flips(5, bytes, report, coarse)
     distance_from_counts_bits(coarse, bytes)
     a_close_part_is_right_or_unsound(report, frame, :coarse)
@@ -53,10 +53,10 @@ proof fn sound_coarse_parts_are_what_was_sent(report: Report, copies: [[u8]]) {
   require every bytes in copies { has_coarse_flips_up_to(5, bytes, sent) }
 
   claim beacon.sound_coarse_part(copies)
-    == if has_intact_part(copies, sent, 40, 128) { coarse } else { none }
+    == if has_intact_part(copies, sent, coarse_bits) { coarse } else { none }
 
   prove every bytes in copies {
-    beacon.coarse_alone(bytes) == if is_intact(bytes, sent, 40, 128) { coarse } else { none }
+    beacon.coarse_alone(bytes) == if is_intact(bytes, sent, coarse_bits) { coarse } else { none }
   } by {
     a_light_coarse_part_is_right_or_unsound(bytes, report)
   }
@@ -66,7 +66,7 @@ proof fn a_light_coarse_part_is_right_or_unsound(bytes: [u8], report: Report) {
   require has_coarse_flips_up_to(5, bytes, pack(report))
 
   claim beacon.coarse_alone(bytes)
-    == if is_intact(bytes, pack(report), 40, 128) { without_offset(report) } else { none }
+    == if is_intact(bytes, pack(report), coarse_bits) { without_offset(report) } else { none }
 
   if not beacon.is_set_aside(bytes) {
     a_copy_is_read_by_its_parts(bytes)
@@ -79,16 +79,17 @@ proof fn light_coarse_parts_are_read_right(report: Report, copies: [[u8]]) {
   spec sent = pack(report)
 
   require every bytes in copies { has_coarse_flips_up_to(5, bytes, sent) }
-  require has_intact_part(copies, sent, 40, 128) or doubtful_bits(copies, :all, sent, 40, 128) <= 5
+  require has_intact_part(copies, sent, coarse_bits)
+    or doubtful_bits(copies, :all, sent, coarse_bits) <= 5
 
   claim settled_coarse_part(copies) is none or settled_coarse_part(copies) == without_offset(report)
 
   sound_coarse_parts_are_what_was_sent(report, copies)
-  if doubtful_bits(copies, :all, sent, 40, 128) <= 5 {
+  if doubtful_bits(copies, :all, sent, coarse_bits) <= 5 {
     second = Voters.not_outvoted_in(beacon.count_votes(copies, :all))
     prove every bytes in copies { second.include(bytes) != beacon.is_set_aside(bytes) } by {
       if not beacon.is_set_aside(bytes) {
-        only_flipped_or_doubtful_bits_are_outvoted(copies, beacon.padded(bytes), sent, 128)
+        only_flipped_or_doubtful_bits_are_outvoted(copies, beacon.padded(bytes), sent, coarse_bits)
       }
     }
 

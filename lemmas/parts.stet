@@ -39,7 +39,7 @@ proof fn low_word_is_rejoined(start: u64, low: u64) {
 
 proof fn a_report_has_one_fine_part(report: Report, frame: Frame) {
   claim if beacon.with_fine_part(without_offset(report), frame) == report {
-    beacon.agree(frame, pack(report), 0, 40)
+    beacon.agree(frame, pack(report), fine_bits)
   }
 
   start = pack(without_offset(report))
@@ -55,11 +55,11 @@ proof fn a_report_has_one_fine_part(report: Report, frame: Frame) {
 proof fn an_intact_part_is_read(report: Report, frame: Frame, part: Part) {
   require is_part_of(part, report)
 
-  claim if beacon.agree(frame, pack(report), part.start(), part.end()) {
+  claim if beacon.agree(frame, pack(report), part.span()) {
     part.read(frame) == sent_in(part, report)
   }
 
-  if beacon.agree(frame, pack(report), part.start(), part.end()) {
+  if beacon.agree(frame, pack(report), part.span()) {
     beacon.only_its_bits_are_read(part, frame, pack(report))
     a_report_has_one_coarse_part(report, pack(report), pack(without_offset(report)))
     joining_a_frame_to_its_own_coarse_part(without_offset(report), pack(report))
@@ -71,14 +71,14 @@ proof fn an_intact_part_is_read(report: Report, frame: Frame, part: Part) {
 proof fn a_close_part_is_right_or_unsound(report: Report, frame: Frame, part: Part) {
   require is_part_of(part, report)
 
-  spec is_as_sent = beacon.agree(frame, pack(report), part.start(), part.end())
-  claim if distance(frame, pack(report), part.start(), part.end()) <= 5 {
+  spec is_as_sent = beacon.agree(frame, pack(report), part.span())
+  claim if distance(frame, pack(report), part.span()) <= 5 {
     part.read(frame) == if is_as_sent { sent_in(part, report) } else { none }
   }
 
   sent = pack(report)
-  flips = differences(frame, sent, part.start(), part.end())
-  differences_are_flips(frame, sent, part.start(), part.end())
+  flips = differences(frame, sent, part.span())
+  differences_are_flips(frame, sent, part.span())
   if flips.size == 0 {
     an_intact_part_is_read(report, frame, part)
   } else if flips.size <= 5 {
@@ -89,7 +89,7 @@ proof fn a_close_part_is_right_or_unsound(report: Report, frame: Frame, part: Pa
 
 proof fn flips_make_a_part_unsound(report: Report, flips: [Bit], part: Part) {
   require is_part_of(part, report), is_descending(flips), 1 <= flips.size <= 5
-  require part.start() <= flips[0] < part.end()
+  require part.span().start <= flips[0] < part.span().end
 
   claim part.read(with_flips(pack(report), flips)) is none
 
@@ -100,19 +100,19 @@ proof fn flips_make_a_part_unsound(report: Report, flips: [Bit], part: Part) {
   }
 }
 
-proof fn differences_are_flips(frame: Frame, sent: Frame, start: Int, end: Int) {
-  require 0 <= start <= end <= 128
-  decreases end - start
+proof fn differences_are_flips(frame: Frame, sent: Frame, span: Span) {
+  decreases span.end - span.start
 
-  spec flips = differences(frame, sent, start, end)
-  claim flips.size == distance(frame, sent, start, end)
-  claim beacon.agree(with_flips(sent, flips), frame, start, end)
-  claim beacon.agree(with_flips(sent, flips), sent, 0, start)
+  spec flips = differences(frame, sent, span)
+  claim flips.size == distance(frame, sent, span)
+  claim beacon.agree(with_flips(sent, flips), frame, span)
+  claim beacon.agree(with_flips(sent, flips), sent, Span { start: 0, end: span.start })
 
-  if start < end {
-    differences_are_flips(frame, sent, start + 1, end)
-    distances_add_up(frame, sent, start, start + 1, end)
-    a_flip_changes_one_bit(with_flips(sent, differences(frame, sent, start + 1, end)), start)
+  if span.start < span.end {
+    rest = span.from(span.start + 1)
+    differences_are_flips(frame, sent, rest)
+    distances_add_up(frame, sent, span, span.start + 1)
+    a_flip_changes_one_bit(with_flips(sent, differences(frame, sent, rest)), span.start)
   }
 }
 
@@ -124,16 +124,15 @@ proof fn a_flip_changes_one_bit(frame: Frame, bit: Int) {
   }
 }
 
-spec fn differences(a: Frame, b: Frame, start: Int, end: Int) -> [Bit] {
-  require 0 <= start <= end <= 128
-  decreases end - start
+spec fn differences(a: Frame, b: Frame, span: Span) -> [Bit] {
+  decreases span.end - span.start
 
-  claim is_descending(result) and every bit in result { start <= bit < end }
-  claim (result.size == 0) == beacon.agree(a, b, start, end)
+  claim is_descending(result) and every bit in result { span.start <= bit < span.end }
+  claim (result.size == 0) == beacon.agree(a, b, span)
 
-  if start == end { return [] }
-  higher = differences(a, b, start + 1, end)
-  if has_one(a, start) != has_one(b, start) { higher + [start] } else { higher }
+  if span.start == span.end { return [] }
+  higher = differences(a, b, span.from(span.start + 1))
+  if has_one(a, span.start) != has_one(b, span.start) { higher + [span.start] } else { higher }
 }
 
 spec fn is_part_of(part: Part, report: Report) -> Bool {

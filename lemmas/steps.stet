@@ -62,7 +62,7 @@ proof fn vouching_matches_its_spec(bytes: [u8], report: Report) {
     coarse = without_offset(report)
     distance_from_counts_bits(coarse, bytes)
     coarse_distance_ignores_the_offset(beacon.padded(bytes), report, coarse)
-    ones_count_differences(beacon.padded(bytes), pack(report), 0, 40)
+    ones_count_differences(beacon.padded(bytes), pack(report), fine_bits)
     other_emergencies_are_found(bytes, report)
   }
 }

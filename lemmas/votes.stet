@@ -6,18 +6,18 @@ proof fn a_close_vote_is_never_wrong(report: Report, copies: [[u8]], voters: Vot
   require is_part_of(part, report)
 
   spec found = beacon.vote(beacon.count_votes(copies, voters), part)
-  claim if doubtful_bits(copies, voters, pack(report), part.start(), part.end()) <= 5 {
+  claim if doubtful_bits(copies, voters, pack(report), part.span()) <= 5 {
     found is none or found == sent_in(part, report)
   }
 
   leads = beacon.count_votes(copies, voters)
-  if doubtful_bits(copies, voters, pack(report), part.start(), part.end()) <= 5 {
+  if doubtful_bits(copies, voters, pack(report), part.span()) <= 5 {
     prove every frame: Frame {
       if beacon.follows(frame, leads, part) {
         part.read(frame) is none or part.read(frame) == sent_in(part, report)
       }
     } by {
-      only_doubtful_bits_differ(copies, voters, frame, pack(report), part.start(), part.end())
+      only_doubtful_bits_differ(copies, voters, frame, pack(report), part.span())
       a_close_part_is_right_or_unsound(report, frame, part)
     }
   }
@@ -26,13 +26,13 @@ proof fn a_close_vote_is_never_wrong(report: Report, copies: [[u8]], voters: Vot
 proof fn a_clear_vote_is_right(report: Report, copies: [[u8]], voters: Voters, part: Part) {
   require is_part_of(part, report)
 
-  claim if is_clear_vote(copies, voters, pack(report), part.start(), part.end()) {
+  claim if is_clear_vote(copies, voters, pack(report), part.span()) {
     beacon.vote(beacon.count_votes(copies, voters), part) == sent_in(part, report)
   }
 
-  if is_clear_vote(copies, voters, pack(report), part.start(), part.end()) {
+  if is_clear_vote(copies, voters, pack(report), part.span()) {
     a_close_vote_is_never_wrong(report, copies, voters, part)
-    ties_are_doubtful(copies, voters, pack(report), part.start(), part.end())
+    ties_are_doubtful(copies, voters, pack(report), part.span())
     an_intact_part_is_read(report, pack(report), part)
   }
 }
@@ -42,44 +42,42 @@ proof fn only_doubtful_bits_differ(
   voters: Voters,
   frame: Frame,
   sent: Frame,
-  start: Int,
-  end: Int,
+  span: Span,
 ) {
-  require 0 <= start <= end <= 128
-  require every bit in start..end { support(copies, voters, frame, bit) >= 0 }
-  decreases end - start
+  require every bit in span.start..span.end { support(copies, voters, frame, bit) >= 0 }
+  decreases span.end - span.start
 
-  claim distance(frame, sent, start, end) <= doubtful_bits(copies, voters, sent, start, end)
+  claim distance(frame, sent, span) <= doubtful_bits(copies, voters, sent, span)
 
-  if start < end {
-    only_doubtful_bits_differ(copies, voters, frame, sent, start, end - 1)
+  if span.start < span.end {
+    only_doubtful_bits_differ(copies, voters, frame, sent, span.below(span.end - 1))
   }
 }
 
-proof fn ties_are_doubtful(copies: [[u8]], voters: Voters, sent: Frame, start: Int, end: Int) {
-  require 0 <= start <= end <= 128
-  decreases end - start
+proof fn ties_are_doubtful(copies: [[u8]], voters: Voters, sent: Frame, span: Span) {
+  decreases span.end - span.start
 
-  claim beacon.count_ties(beacon.count_votes(copies, voters), start, end)
-    <= doubtful_bits(copies, voters, sent, start, end)
+  claim beacon.count_ties(beacon.count_votes(copies, voters), span)
+    <= doubtful_bits(copies, voters, sent, span)
 
-  if start < end { ties_are_doubtful(copies, voters, sent, start, end - 1) }
+  if span.start < span.end {
+    ties_are_doubtful(copies, voters, sent, span.below(span.end - 1))
+  }
 }
 
 proof fn only_flipped_or_doubtful_bits_are_outvoted(
   copies: [[u8]],
   frame: Frame,
   sent: Frame,
-  end: Int,
+  span: Span,
 ) {
-  require 40 <= end <= 128
-  decreases end
+  decreases span.end - span.start
 
-  claim beacon.count_outvoted_spec(frame, beacon.count_votes(copies, :all), end)
-    <= distance(frame, sent, 40, end) + doubtful_bits(copies, :all, sent, 40, end)
+  claim beacon.count_outvoted_spec(frame, beacon.count_votes(copies, :all), span)
+    <= distance(frame, sent, span) + doubtful_bits(copies, :all, sent, span)
 
-  if end > 40 {
-    only_flipped_or_doubtful_bits_are_outvoted(copies, frame, sent, end - 1)
+  if span.start < span.end {
+    only_flipped_or_doubtful_bits_are_outvoted(copies, frame, sent, span.below(span.end - 1))
   }
 }
 
@@ -123,7 +121,7 @@ proof fn a_single_copy_votes_for_itself(copies: [[u8]], voters: Voters, part: Pa
 
   spec bytes = copies[0]
   spec found = beacon.vote(beacon.count_votes(copies, voters), part)
-  spec has_part = voters.include(bytes) and 128 - 8 * bytes.size <= part.start()
+  spec has_part = voters.include(bytes) and 128 - 8 * bytes.size <= part.span().start
   claim found is none or has_part and found == part.read(beacon.padded(bytes))
 
   leads = beacon.count_votes(copies, voters)
@@ -140,7 +138,7 @@ proof fn a_single_copy_votes_for_itself(copies: [[u8]], voters: Voters, part: Pa
       beacon.only_its_bits_are_read(part, frame, beacon.padded(bytes))
     }
   } else {
-    a_run_of_ties_is_counted(leads, part.start(), part.end(), 8)
+    a_run_of_ties_is_counted(leads, part.span(), 8)
   }
 }
 
@@ -151,15 +149,17 @@ proof fn no_voters_find_nothing(copies: [[u8]], voters: Voters) {
 
   prove every bit in 0..128 { beacon.lead(copies, voters, bit) == 0 }
 
-  a_run_of_ties_is_counted(beacon.count_votes(copies, voters), 40, 128, 8)
+  a_run_of_ties_is_counted(beacon.count_votes(copies, voters), coarse_bits, 8)
 }
 
-proof fn a_run_of_ties_is_counted(leads: beacon.Leads, start: Int, end: Int, ties: Int) {
-  require 0 <= start <= start + ties <= end <= 128,
-    every bit in start..start + ties { leads[bit] == 0 }
+proof fn a_run_of_ties_is_counted(leads: beacon.Leads, span: Span, ties: Int) {
+  require 0 <= ties <= span.end - span.start,
+    every bit in span.start..span.start + ties { leads[bit] == 0 }
   decreases ties
 
-  claim beacon.count_ties(leads, start, end) >= ties
+  claim beacon.count_ties(leads, span) >= ties
 
-  if ties > 0 { a_run_of_ties_is_counted(leads, start + 1, end, ties - 1) }
+  if ties > 0 {
+    a_run_of_ties_is_counted(leads, span.from(span.start + 1), ties - 1)
+  }
 }
