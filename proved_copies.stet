@@ -50,10 +50,7 @@ pub proof fn light_copies_give_what_was_sent(report: Report, copies: [[u8]]) {
   claim if beacon.unpack_copies(copies) fails loss { loss.coarse_report()?.offset is none }
 
   sound_parts_are_what_was_sent(report, copies)
-  prove every bytes in copies { has_coarse_flips_up_to(5, bytes, sent) } by {
-    coarse_flips_are_flips(5, bytes, report, report)
-  }
-
+  light_copies_have_light_coarse_parts(report, copies)
   light_coarse_parts_are_read_right(report, copies)
   light_copies_all_vote_on_the_fine_part(report, copies)
   a_close_vote_is_never_wrong(report, copies, :all, :fine(without_offset(report)))
@@ -81,11 +78,7 @@ pub proof fn a_clear_vote_finds_the_part_that_was_sent(report: Report, copies: [
   a_clear_vote_is_right(report, copies, :all, :coarse)
   a_clear_vote_is_right(report, copies, :not_outvoted_in(first), :coarse)
   a_clear_vote_is_right(report, copies, :not_far_from(coarse), :fine(coarse))
-  prove every bytes in copies {
-    beacon.vouches_for(bytes, coarse, report) == vouches_for_spec(bytes, report)
-  } by {
-    vouching_matches_its_spec(bytes, report)
-  }
+  step_3_matches_its_specs(copies, report)
 }
 
 pub proof fn light_copies_are_read_if_their_votes_are_clear(report: Report, copies: [[u8]]) {
@@ -99,17 +92,11 @@ pub proof fn light_copies_are_read_if_their_votes_are_clear(report: Report, copi
 
   claim beacon.unpack_copies(copies).report == report
 
-  coarse = without_offset(report)
   sound_parts_are_what_was_sent(report, copies)
   light_copies_all_vote_on_the_fine_part(report, copies)
   a_clear_vote_is_right(report, copies, :all, :coarse)
-  a_clear_vote_is_right(report, copies, :all, :fine(coarse))
-  prove every bytes in copies {
-    if has_fine_part_within(4, bytes, sent) { beacon.vouches_for(bytes, coarse, report) }
-  } by {
-    a_light_copy_has_no_other_emergency(bytes, report)
-    vouching_matches_its_spec(bytes, report)
-  }
+  a_clear_vote_is_right(report, copies, :all, :fine(without_offset(report)))
+  light_copies_can_vouch(report, copies)
 }
 
 // `sent` is the reports that one boat sent from one cell. If its emergency changed, this supposes
@@ -119,10 +106,7 @@ pub proof fn a_drifting_boat_only_gets_a_square_that_it_sent(
   sent: [Report],
   copies: [[u8]],
 ) {
-  require every report in sent { is_same_boat_and_cell(report, boat) }
-  require every bytes in copies {
-    any report in sent { has_flips_up_to(1, bytes, pack(report)) }
-  }
+  require are_drifting_copies(boat, sent, copies)
 
   claim if beacon.unpack_copies(copies) returns reading
       and is_same_boat_and_cell(reading.report, boat) {
@@ -135,30 +119,9 @@ pub proof fn a_drifting_boat_only_gets_a_square_that_it_sent(
     }
   }
 
-  if beacon.unpack_copies(copies) returns reading and is_same_boat_and_cell(reading.report, boat) {
-    a_square_comes_from_a_copy(copies)
-    prove every bytes in copies {
-      if carries(bytes, reading.report) or vouches_for_spec(bytes, reading.report) {
-        sent.has(reading.report)
-      }
-    } by {
-      prove every report in sent {
-        if has_flips_up_to(1, bytes, pack(report)) { report == reading.report }
-      } by {
-        a_source_with_one_flip_sent_the_square(bytes, report, reading.report)
-      }
-    }
-  }
-
+  one_flip_each_gives_a_square_that_was_sent(boat, sent, copies)
   if every report in sent { report.emergency == boat.emergency } {
-    prove every bytes in copies { has_coarse_flips_up_to(1, bytes, pack(boat)) } by {
-      prove every report in sent {
-        if has_flips_up_to(1, bytes, pack(report)) { has_coarse_flips_up_to(1, bytes, pack(boat)) }
-      } by {
-        coarse_flips_are_flips(1, bytes, report, boat)
-      }
-    }
-
+    drift_leaves_the_coarse_part_alone(boat, sent, copies)
     one_flip_each_gives_the_coarse_part(boat, copies)
   }
 }
@@ -176,10 +139,7 @@ pub proof fn close_copies_are_of_one_call(report: Report, copies: [[u8]]) {
 
   claim not (beacon.unpack_copies(copies) fails Loss.different_calls)
 
-  prove every bytes in copies { has_coarse_flips_up_to(5, bytes, pack(report)) } by {
-    close_copies_are_within_five_bits(bytes, report)
-  }
-
+  close_copies_have_light_coarse_parts(report, copies)
   sound_coarse_parts_are_what_was_sent(report, copies)
 }
 
@@ -206,15 +166,9 @@ pub proof fn a_copy_that_is_set_aside_changes_nothing(copies: [[u8]], fewer: [[u
   claim if beacon.unpack_copies(fewer) returns reading { beacon.unpack_copies(copies) == reading }
   claim if beacon.unpack_copies(fewer) fails loss { beacon.unpack_copies(copies) fails loss }
 
-  set_aside_gives_nothing(copies[at])
-  prove if beacon.sound_coarse_part(fewer) returns coarse {
-    beacon.sound_coarse_part(copies) == coarse
-  }
-
-  votes_skip(copies, fewer, at, :all)
-  votes_skip(copies, fewer, at, :not_outvoted_in(beacon.count_votes(fewer, :all)))
-
+  the_coarse_part_skips(copies, fewer, at)
   if settled_coarse_part(fewer) is some(coarse) { the_fine_part_skips(copies, fewer, at, coarse) }
+  set_aside_gives_nothing(copies[at])
 }
 
 // Neither kind of copy is far.
@@ -228,14 +182,7 @@ pub proof fn a_square_comes_from_a_copy(copies: [[u8]]) {
 
   a_reading_has_the_settled_coarse_part(copies)
   if beacon.unpack_copies(copies) returns reading {
-    (report, coarse) = (reading.report, without_offset(reading.report))
-    prove every bytes in copies {
-      (beacon.joined_with(coarse, bytes) == report) == carries(bytes, report)
-        and beacon.vouches_for(bytes, coarse, report) == vouches_for_spec(bytes, report)
-    } by {
-      joining_is_carrying(bytes, report)
-      vouching_matches_its_spec(bytes, report)
-    }
+    step_3_matches_its_specs(copies, reading.report)
   }
 }
 
@@ -254,8 +201,7 @@ pub proof fn a_far_copy_has_no_say_in_the_square(copies: [[u8]], fewer: [[u8]], 
   a_reading_has_the_settled_coarse_part(copies)
   a_reading_has_the_settled_coarse_part(fewer)
   if best_reading_together(copies) is some(heard) and is_far(copies[at], heard) {
-    coarse_distance_ignores_the_offset(beacon.padded(copies[at]), heard, without_offset(heard))
-    distance_from_counts_bits(without_offset(heard), copies[at])
+    a_far_copy_is_no_voter(copies[at], heard)
     the_fine_part_skips(copies, fewer, at, without_offset(heard))
   }
 }
@@ -269,9 +215,7 @@ pub proof fn reading_together_keeps_what_one_copy_gives(copies: [[u8]], at: Int)
 
   claim if beacon.unpack_bytes(copies[at]) succeeds { beacon.unpack_copies(copies) succeeds }
 
-  prove beacon.coarse_alone(copies[at])
-    == best_reading_of(copies[at]).map(alone => without_offset(alone))
-
+  coarse_alone_drops_the_offset(copies[at])
   a_reading_has_the_settled_coarse_part(copies)
   a_sound_coarse_part_joins_its_own_fine_part(copies[at])
 }
@@ -282,21 +226,8 @@ pub proof fn a_single_copy_gives_what_it_gives_alone(copies: [[u8]]) {
   claim best_reading_together(copies) == best_reading_of(copies[0])
   claim (beacon.unpack_copies(copies) succeeds) == (beacon.unpack_bytes(copies[0]) succeeds)
 
-  bytes = copies[0]
-  prove beacon.sound_coarse_part(copies) == beacon.coarse_alone(bytes)
-
-  if not beacon.is_set_aside(bytes) { a_copy_is_read_by_its_parts(bytes) }
-
-  a_sound_coarse_part_joins_its_own_fine_part(bytes)
-  a_single_copy_votes_for_itself(copies, :all, :coarse)
-  a_single_copy_votes_for_itself(
-    copies,
-    :not_outvoted_in(beacon.count_votes(copies, :all)),
-    :coarse,
-  )
-  if beacon.coarse_alone(bytes) is some(coarse) {
-    a_single_copy_votes_for_itself(copies, :not_far_from(coarse), :fine(coarse))
-  }
+  votes_add_nothing_to_a_single_copy(copies)
+  a_sound_coarse_part_joins_its_own_fine_part(copies[0])
 }
 
 pub proof fn a_reading_is_whole_if_a_copy_gives_it_alone(copies: [[u8]]) {
@@ -306,14 +237,7 @@ pub proof fn a_reading_is_whole_if_a_copy_gives_it_alone(copies: [[u8]]) {
     }
   }
 
-  prove every bytes in copies {
-    if beacon.whole_alone(bytes) is some(report) {
-      beacon.coarse_alone(bytes) == without_offset(report)
-        and beacon.joined_with(without_offset(report), bytes) == report
-    }
-  } by {
-    a_sound_coarse_part_joins_its_own_fine_part(bytes)
-  }
+  sound_copies_give_both_parts(copies)
 }
 
 // The square that's read is never older than one that a close copy has intact.
@@ -329,14 +253,7 @@ pub proof fn an_old_square_never_beats_a_newer_one(copies: [[u8]], at: Int, newe
   a_reading_has_the_settled_coarse_part(copies)
   joining_is_carrying(copies[at], newer)
   latest_joined_is_no_older(copies, at, without_offset(newer))
-  if best_reading_together(copies) is some(heard)
-      and without_offset(heard) == without_offset(newer) {
-    prove every later in at..copies.size {
-      if beacon.joined_with(without_offset(newer), copies[later]) == heard {
-        carries(copies[later], heard)
-      }
-    }
-  }
+  if best_reading_together(copies) is some(heard) { step_3_matches_its_specs(copies, heard) }
 }
 
 // The coarse reports are read with today's call, `unpack_bytes`.
@@ -396,6 +313,14 @@ spec fn has_another_emergency_spec(bytes: [u8], report: Report) -> Bool {
   any emergency: Emergency {
     emergency != report.emergency
       and has_coarse_flips_up_to(1, bytes, pack(Report { ..report, emergency, offset: none }))
+  }
+}
+
+// Whether one boat sent all of `sent` from one cell, and each copy is at most a flip from one of
+// those.
+spec fn are_drifting_copies(boat: Report, sent: [Report], copies: [[u8]]) -> Bool {
+  (every report in sent { is_same_boat_and_cell(report, boat) }) and every bytes in copies {
+    any report in sent { has_flips_up_to(1, bytes, pack(report)) }
   }
 }
 

@@ -2,6 +2,30 @@
 
 part of proved
 
+proof fn one_flip_each_gives_a_square_that_was_sent(boat: Report, sent: [Report], copies: [[u8]]) {
+  require are_drifting_copies(boat, sent, copies)
+
+  claim if beacon.unpack_copies(copies) returns reading
+      and is_same_boat_and_cell(reading.report, boat) {
+    sent.has(reading.report)
+  }
+
+  if beacon.unpack_copies(copies) returns reading and is_same_boat_and_cell(reading.report, boat) {
+    a_square_comes_from_a_copy(copies)
+    prove every bytes in copies {
+      if carries(bytes, reading.report) or vouches_for_spec(bytes, reading.report) {
+        sent.has(reading.report)
+      }
+    } by {
+      prove every report in sent {
+        if has_flips_up_to(1, bytes, pack(report)) { report == reading.report }
+      } by {
+        a_source_with_one_flip_sent_the_square(bytes, report, reading.report)
+      }
+    }
+  }
+}
+
 // A copy's one flip, and the four bits that it may be from a vote, are too few to turn one sound
 // fine part into another.
 proof fn a_source_with_one_flip_sent_the_square(bytes: [u8], sent: Report, heard: Report) {
@@ -24,6 +48,19 @@ proof fn a_source_with_one_flip_sent_the_square(bytes: [u8], sent: Report, heard
     distances_form_a_triangle(frame, pack(heard), pack(sent), fine_bits)
     a_close_part_is_right_or_unsound(sent, pack(heard), :fine(without_offset(sent)))
     an_intact_part_is_read(heard, pack(heard), :fine(without_offset(heard)))
+  }
+}
+
+proof fn drift_leaves_the_coarse_part_alone(boat: Report, sent: [Report], copies: [[u8]]) {
+  require are_drifting_copies(boat, sent, copies)
+  require every report in sent { report.emergency == boat.emergency }
+
+  claim every bytes in copies { has_coarse_flips_up_to(1, bytes, pack(boat)) } by {
+    prove every report in sent {
+      if has_flips_up_to(1, bytes, pack(report)) { has_coarse_flips_up_to(1, bytes, pack(boat)) }
+    } by {
+      coarse_flips_are_flips(1, bytes, report, boat)
+    }
   }
 }
 

@@ -121,3 +121,32 @@ proof fn coarse_flips_are_flips(limit: Int, bytes: [u8], sent: Report, call: Rep
     coarse_distance_ignores_the_offset(beacon.padded(bytes), sent, call)
   }
 }
+
+proof fn light_copies_have_light_coarse_parts(report: Report, copies: [[u8]]) {
+  require every bytes in copies { is_light_copy(bytes, pack(report)) }
+
+  claim every bytes in copies { has_coarse_flips_up_to(5, bytes, pack(report)) } by {
+    coarse_flips_are_flips(5, bytes, report, report)
+  }
+}
+
+proof fn close_copies_have_light_coarse_parts(report: Report, copies: [[u8]]) {
+  require every bytes in copies { bytes.size <= 16 and beacon.is_close(bytes, report) }
+
+  claim every bytes in copies { has_coarse_flips_up_to(5, bytes, pack(report)) } by {
+    close_copies_are_within_five_bits(bytes, report)
+  }
+}
+
+proof fn light_copies_can_vouch(report: Report, copies: [[u8]]) {
+  require every bytes in copies { is_light_copy(bytes, pack(report)) }
+
+  claim every bytes in copies {
+    if has_fine_part_within(4, bytes, pack(report)) {
+      beacon.vouches_for(bytes, without_offset(report), report)
+    }
+  } by {
+    a_light_copy_has_no_other_emergency(bytes, report)
+    vouching_matches_its_spec(bytes, report)
+  }
+}

@@ -9,6 +9,30 @@ proof fn set_aside_gives_nothing(bytes: [u8]) {
   claim every coarse: Report { beacon.joined_with(coarse, bytes) is none }
 }
 
+proof fn a_far_copy_is_no_voter(bytes: [u8], report: Report) {
+  require is_far(bytes, report)
+
+  claim not Voters.not_far_from(without_offset(report)).include(bytes)
+
+  coarse_distance_ignores_the_offset(beacon.padded(bytes), report, without_offset(report))
+  distance_from_counts_bits(without_offset(report), bytes)
+}
+
+proof fn the_coarse_part_skips(copies: [[u8]], fewer: [[u8]], at: Int) {
+  require 0 <= at < copies.size, fewer == copies[..at] + copies[at + 1..]
+  require beacon.is_set_aside(copies[at])
+
+  claim if beacon.sound_coarse_part(fewer) returns coarse {
+    beacon.sound_coarse_part(copies) == coarse
+  }
+
+  claim beacon.vote_on_coarse_part(copies) == beacon.vote_on_coarse_part(fewer)
+
+  set_aside_gives_nothing(copies[at])
+  votes_skip(copies, fewer, at, :all)
+  votes_skip(copies, fewer, at, :not_outvoted_in(beacon.count_votes(fewer, :all)))
+}
+
 proof fn the_fine_part_skips(copies: [[u8]], fewer: [[u8]], at: Int, coarse: Report) {
   require 0 <= at < copies.size, fewer == copies[..at] + copies[at + 1..]
   require not Voters.not_far_from(coarse).include(copies[at])

@@ -17,6 +17,21 @@ proof fn a_reading_has_the_settled_coarse_part(copies: [[u8]]) {
   prove settled_coarse_part(copies)?.offset is none
 }
 
+proof fn coarse_alone_drops_the_offset(bytes: [u8]) {
+  claim beacon.coarse_alone(bytes) == best_reading_of(bytes).map(alone => without_offset(alone))
+}
+
+proof fn sound_copies_give_both_parts(copies: [[u8]]) {
+  claim every bytes in copies {
+    if beacon.whole_alone(bytes) is some(report) {
+      beacon.coarse_alone(bytes) == without_offset(report)
+        and beacon.joined_with(without_offset(report), bytes) == report
+    }
+  } by {
+    a_sound_coarse_part_joins_its_own_fine_part(bytes)
+  }
+}
+
 proof fn a_sound_coarse_part_joins_its_own_fine_part(bytes: [u8]) {
   claim if beacon.coarse_alone(bytes) is some(coarse) {
     beacon.joined_with(coarse, bytes) == beacon.whole_alone(bytes)
@@ -64,5 +79,16 @@ proof fn vouching_matches_its_spec(bytes: [u8], report: Report) {
     coarse_distance_ignores_the_offset(beacon.padded(bytes), report, coarse)
     ones_count_differences(beacon.padded(bytes), pack(report), fine_bits)
     other_emergencies_are_found(bytes, report)
+  }
+}
+
+proof fn step_3_matches_its_specs(copies: [[u8]], report: Report) {
+  spec coarse = without_offset(report)
+  claim every bytes in copies {
+    (beacon.joined_with(coarse, bytes) == report) == carries(bytes, report)
+      and beacon.vouches_for(bytes, coarse, report) == vouches_for_spec(bytes, report)
+  } by {
+    joining_is_carrying(bytes, report)
+    vouching_matches_its_spec(bytes, report)
   }
 }

@@ -116,6 +116,27 @@ proof fn last_copy_adds_its_ballot(copies: [[u8]], voters: Voters, bit: Int) {
       + (if voters.include(last) { beacon.ballot(last, bit) } else { 0 })
 }
 
+proof fn votes_add_nothing_to_a_single_copy(copies: [[u8]]) {
+  require copies.size == 1
+
+  spec bytes = copies[0]
+  claim beacon.sound_coarse_part(copies) == beacon.coarse_alone(bytes)
+  claim if beacon.coarse_alone(bytes) is some(coarse) {
+    beacon.whole_alone(bytes) is not none or beacon.vote_on_fine_part(copies, coarse) is none
+  } else {
+    beacon.vote_on_coarse_part(copies) is none
+  }
+
+  if not beacon.is_set_aside(bytes) { a_copy_is_read_by_its_parts(bytes) }
+
+  second = Voters.not_outvoted_in(beacon.count_votes(copies, :all))
+  a_single_copy_votes_for_itself(copies, :all, :coarse)
+  a_single_copy_votes_for_itself(copies, second, :coarse)
+  if beacon.coarse_alone(bytes) is some(coarse) {
+    a_single_copy_votes_for_itself(copies, :not_far_from(coarse), :fine(coarse))
+  }
+}
+
 proof fn a_single_copy_votes_for_itself(copies: [[u8]], voters: Voters, part: Part) {
   require copies.size == 1
 
