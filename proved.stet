@@ -1,4 +1,10 @@
-// The rules in NOTES.md, for every report and every frame. Users can't import this file.
+// What README.md says is proved of one frame, in that page's order, and then the definitions that
+// those rules use. proved_area_text.stet and proved_copies.stet go on in the same way. Users can't
+// import any of these files.
+//
+// To check a promise, read its rule's `require` and `claim` lines. The lines after those are its
+// proof, and the lemmas that they call are in lemmas/. In a `pub fn`, the body is part of the rule,
+// and has to return true.
 //
 // Bit positions are written out here, and not taken from layout.stet, so that a slip there can't
 // change a rule too.
@@ -21,7 +27,7 @@ import ./chart { angle_of, east_of, is_edge, north_of, south_of, west_of }
 import ./checks
 import ./layout
 
-pub type Bit = Int where 0 <= it < 128
+// The round trip.
 
 pub fn unpacking_undoes_packing(report: Report) -> Bool {
   claim succeeds and result
@@ -43,6 +49,8 @@ pub fn packing_undoes_unpacking(frame: Frame) -> Bool {
   pack(report) == frame
 }
 
+// The offset. `Cell.square` itself claims that no square reaches outside its cell.
+
 // Bits 127 to 40 are the whole coarse part, with its check.
 pub proof fn offset_leaves_coarse_bits_alone(report: Report, offset: Offset?) {
   claim pack(Report { ..report, offset }).shr(40) == pack(report).shr(40)
@@ -59,88 +67,7 @@ pub proof fn moving_inside_a_cell_leaves_coarse_bits_alone(report: Report, posit
   offset_leaves_coarse_bits_alone(report, position.offset())
 }
 
-pub proof fn each_field_holds_its_own_value(report: Report) {
-  claim bits(pack(report), 127, 96) == report.vessel
-  claim bits(pack(report), 95, 93) == Int(report.emergency)
-  claim bits(pack(report), 92, 82) == report.cell.row
-  claim bits(pack(report), 81, 70) == report.cell.column
-  claim bits(pack(report), 39, 28) == (report.offset.map(offset => offset.north + 1) else 4095)
-  claim bits(pack(report), 27, 16) == (report.offset.map(offset => offset.east + 1) else 4095)
-
-  fields_are_at_their_bits(pack(report))
-}
-
-pub proof fn reserved_bits_are_sent_as_zero(report: Report) {
-  claim bits(pack(report), 69, 64) == 0
-}
-
-pub fn reserved_bits_are_refused(frame: Frame) -> Bool {
-  require bits(frame, 69, 64) != 0
-
-  claim result
-
-  best_reading(frame) is none
-}
-
-pub fn coarse_fix_survives_any_fine_damage(report: Report, noise: u64) -> Bool {
-  require noise < 1 << 40
-
-  claim result
-
-  frame = pack(report).bit_xor(U128 { low: noise })
-  proof fine_damage_spares_coarse_part(report, pack(report), frame)
-  heard = best_reading(frame) else return false
-  heard.vessel == report.vessel
-    and heard.emergency == report.emergency
-    and heard.cell == report.cell
-}
-
-// For any frame, whatever mix of faults it has.
-pub proof fn a_frame_fails_its_first_bad_check(frame: Frame) {
-  claim if unpack(frame) fails damage { first_damage(frame, 16) == damage }
-  claim if unpack(frame) succeeds { first_damage(frame, 16) is none }
-
-  fields_are_at_their_bits(frame)
-}
-
-// Any 16 bytes or fewer are the start of some frame. For more, see the claims of `unpack_bytes`.
-pub proof fn bytes_fail_their_first_bad_check(frame: Frame, size: Int) {
-  require 0 <= size <= 16
-
-  spec bytes = frame.be_bytes()[..size]
-  claim if beacon.unpack_bytes(bytes) fails damage { first_damage(frame, size) == damage }
-  claim if beacon.unpack_bytes(bytes) succeeds { first_damage(frame, size) is none }
-
-  fields_are_at_their_bits(frame)
-  if size == 16 {
-    a_frame_fails_its_first_bad_check(frame)
-  } else if size >= 11 {
-    prove bytes.load_be64(0) == frame.high
-  }
-}
-
-// A short frame takes its own path through the code, so the rules above are proved again for one.
-
-pub fn reserved_bits_are_refused_at_any_size(frame: Frame, size: Int) -> Bool {
-  require bits(frame, 69, 64) != 0, 0 <= size <= 16
-
-  claim result
-
-  proof bytes_fail_their_first_bad_check(frame, size)
-  best_reading_of(frame.be_bytes()[..size]) is none
-}
-
-pub fn coarse_fix_survives_being_cut_short(report: Report, noise: u64, size: Int) -> Bool {
-  require noise < 1 << 40, 11 <= size < 16
-
-  claim result
-
-  frame = pack(report).bit_xor(U128 { low: noise })
-  proof fine_damage_spares_coarse_part(report, pack(report), frame)
-  proof bytes_fail_their_first_bad_check(frame, size)
-  proof fields_are_at_their_bits(frame)
-  best_reading_of(frame.be_bytes()[..size]) == Report { ..report, offset: none }
-}
+// Flipped bits.
 
 // With one flip, this is SPEC.md's rule that flipping any single bit makes the checks fail.
 //
@@ -167,6 +94,32 @@ pub proof fn up_to_five_flips_are_caught(report: Report, flips: [Bit], size: Int
   fields_are_at_their_bits(frame)
 }
 
+// Reserved bits.
+
+pub proof fn reserved_bits_are_sent_as_zero(report: Report) {
+  claim bits(pack(report), 69, 64) == 0
+}
+
+pub fn reserved_bits_are_refused(frame: Frame) -> Bool {
+  require bits(frame, 69, 64) != 0
+
+  claim result
+
+  best_reading_of_frame(frame) is none
+}
+
+// A short frame takes its own path through the code.
+pub fn reserved_bits_are_refused_at_any_size(frame: Frame, size: Int) -> Bool {
+  require bits(frame, 69, 64) != 0, 0 <= size <= 16
+
+  claim result
+
+  proof bytes_fail_their_first_bad_check(frame, size)
+  best_reading_of_bytes(frame.be_bytes()[..size]) is none
+}
+
+// The search area.
+
 // Whatever the shore can read is about the right vessel, and sends rescuers to the right place.
 pub proof fn light_damage_never_misleads(
   vessel: u32,
@@ -179,7 +132,7 @@ pub proof fn light_damage_never_misleads(
 
   spec report = Report.at(vessel, emergency, position)
   spec frame = with_flips(pack(report), flips)
-  claim if best_reading_of(frame.be_bytes()[..size]) is some(heard) {
+  claim if best_reading_of_bytes(frame.be_bytes()[..size]) is some(heard) {
     heard.vessel == vessel
       and heard.emergency == emergency
       and heard.area().south <= position.latitude <= heard.area().north
@@ -194,6 +147,35 @@ pub proof fn light_damage_never_misleads(
     fields_are_at_their_bits(frame)
   }
 }
+
+// A lost fine part.
+
+pub fn coarse_fix_survives_any_fine_damage(report: Report, noise: u64) -> Bool {
+  require noise < 1 << 40
+
+  claim result
+
+  frame = pack(report).bit_xor(U128 { low: noise })
+  proof fine_damage_spares_coarse_part(report, pack(report), frame)
+  heard = best_reading_of_frame(frame) else return false
+  heard.vessel == report.vessel
+    and heard.emergency == report.emergency
+    and heard.cell == report.cell
+}
+
+pub fn coarse_fix_survives_being_cut_short(report: Report, noise: u64, size: Int) -> Bool {
+  require noise < 1 << 40, 11 <= size < 16
+
+  claim result
+
+  frame = pack(report).bit_xor(U128 { low: noise })
+  proof fine_damage_spares_coarse_part(report, pack(report), frame)
+  proof bytes_fail_their_first_bad_check(frame, size)
+  proof fields_are_at_their_bits(frame)
+  best_reading_of_bytes(frame.be_bytes()[..size]) == Report { ..report, offset: none }
+}
+
+// Fades and dead air.
 
 // It doesn't matter what came before the fade, or whether the checks happen to match.
 pub fn faded_frame_never_names_a_square(frame: Frame, size: Int) -> Bool {
@@ -215,11 +197,86 @@ pub proof fn two_runs_are_never_a_report(first_run: Int, ones_first: Bool, size:
 
   spec zeros_then_ones = u128.max_value.shr(first_run)
   spec frame = if ones_first { zeros_then_ones.bit_not() } else { zeros_then_ones }
-  claim best_reading_of(frame.be_bytes()[..size]) is none
+  claim best_reading_of_bytes(frame.be_bytes()[..size]) is none
 
   prove not beacon.passes_coarse_check(frame) by { cut_runs_fail_the_coarse_check(first_run, 0) }
   bytes_fail_their_first_bad_check(frame, size)
   fields_are_at_their_bits(frame)
+}
+
+// Which check failed.
+
+// For any frame, whatever mix of faults it has.
+pub proof fn a_frame_fails_its_first_bad_check(frame: Frame) {
+  claim if unpack(frame) fails damage { first_damage(frame, 16) == damage }
+  claim if unpack(frame) succeeds { first_damage(frame, 16) is none }
+
+  fields_are_at_their_bits(frame)
+}
+
+// Any 16 bytes or fewer are the start of some frame. For more, see the claims of `unpack_bytes`.
+pub proof fn bytes_fail_their_first_bad_check(frame: Frame, size: Int) {
+  require 0 <= size <= 16
+
+  spec bytes = frame.be_bytes()[..size]
+  claim if beacon.unpack_bytes(bytes) fails damage { first_damage(frame, size) == damage }
+  claim if beacon.unpack_bytes(bytes) succeeds { first_damage(frame, size) is none }
+
+  fields_are_at_their_bits(frame)
+  if size == 16 {
+    a_frame_fails_its_first_bad_check(frame)
+  } else if size >= 11 {
+    prove bytes.load_be64(0) == frame.high
+  }
+}
+
+// The layout. The claims on the CRCs are in checks.stet, and those on positions are in grid.stet.
+
+pub proof fn each_field_holds_its_own_value(report: Report) {
+  claim bits(pack(report), 127, 96) == report.vessel
+  claim bits(pack(report), 95, 93) == Int(report.emergency)
+  claim bits(pack(report), 92, 82) == report.cell.row
+  claim bits(pack(report), 81, 70) == report.cell.column
+  claim bits(pack(report), 39, 28) == (report.offset.map(offset => offset.north + 1) else 4095)
+  claim bits(pack(report), 27, 16) == (report.offset.map(offset => offset.east + 1) else 4095)
+
+  fields_are_at_their_bits(pack(report))
+}
+
+// The definitions that those rules use.
+
+pub type Bit = Int where 0 <= it < 128
+
+// Any set of a frame's bits can be listed this way: each one once, from the highest down.
+spec fn is_descending(flips: [Bit]) -> Bool {
+  every i in 1..flips.size { flips[i] < flips[i - 1] }
+}
+
+spec fn with_flips(frame: Frame, flips: [Bit]) -> Frame {
+  last = flips.last() else return frame
+  flipped(with_flips(frame, flips[..flips.size - 1]), last)
+}
+
+fn flipped(frame: Frame, bit: Int) -> Frame {
+  require 0 <= bit < 128
+
+  frame.bit_xor(U128 { low: 1 }.shl(bit))
+}
+
+fn bits(frame: Frame, highest: Int, lowest: Int) -> u64 {
+  require 0 <= lowest <= highest < 128
+
+  frame.shl(127 - highest).shr(127 - highest + lowest).low
+}
+
+// All that a receiver can get from `unpack`, which may be just a failure's coarse report.
+fn best_reading_of_frame(frame: Frame) -> Report? {
+  unpack(frame) catch damage { return damage.coarse_report() }
+}
+
+// The same from `unpack_bytes`, whose frame may be cut short.
+fn best_reading_of_bytes(bytes: [u8]) -> Report? {
+  beacon.unpack_bytes(bytes) catch damage { return damage.coarse_report() }
 }
 
 // README.md's table of damage, for a frame of which the first `size` bytes arrived. It repeats
@@ -243,35 +300,4 @@ spec fn first_damage(frame: Frame, size: Int) -> Damage? {
   if north == 4095 and east == 4095 { return none }
   if not (1 <= north <= 4000 and 1 <= east <= 4000) { return :offset_range(coarse) }
   none
-}
-
-// All that a receiver can get from a frame.
-fn best_reading(frame: Frame) -> Report? {
-  unpack(frame) catch damage { return damage.coarse_report() }
-}
-
-fn best_reading_of(bytes: [u8]) -> Report? {
-  beacon.unpack_bytes(bytes) catch damage { return damage.coarse_report() }
-}
-
-fn bits(frame: Frame, highest: Int, lowest: Int) -> u64 {
-  require 0 <= lowest <= highest < 128
-
-  frame.shl(127 - highest).shr(127 - highest + lowest).low
-}
-
-fn flipped(frame: Frame, bit: Int) -> Frame {
-  require 0 <= bit < 128
-
-  frame.bit_xor(U128 { low: 1 }.shl(bit))
-}
-
-// Any set of a frame's bits can be listed this way: each one once, from the highest down.
-spec fn is_descending(flips: [Bit]) -> Bool {
-  every i in 1..flips.size { flips[i] < flips[i - 1] }
-}
-
-spec fn with_flips(frame: Frame, flips: [Bit]) -> Frame {
-  last = flips.last() else return frame
-  flipped(with_flips(frame, flips[..flips.size - 1]), last)
 }

@@ -1,5 +1,5 @@
-// The rules in NOTES.md for an area's line of text. They're stated of the line's bytes, as a reader
-// would take them.
+// What README.md says is proved of an area's line of text, in that page's order. The rules read the
+// line's bytes as a person would, by the definitions at the end of chart.stet.
 
 part of proved
 

@@ -46,7 +46,7 @@ proof fn a_source_with_one_flip_sent_the_square(bytes: [u8], sent: Report, heard
     a_light_copy_gives_what_was_sent(bytes, sent)
   } else {
     distances_form_a_triangle(frame, pack(heard), pack(sent), fine_bits)
-    a_close_part_is_right_or_unsound(sent, pack(heard), :fine(without_offset(sent)))
+    a_light_part_is_right_or_unsound(sent, pack(heard), :fine(without_offset(sent)))
     an_intact_part_is_read(heard, pack(heard), :fine(without_offset(heard)))
   }
 }
@@ -70,7 +70,7 @@ proof fn one_flip_each_gives_the_coarse_part(report: Report, copies: [[u8]]) {
 
   require every bytes in copies { has_coarse_flips_up_to(1, bytes, sent) }
 
-  claim if best_reading_together(copies) is some(heard) {
+  claim if best_reading_of_copies(copies) is some(heard) {
     without_offset(heard) == without_offset(report)
   }
 

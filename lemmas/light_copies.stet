@@ -39,8 +39,8 @@ proof fn a_light_copy_gives_what_was_sent(bytes: [u8], report: Report) {
     distances_add_up(frame, pack(report), bits_that_arrived(bytes), coarse_bits.start)
     coarse_flips_are_flips(5, bytes, report, coarse)
     distance_from_counts_bits(coarse, bytes)
-    a_close_part_is_right_or_unsound(report, frame, :coarse)
-    a_close_part_is_right_or_unsound(report, frame, :fine(coarse))
+    a_light_part_is_right_or_unsound(report, frame, :coarse)
+    a_light_part_is_right_or_unsound(report, frame, :fine(coarse))
   } else {
     set_aside_gives_nothing(bytes)
   }
@@ -70,7 +70,7 @@ proof fn a_light_coarse_part_is_right_or_unsound(bytes: [u8], report: Report) {
 
   if not beacon.is_set_aside(bytes) {
     a_copy_is_read_by_its_parts(bytes)
-    a_close_part_is_right_or_unsound(report, beacon.padded(bytes), :coarse)
+    a_light_part_is_right_or_unsound(report, beacon.padded(bytes), :coarse)
   }
 }
 
@@ -94,7 +94,7 @@ proof fn light_coarse_parts_are_read_right(report: Report, copies: [[u8]]) {
     }
 
     the_same_voters_give_the_same_leads(copies, second)
-    a_close_vote_is_never_wrong(report, copies, :all, :coarse)
+    a_vote_with_few_doubts_is_never_wrong(report, copies, :all, :coarse)
   }
 }
 

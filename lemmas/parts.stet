@@ -68,7 +68,7 @@ proof fn an_intact_part_is_read(report: Report, frame: Frame, part: Part) {
 }
 
 // The bits that differ are a list of flips, and one to five of those always break a check.
-proof fn a_close_part_is_right_or_unsound(report: Report, frame: Frame, part: Part) {
+proof fn a_light_part_is_right_or_unsound(report: Report, frame: Frame, part: Part) {
   require is_part_of(part, report)
 
   spec is_as_sent = beacon.agree(frame, pack(report), part.span())

@@ -8,7 +8,7 @@ fn settled_coarse_part(copies: [[u8]]) -> Report? {
 }
 
 proof fn a_reading_has_the_settled_coarse_part(copies: [[u8]]) {
-  claim if best_reading_together(copies) is some(heard) {
+  claim if best_reading_of_copies(copies) is some(heard) {
     settled_coarse_part(copies) == without_offset(heard)
   } else {
     settled_coarse_part(copies) is none
@@ -18,7 +18,8 @@ proof fn a_reading_has_the_settled_coarse_part(copies: [[u8]]) {
 }
 
 proof fn coarse_alone_drops_the_offset(bytes: [u8]) {
-  claim beacon.coarse_alone(bytes) == best_reading_of(bytes).map(alone => without_offset(alone))
+  claim beacon.coarse_alone(bytes)
+    == best_reading_of_bytes(bytes).map(alone => without_offset(alone))
 }
 
 proof fn sound_copies_give_both_parts(copies: [[u8]]) {

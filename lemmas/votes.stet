@@ -2,7 +2,12 @@
 
 part of proved
 
-proof fn a_close_vote_is_never_wrong(report: Report, copies: [[u8]], voters: Voters, part: Part) {
+proof fn a_vote_with_few_doubts_is_never_wrong(
+  report: Report,
+  copies: [[u8]],
+  voters: Voters,
+  part: Part,
+) {
   require is_part_of(part, report)
 
   spec found = beacon.vote(beacon.count_votes(copies, voters), part)
@@ -18,7 +23,7 @@ proof fn a_close_vote_is_never_wrong(report: Report, copies: [[u8]], voters: Vot
       }
     } by {
       only_doubtful_bits_differ(copies, voters, frame, pack(report), part.span())
-      a_close_part_is_right_or_unsound(report, frame, part)
+      a_light_part_is_right_or_unsound(report, frame, part)
     }
   }
 }
@@ -31,7 +36,7 @@ proof fn a_clear_vote_is_right(report: Report, copies: [[u8]], voters: Voters, p
   }
 
   if is_clear_vote(copies, voters, pack(report), part.span()) {
-    a_close_vote_is_never_wrong(report, copies, voters, part)
+    a_vote_with_few_doubts_is_never_wrong(report, copies, voters, part)
     ties_are_doubtful(copies, voters, pack(report), part.span())
     an_intact_part_is_read(report, pack(report), part)
   }
