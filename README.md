@@ -11,19 +11,46 @@ import boats/beacon { Position, Report }
 fn main() {
   // On the beacon. Angles are in millionths of a degree, with north and east positive.
   position = Position.of(49_957_310, -5_206_480) else return
-  bytes = beacon.pack(Report.at(235_009_802, :fire, position)).be_bytes()
+  frame = beacon.pack(Report.at(235_009_802, :fire, position))
+  Console.print("sent {frame.hex(32)}")
 
-  // On shore. A damaged frame may still say who is in trouble, and roughly where.
+  sent = frame.be_bytes()
+  receive(sent)
+  receive(with_a_flipped_bit(sent, 13))
+  receive(sent[..12])
+  receive(with_a_flipped_bit(sent, 2))
+}
+
+// On shore. A damaged frame may still say who is in trouble, and roughly where.
+fn receive(bytes: [u8]) {
   report = beacon.unpack_bytes(bytes) catch damage {
     Console.print("damaged: {damage}")
     damage.coarse_report() else return
   }
 
-  Console.print("vessel {report.vessel}, {report.emergency}, in {report.area_text()}")
+  Console.print("vessel {report.vessel}, {report.emergency}: search {report.area_text()}")
+}
+
+fn with_a_flipped_bit(bytes: [u8; 16], at: Int) -> [u8; 16] {
+  var damaged = bytes
+  damaged[at] ^= 1
+  damaged
 }
 ```
 
-`stet run demo/main.stet` shows one frame arriving whole, damaged and cut short.
+It prints:
+
+```
+sent 0e01f70a55ddb4c0d27d588f5e9da2b5
+vessel 235009802, fire: search 49°57.438'N to 49°57.440'N, 005°12.390'W to 005°12.388'W
+damaged: the fine check failed
+vessel 235009802, fire: search 49°54.000'N to 50°00.000'N, 005°18.000'W to 005°12.000'W
+damaged: the frame was cut short after its coarse part
+vessel 235009802, fire: search 49°54.000'N to 50°00.000'N, 005°18.000'W to 005°12.000'W
+damaged: the coarse check failed
+```
+
+To run it from this folder, use `stet run demo/main.stet`.
 
 | Call | What it does |
 |-|-|
@@ -55,6 +82,19 @@ in five if they're read alone, and nine times in ten if they're read together.
 
 ```stet
 import boats/beacon { Report }
+import codec
+
+fn main() {
+  // Three copies of one boat's call, with two flipped bits each, and then another boat's call.
+  arrived = [
+    "0f01f70a55ddb4c0d27d588f1e9da2b5",
+    "0e01f70a55ddb4c4d27d588f5e9db2b5",
+    "0e01f70a51ddb4c0d27d588f5e9da2bd",
+    "0e03394b35e5b44095f54f0010017611",
+  ].map(hex => codec.from_hex(hex) else panic("that isn't hex"))
+
+  hear(arrived.map(bytes => bytes[..]))
+}
 
 // The copies are oldest first, each as the bytes that arrived.
 fn hear(copies: [[u8]]) {
@@ -101,12 +141,18 @@ fn alert(report: Report) -> Text {
 }
 ```
 
+It prints:
+
+```
+vessel 235092299, sinking: search 50°06.000'N to 50°06.002'N, 005°30.000'W to 005°29.998'W (whole)
+vessel 235009802, fire: search 49°57.438'N to 49°57.440'N, 005°12.390'W to 005°12.388'W (voted)
+```
+
 **Go on to the copies that aren't close, as `hear` does,** since more than one boat may be in trouble, even
 if the reading succeeds. It reads the list again for each call. If a call also has badly damaged copies,
 it may print that call again, perhaps with an older square.
 
-Call it as `hear([first, second[..size]])`, or for a list of lists,
-`hear(lists.map(bytes => bytes[..]))`. `unpack_copies` needs no heap, and takes under a microsecond for
+`unpack_copies` needs no heap, and takes under a microsecond for
 each copy in a long list.
 
 A frame's coarse part is its first 11 bytes, and its fine part is the last five. A part is sound if the

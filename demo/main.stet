@@ -2,7 +2,8 @@
 import beacon { Position, Report }
 
 fn main() {
-  position = Position { latitude: 49_957_310, longitude: -5_206_480 }
+  // On the beacon. Angles are in millionths of a degree, with north and east positive.
+  position = Position.of(49_957_310, -5_206_480) else return
   frame = beacon.pack(Report.at(235_009_802, :fire, position))
   Console.print("sent {frame.hex(32)}")
 
@@ -13,6 +14,7 @@ fn main() {
   receive(with_a_flipped_bit(sent, 2))
 }
 
+// On shore. A damaged frame may still say who is in trouble, and roughly where.
 fn receive(bytes: [u8]) {
   report = beacon.unpack_bytes(bytes) catch damage {
     Console.print("damaged: {damage}")

@@ -1,4 +1,7 @@
 import system { FakeStdout }
+import ./readme
+
+const source: Str = embed "main.stet"
 
 test "the shore reads as much as each frame allows" {
   var stdout = FakeStdout.new()
@@ -12,4 +15,10 @@ test "the shore reads as much as each frame allows" {
     "vessel 235009802, fire: search 49°54.000'N to 50°00.000'N, 005°18.000'W to 005°12.000'W",
     "damaged: the coarse check failed",
   ]
+}
+
+test "README.md shows this program, and what it prints" {
+  var stdout = FakeStdout.new()
+  with Console = edit stdout { main() }
+  expect readme.shows(source, stdout.out.utf8_lossy())
 }

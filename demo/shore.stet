@@ -1,5 +1,18 @@
 // README.md's example of reading copies together.
 import beacon { Report }
+import codec
+
+fn main() {
+  // Three copies of one boat's call, with two flipped bits each, and then another boat's call.
+  arrived = [
+    "0f01f70a55ddb4c0d27d588f1e9da2b5",
+    "0e01f70a55ddb4c4d27d588f5e9db2b5",
+    "0e01f70a51ddb4c0d27d588f5e9da2bd",
+    "0e03394b35e5b44095f54f0010017611",
+  ].map(hex => codec.from_hex(hex) else panic("that isn't hex"))
+
+  hear(arrived.map(bytes => bytes[..]))
+}
 
 // The copies are oldest first, each as the bytes that arrived.
 fn hear(copies: [[u8]]) {

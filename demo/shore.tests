@@ -1,12 +1,12 @@
 import beacon { Emergency, Position, Report }
 import random
 import system { FakeStdout }
+import ./readme
 import ../tests/samples {
   flipped, flipped_run, north_of_edge, northward, pure_static, second_boat, sent, sinking,
   south_of_edge,
 }
 
-const readme: Str = embed "../README.md"
 const source: Str = embed "shore.stet"
 
 const square = "49°57.438'N to 49°57.440'N, 005°12.390'W to 005°12.388'W"
@@ -24,9 +24,11 @@ fn printed(copies: [List<u8>]) -> List<Text> {
 // Three copies that give their report only by a vote.
 fn noisy(frame: [u8]) -> List<List<u8>> { [120, 100, 80].map(bit => flipped(frame, [bit])) }
 
-test "README.md shows this code" {
-  code = source.cut_text("import beacon").1 else panic("the example has no import")
-  expect readme.contains("import boats/beacon{code}```")
+test "README.md shows this program, and what it prints" {
+  var stdout = FakeStdout.new()
+  with Console = edit stdout { main() }
+  expect stdout.out.utf8_lossy().lines() == ["{second_call} (whole)", "{fire} (voted)"]
+  expect readme.shows(source, stdout.out.utf8_lossy())
 }
 
 test "a sound copy's call is printed" { expect printed([sent]) == ["{fire} (whole)"] }
