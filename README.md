@@ -1,9 +1,15 @@
 # beacon
-Packs a small boat's distress report into a 128-bit frame, and unpacks it on shore. If a frame is
-damaged, it says which check failed, and if only the fine offset was lost, you still get the rest.
-Packing or unpacking takes about 20 ns on a server, and needs no heap or CRC tables.
+This package packs a small boat's distress report into a 128-bit frame, and unpacks it on shore. A frame's
+first 11 bytes are its **coarse part**, which has the vessel, the emergency and a **cell** about 11 km
+long. The last five are its **fine part**, whose offset picks a **square** under 3 m long in that cell.
+Each part has its own check, so a frame with a damaged end still gives the cell.
 
-Add it to your program with `stet add PATH_TO_THIS_FOLDER boats/beacon`. Then:
+A beacon repeats its call, and the shore can read those copies together. With 2% of bits flipped, three
+copies give the boat's square about one time in five if they're read alone, and nine times in ten together.
+
+## How to use it
+Add it to your program with `stet add PATH_TO_THIS_FOLDER boats/beacon`. This program sends one frame, and
+reads it whole, damaged and cut short. To try it in this folder, use `stet run demo/main.stet`.
 
 ```stet
 import boats/beacon { Position, Report }
@@ -50,35 +56,8 @@ vessel 235009802, fire: search 49°54.000'N to 50°00.000'N, 005°18.000'W to 00
 damaged: the coarse check failed
 ```
 
-To run it from this folder, use `stet run demo/main.stet`.
-
-| Call | What it does |
-|-|-|
-| `Position.of(latitude, longitude)` | Returns a position, or none if it's off the globe. |
-| `Report.at(vessel, emergency, position)` | Makes a report with a cell and an offset. |
-| `Report { vessel, emergency, cell: position.cell(), offset: none }` | Makes one with only the coarse fix. |
-| `pack(report)` | Returns the `Frame`, which is a `U128`. Send its `be_bytes()`. |
-| `unpack(frame)`, `unpack_bytes(bytes)` | Return the report, or fail with a `Damage`. Pass just the bytes that arrived, with no padding. |
-| `damage.coarse_report()` | Returns the report without its offset, if the coarse part was sound. |
-| `unpack_copies(copies)` | Reads several copies of a call together. Returns a `Reading`, or fails with a `Loss`. |
-| `loss.coarse_report()` | Returns the report without its offset, if the coarse part was settled. |
-| `is_close(bytes, report)` | Returns whether a copy is close to a report, as defined below. It needs no heap. |
-| `report.area()` | Returns where to search: the offset's square, or else the whole cell. |
-| `report.area_text()` | Returns that area as a line of text, in degrees and minutes. It can't fail, and uses the heap. |
-
-## The area in degrees and minutes
-    49°57.438'N to 49°57.440'N, 005°12.389'W to 005°12.387'W
-
-The edges are south, north, west and east. Every line has this form, with no line ending, and is 56
-characters long, which is 60 bytes of UTF-8. The equator is `N`, and the prime meridian is `E`. The
-180th meridian is `W` as a west edge, and `E` as an east edge.
-
-Minutes are rounded to the nearest thousandth. An edge that's halfway between two goes outward, so the
-printed area never leaves out any of the report's. Two neighboring squares may overlap by a thousandth.
-
-## Reading copies together
-A beacon repeats its call. With 2% of bits flipped, three copies give the boat's square about one time
-in five if they're read alone, and nine times in ten if they're read together.
+The next program, demo/shore.stet, reads copies together. More than one boat may be in trouble even if a
+reading succeeds, so **always go on to the copies that aren't close to the call you found,** as `hear` does.
 
 ```stet
 import boats/beacon { Report }
@@ -148,44 +127,119 @@ vessel 235092299, sinking: search 50°06.000'N to 50°06.002'N, 005°30.000'W to
 vessel 235009802, fire: search 49°57.438'N to 49°57.440'N, 005°12.390'W to 005°12.388'W (voted)
 ```
 
-**Go on to the copies that aren't close, as `hear` does,** since more than one boat may be in trouble, even
-if the reading succeeds. It reads the list again for each call. If a call also has badly damaged copies,
-it may print that call again, perhaps with an older square.
+## What's proved
+The proofs cover every input. Each file that's named here states its rules in the same order, or says where
+they are. The words that aren't defined yet, such as "close", "far" and "vouch", are in the reference below.
 
-`unpack_copies` needs no heap, and takes under a microsecond for
-each copy in a long list.
+**One frame** (proved.stet)
+- Unpacking a packed report gives the same report, and no other frame unpacks to it.
+- Changing the offset, or moving inside a cell, never changes the coarse part. No square reaches outside
+  its cell.
+- Flipping any single bit makes a check fail, and so does flipping up to five. It's the coarse check if
+  any flip is in that part. Otherwise it's the fine check, unless the frame is cut short.
+- Reserved bits are sent as zero, and a frame with one set gives no report, not even a coarse one.
+- If a frame has at most five flipped bits, any area that's read contains the vessel, even if the frame
+  is cut short.
+- Whatever happens to the fine part, an intact coarse part can still be read.
+- A frame whose last 28 bits are zeros always fails, and never names a square. Dead air gives no report.
+- A frame of any size fails with the first `Damage` that applies, and is accepted if none does. A coarse
+  report has the vessel, emergency and cell that arrived.
+- Each field and check is as the frame's table says, and the CRCs equal the textbook division.
+- `Position.of` takes just the positions on the globe, unchanged. Cells and squares are counted as the
+  table says, and a position on a line goes to the one north or east of it, if there is one.
 
-A frame's coarse part is its first 11 bytes, and its fine part is the last five. A part is sound if the
-checks below find nothing wrong. A copy's distance is how many bits of its first 11 bytes differ from
-the call's coarse part. It's **close** at five or fewer, unless it's set aside, and **far** at more than 20.
-1. A copy is **set aside** if it fails alone as `wrong_size`, `reserved_bits` or `cell_range`. So is dead
-   air, which is just ones and then zeros, or zeros and then ones. Either run may be empty.
-2. The **coarse part** is that of any copy in which it's sound. If there's none, it's put to a vote. If
-   that finds nothing, each copy that was outvoted on more than 20 bits is left out, and the rest vote on
-   that part once more. A tie outvotes nobody.
-3. The **fine part** is that of the latest close 16-byte copy whose fine part makes a sound frame with the
-   coarse part, since a boat drifts. That's so even if an earlier copy is sound alone. If there's none,
-   it's put to a vote of the copies that aren't far. The vote only counts if it's within four bits of the
-   fine part of a 16-byte copy that took part. That can't be a copy with another emergency, which is one
-   whose coarse part is within one bit of that of the same vessel and cell in another emergency.
+**The printed area** (proved_area_text.stet)
+- Every line has the form and length that the reference gives, with minutes under 60.
+- Each printed edge is within half a thousandth of a minute of the area's own.
+- The printed area leaves out none of the report's.
 
-In a vote, each bit takes the value that most copies give it. A short copy votes on the bits that it
-has, and a copy that's given twice votes twice. An even split is a tie, and so is a bit that no copy
-reaches. With up to five ties in the part, the vote finds the one way of filling them that makes it
-sound, if there is one. With more, it finds nothing.
+**Copies that are read together** (proved_copies.stet)
+- Suppose that copies of one frame have at most five flipped bits each, and that any vote has at most five
+  bits that are tied or wrong. Then any area that's read contains the vessel, even if copies are cut short.
+  The whole report is read if no vote has a wrong bit, and a 16-byte copy that isn't set aside has at most
+  four flips in its fine part.
+- A vote with no wrong bit and at most five ties finds the part that was sent, however damaged each copy
+  is. A fine part then counts just when a copy vouches for it.
+- Suppose that a boat drifts within its cell, and each copy has at most one flipped bit. Then any report has
+  the right vessel, emergency and cell, and any square is one that the boat sent. If its emergency changes
+  too, a reading with the right vessel and cell is still a report that it sent.
+- Every square comes from a close copy, or from a vote that a copy vouches for. Taking out a far copy
+  doesn't change the square, or whether there is one, so long as the coarse part stays the same.
+- The square is never older than one that a close copy has intact.
+- The answer is `different_calls` just when two sound coarse parts differ. Otherwise it keeps any coarse
+  report that one copy gives alone, and succeeds if any copy would.
+- A single copy gives just what it gives alone. A reading is `whole` just when a copy gives that report alone.
+- Just the copies in step 1 are set aside, and adding one never changes the answer.
+- `is_close` is true of just the close copies, and those are never `different_calls` among themselves.
 
-A `Reading` has the `report`, and `how` it was got: `whole` if some copy gives that same report alone,
-`voted` if either part came from a vote, and otherwise `joined`. A `Loss` is one of these:
+**Every call** (claimed beside the code)
+- No call of the package panics or loops forever. Making a position or a report, packing, unpacking, reading
+  copies, `is_close`, and getting a coarse report or an area need no heap.
 
-| Case | Meaning | Has a coarse report |
-|-|-|-|
-| `different_calls` | Two sound coarse parts differ | No |
-| `coarse_lost` | Neither vote on the coarse part found anything, or there were no copies | No |
-| `fine_lost` | The vote on the fine part found nothing, or didn't count | Yes |
+The proofs assume the standard library's claims, and that there's memory for an area's text. The use of the
+heap is checked in this package's native build, and not in your program or in JavaScript.
 
-## The frame
-Bit 127 is sent first. A cell is 0.1° on a side (11 km from south to north), and an offset picks a
-square in it that's 0.000025° on a side (under 3 m). Callers see each offset as 0 to 3999.
+## What's only tested
+- Each emergency has the code in the table, and each `Damage` and `Loss` prints the right words.
+- The right copies take part in the second coarse vote and in the fine vote, and a reading is rightly
+  called `joined` or `voted`. `unpack_copies` is compared with a plain version of its steps.
+- `hear` ends, and prints each call in a mix of them.
+- The time to read copies grows only in step with their number, up to a million.
+- The nine times in ten holds on 10,000 noisy calls from a boat that isn't moving.
+- One vessel's offset is refused at the end of another's frame, for one pair of frames.
+- The package agrees with four known frames, the standard library's CRCs, and a plain packer and receiver.
+
+## What can still go wrong
+The checks catch noise, and not forgery. Damage that the proofs don't cover may pass them. The frames for
+these examples are in tests/limits.tests, and those for `hear` are in demo/shore.tests.
+- **Heavier noise can pass.** Six flipped bits can move the square 5 km, and eight can change the emergency
+  and the cell.
+- **A lost bit can pass.** If the later bits move up and a zero arrives at the end, the square can move 630 m.
+- **A fade to zeros can pass.** In the last 27 bits, it can move the square 3 km. If it begins in the coarse
+  part it names no square, but about one in 17 million leaves a wrong coarse report.
+- **A fade to ones can pass** as a frame with no offset. It then replaces an earlier copy's square with the
+  whole cell.
+- **The end of another vessel's frame can pass,** with that vessel's offset, for about one pair in 65,536.
+
+Reading copies together has limits of its own.
+- **One bad copy that passes its checks can overrule any number of good ones.**
+- **Copies that share their flips can mislead.** Three with four flips each can vote for a square 5 km away.
+- **So can a drifting boat's copies.** Three from within 30 m, with two flips each, can vote for a square
+  5.7 km away. No proof covers a coarse vote among copies with different emergencies, either.
+- **An old square stands if the newer copies would need a vote,** even if the boat has moved 2.8 km.
+- **Stray copies can lose a call that needs a vote.** Four of silence, with a click in each, outvote three
+  lightly damaged copies. They needn't outnumber a call, since the same four can lose five badly damaged ones.
+- **Near silence can invent a call.** Two copies that are each two flips from dead air can fail as
+  `fine_lost`, with a coarse report for vessel 4261412863 at 90° S.
+- **One boat that crosses a cell's edge is `different_calls`.** `hear` prints it once for each cell.
+- **A call can be missed.** If neither of two calls has a sound coarse part, their copies can spoil each
+  other's vote. Nor is a call found if it has too few copies to mend their damage.
+- **`hear` can print a call twice,** perhaps with an older square, if it also has badly damaged copies. It
+  reads the list again for each call.
+
+## Reference
+### Calls
+| Call | What it does |
+|-|-|
+| `Position.of(latitude, longitude)` | Returns a position, or none if it's off the globe. |
+| `Report.at(vessel, emergency, position)` | Makes a report with a cell and an offset. |
+| `Report { vessel, emergency, cell: position.cell(), offset: none }` | Makes one with only the coarse fix. |
+| `pack(report)` | Returns the `Frame`, which is a `U128`. Send its `be_bytes()`. |
+| `unpack(frame)`, `unpack_bytes(bytes)` | Return the report, or fail with a `Damage`. Pass just the bytes that arrived, with no padding. |
+| `unpack_copies(copies)` | Takes copies oldest first. Returns a `Reading`, or fails with a `Loss`. |
+| `damage.coarse_report()`, `loss.coarse_report()` | Return the report without its offset, if the failure has one. |
+| `is_close(bytes, report)` | Returns whether a copy is close to a report. |
+| `report.area()` | Returns where to search: the offset's square, or else the whole cell. |
+| `report.area_text()` | Returns that area as a line of text. It uses the heap. |
+
+Packing or unpacking takes about 20 ns on a server, with no CRC tables. Reading a long list takes under a
+microsecond a copy.
+
+If you build a `Position`, `Cell` or `Offset` directly, your code panics on a number that's out of range. For
+numbers from outside, use `Position.of`, `Row.of`, `Column.of` or `Steps.of`.
+
+### The frame
+Bit 127 is sent first. A cell is 0.1° on a side, and a square is 0.000025°. Callers see each offset as 0 to 3999.
 
 | Bits | Field | Value |
 |-|-|-|
@@ -199,10 +253,7 @@ square in it that's 0.000025° on a side (under 3 m). Callers see each offset as
 | 27–16 | Offset east | 1 to 4000: the offset from the cell's west edge, plus one. With only a coarse fix, both fields are 4095 |
 | 15–0 | Fine check | CRC-16 of bits 63–16 as they're sent, with polynomial 0x3d65 |
 
-Both CRCs start from all ones, and aren't reflected. Only the coarse check is inverted. They catch
-noise, and not forgery.
-
-A `Damage` is the first of these that applies:
+Both CRCs start from all ones, and aren't reflected. A `Damage` is the first of these that applies:
 
 | Case | Meaning | Has a coarse report |
 |-|-|-|
@@ -214,122 +265,43 @@ A `Damage` is the first of these that applies:
 | `fine_check` | The fine check doesn't match | Yes |
 | `offset_range` | An offset's field is outside 1 to 4000, unless both are 4095 | Yes |
 
-## What the checks miss
-No check catches everything. Read alone, a frame never misleads the shore if it's whole, is cut short,
-has up to five flipped bits, or is both cut short and flipped. Nor do such copies of one frame when
-they're read together, so long as each vote that's taken has at most five bits that are tied or wrong.
-Other damage may pass. In these examples the call is a fire at latitude 49,957,310 and longitude
--5,206,480, and tests/limits.tests shows each one.
-- **Heavier noise.** Flipping the six bits 39, 36, 21, 7, 5 and 4 of vessel 235009802's frame moves its
-  square 5 km. Flipping the eight bits 94, 80, 79, 76, 74, 73, 71 and 70 changes its emergency and cell.
-- **A fade that begins after bit 27.** If the last 27 bits of vessel 235035182's frame arrive as zeros,
-  it's accepted with a square 3 km to the west.
-- **The end of another vessel's frame.** Vessel 235009802's first 11 bytes and vessel 235092299's last
-  five are accepted, with the second one's offset. That's so for about one pair in 65,536.
-- **A fade that begins in the coarse part.** It never names a square, but about one in 17 million
-  leaves a wrong coarse report. If vessel 237322128's last ten bytes arrive as zeros, that report has
-  the wrong cell.
-- **Copies that share their flips.** Three copies of vessel 235009802's frame have four flipped bits
-  each: 39, 36, 21 and 7, then 21, 7, 5 and 4, then 39, 36, 5 and 4. Each fails alone, but their vote has
-  six wrong bits, and gives a square 5 km away.
+### The three steps of reading copies
+A part is **sound** if the checks above find nothing wrong with it. A copy is **close** to a call if their
+coarse parts differ in at most five bits and it isn't set aside. It's **far** if they differ in more than 20.
 
-## What reading together misses
-Its steps can't always be right. tests/limits.tests shows each of these too.
-- **A second call can still be missed.** If no copy of either call has a sound coarse part, their copies
-  can spoil each other's vote, and `hear` finds neither. Nor does it find a call with too few copies to
-  mend their damage.
-- **An old square stands if the newer copies would need a vote.** One sound copy, and then three from
-  2.8 km north with a flipped bit in each part, give the old square, as `whole`.
-- **Noisier drifting copies can still mislead.** Three copies that were sent within 30 m of each other,
-  with two flipped bits each, can vote for a square 5.7 km away.
-- **Stray copies can outnumber a call.** Three copies that need a vote are lost beside four of silence
-  with a click in each.
+1. **Set some copies aside.** These are the copies that fail alone as `wrong_size`, `reserved_bits` or
+   `cell_range`, and **dead air**, which is just ones and then zeros, or zeros and then ones. Either run may
+   be empty.
+2. **Settle the coarse part.** Take it from any copy in which it's sound. If there's none, put it to a vote.
+   If that finds nothing, leave out each copy that was outvoted on more than 20 bits, and vote once more. A
+   tie outvotes nobody.
+3. **Find the fine part.** A boat drifts, so the newest one is wanted.
+   - Go through the close 16-byte copies, newest first. Take the first fine part that makes a sound frame
+     with the settled coarse part, even if it has no offset, or an older copy is sound alone.
+   - If there's none, the copies that aren't far vote on the fine part.
+   - That vote only counts if one of those copies **vouches** for it. The copy must have all 16 bytes, and a
+     fine part within four bits of the voted one.
+   - A copy with another emergency can't vouch. That's one whose coarse part is within one bit of what the
+     same vessel would send from the same cell in a different emergency.
 
-## What's proved
-These hold for every report, and every frame that's read alone. Most are stated in proved.stet.
-- Unpacking a packed report gives the same report, from the frame or from its 16 bytes. No other frame
-  unpacks to that report without failing.
-- Any frame, and any number of bytes, fails with the first `Damage` in the table that applies, and is
-  accepted if none does. A coarse report has the vessel, emergency and cell that arrived, and no offset.
-- Each field and each check is at the bits in the table, and each check covers the bits that the table
-  says. The two CRC functions equal the textbook division, bit by bit.
-- Changing or dropping the offset changes none of bits 127–40, and nor does moving the position inside
-  its cell. No offset's square reaches outside its cell.
-- Flipping any one to five bits of a packed frame fails the coarse check if one is among bits 127–40,
-  even if only 11 to 15 bytes arrive. Otherwise it fails the fine check, if the whole frame arrives.
-- Reserved bits are sent as zero. A frame with one set gives no report, not even a coarse one, however
-  much of it arrives.
-- Whatever happens to bits 39–0 of a packed frame, and even if they're cut off, its vessel, emergency
-  and cell can still be read.
-- A frame whose last 28 bits are zeros always fails, and never names a square.
-- Ones followed by zeros, or zeros followed by ones, give no report, not even a coarse one. Either run
-  may have any length, or be empty.
-- The area that the shore reads contains the position that the beacon was given, at the poles and the
-  180th meridian too. If up to five bits are flipped, or the frame is cut short, or both, so does any
-  area that can still be read.
-- `Position.of` takes just the positions on the globe, and doesn't change them. Cells and squares are
-  counted as the table says. A position on a line goes to the one north or east of it, if there is one.
-- No call panics or loops forever. Making a position or a report, packing, unpacking, and getting a
-  coarse report or an area don't allocate. An area's text does.
+In a **vote**, each bit takes the value that most copies give it. A short copy votes on the bits that it has,
+and a copy that's given twice votes twice. An even split is a tie, and so is a bit that no copy reaches. With
+up to five ties, the vote finds the one way of filling them that makes the part sound, if there is one. With
+more, it finds nothing.
 
-These hold for the text of every report's area, and are stated in proved_area_text.stet.
-- The line has the form shown above, and is 56 characters long. Minutes are under 60, the equator is `N`
-  and the prime meridian is `E`.
-- Each printed edge, read with its letter, is within half a thousandth of a minute of the area's own.
-- Every position in the report's area is in the printed area too.
+A `Reading` has the `report`, and `how` it was got. That's `whole` if some copy gives the same report alone,
+`voted` if either part came from a vote, and otherwise `joined`. A `Loss` is one of these:
 
-These hold for reading copies together. Most are stated in proved_copies.stet and proved_drift.stet.
-- Suppose that every copy was sent as the same frame, and has at most five flipped bits, and that any
-  vote has at most five bits that are tied or wrong. Then any area that's read contains the vessel, even
-  if copies are cut short. If no vote has a wrong bit, and some 16-byte copy has at most four flips in its
-  fine part, the report that was sent is read.
-- If a part is put to a vote that has no wrong bit and at most five ties, the vote finds the part that
-  was sent, however damaged each copy is. That goes for the second vote on the coarse part too. For the
-  fine part, it counts just when a copy is within four bits of it, as step 3 says. A vote with more than
-  five ties finds nothing.
-- Suppose that one boat drifts within its cell, and each copy has at most one flipped bit. Then any report
-  that's read has the right vessel, emergency and cell, and any square is one that the boat sent. If its
-  emergency changes too, a reading with the right vessel and cell is still a report that it sent.
-- Every square comes from a close copy that has that fine part, or from a vote that's within four bits of
-  a copy that isn't far. Taking out a far copy doesn't change the square, or whether there is one, so long
-  as the same coarse part is settled.
-- The square that's read is never older than one that a close copy has intact.
-- A reading is `whole` just when some copy gives the same report alone.
-- `is_close` is true just when a copy isn't set aside, and its distance is five or less. Copies that are
-  close to one report are never `different_calls`.
-- Reading together fails as `different_calls` just when two copies each have a sound coarse part, and
-  those differ in their vessel, emergency or cell.
-- Unless it fails that way, it keeps any coarse report that one copy gives alone, and succeeds if any
-  copy is sound alone.
-- A single copy gives just the report or coarse report that it gives alone.
-- The copies that are set aside are just those in step 1. Adding one, anywhere in the list, never
-  changes the answer.
-- `unpack_copies` and `is_close` never panic, loop forever or allocate.
+| Case | Meaning | Has a coarse report |
+|-|-|-|
+| `different_calls` | Two sound coarse parts differ | No |
+| `coarse_lost` | Neither vote on the coarse part found anything, or there were no copies | No |
+| `fine_lost` | The vote on the fine part found nothing, or didn't count | Yes |
 
-Where the proofs stop:
-- They don't say that any other damage is noticed. See "What the checks miss". If a badly damaged copy
-  passes its checks, it can overrule any number of good ones.
-- They don't cover a drifting boat's copies that have two or more flipped bits, or a vote on the coarse
-  part among copies with different emergencies.
-- They don't say that a second call is noticed. See "What reading together misses".
-- They assume that there's memory for an area's text.
-- They assume the standard library's claims. Allocation is checked in this package's native build, and
-  not in your program or in JavaScript.
+### The area's text
+The edges are south, north, west and east, in degrees and minutes, as the examples print them. A line has 56
+characters, which is 60 bytes of UTF-8, and no line ending. The equator is `N`, and the prime meridian is `E`.
+The 180th meridian is `W` as a west edge, and `E` as an east edge.
 
-## What's checked at run time
-If you build a `Position`, `Cell` or `Offset` directly, its ranges are checked in your code, which
-panics on a bad number. For numbers from outside, use `Position.of`, `Row.of`, `Column.of` or
-`Steps.of`.
-
-## What's only tested
-- Which emergency has which code, and the words that each `Damage` and `Loss` prints.
-- Which copies are left out of the second vote on the coarse part, that every copy that isn't far votes on
-  the fine part, and whether a reading is `joined` or `voted`. `unpack_copies` is compared with a plain
-  version of its steps, on noisy copies of several calls.
-- That `hear` ends, and prints each call in a mix of them. It's in demo/shore.stet.
-- That time grows only in step with the number of copies. test/many_copies.stet reads a million.
-- The nine times in ten, on 10,000 noisy calls from a boat that isn't moving.
-- That one vessel's offset is refused at the end of another's frame, for one pair of frames. For a few
-  pairs it isn't.
-- That other implementations agree. The package is compared with four known frames, the standard
-  library's CRCs, a plain packer, and a plain receiver that's given mixes of faults at each size.
+Minutes are rounded to the nearest thousandth, and an edge that's halfway goes outward. So two neighboring
+squares may overlap by a thousandth.
