@@ -199,6 +199,7 @@ pub proof fn two_runs_are_never_a_report(first_run: Int, ones_first: Bool, size:
   spec frame = if ones_first { zeros_then_ones.bit_not() } else { zeros_then_ones }
   claim best_reading_of_bytes(frame.be_bytes()[..size]) is none
 
+  // These are the runs that dead air is made of, with nothing cut off.
   prove not beacon.passes_coarse_check(frame) by { cut_runs_fail_the_coarse_check(first_run, 0) }
   bytes_fail_their_first_bad_check(frame, size)
   fields_are_at_their_bits(frame)

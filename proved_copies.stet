@@ -54,7 +54,6 @@ pub proof fn light_copies_give_what_was_sent(report: Report, copies: [[u8]]) {
   claim if beacon.unpack_copies(copies) fails loss { loss.coarse_report()?.offset is none }
 
   sound_parts_are_what_was_sent(report, copies)
-  light_copies_have_light_coarse_parts(report, copies)
   light_coarse_parts_are_read_right(report, copies)
   light_copies_all_vote_on_the_fine_part(report, copies)
   a_vote_with_few_doubts_is_never_wrong(report, copies, :all, :fine(without_offset(report)))
@@ -128,7 +127,6 @@ pub proof fn a_drifting_boat_only_gets_a_square_that_it_sent(
 
   one_flip_each_gives_a_square_that_was_sent(boat, sent, copies)
   if every report in sent { report.emergency == boat.emergency } {
-    drift_leaves_the_coarse_part_alone(boat, sent, copies)
     one_flip_each_gives_the_coarse_part(boat, copies)
   }
 }

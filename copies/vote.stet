@@ -14,7 +14,6 @@ internal fn count_votes(copies: [[u8]], voters: Voters) -> Leads {
   var leads = [0; 128]
   for at, bytes in copies {
     invariant every bit in 0..128 { leads[bit] == lead(copies[..at], voters, bit) }
-    invariant every bit in 0..128 { -at <= leads[bit] <= at }
 
     if voters.include(bytes) { add_votes(edit leads, bytes) }
   }

@@ -51,19 +51,6 @@ proof fn a_source_with_one_flip_sent_the_square(bytes: [u8], sent: Report, heard
   }
 }
 
-proof fn drift_leaves_the_coarse_part_alone(boat: Report, sent: [Report], copies: [[u8]]) {
-  require are_drifting_copies(boat, sent, copies)
-  require every report in sent { report.emergency == boat.emergency }
-
-  claim every bytes in copies { has_coarse_flips_up_to(1, bytes, pack(boat)) } by {
-    prove every report in sent {
-      if has_flips_up_to(1, bytes, pack(report)) { has_coarse_flips_up_to(1, bytes, pack(boat)) }
-    } by {
-      coarse_flips_are_flips(1, bytes, report, boat)
-    }
-  }
-}
-
 // With a flip each, no three bits can each be wrong in half of the copies.
 proof fn one_flip_each_gives_the_coarse_part(report: Report, copies: [[u8]]) {
   spec sent = pack(report)
@@ -83,8 +70,6 @@ proof fn one_flip_each_gives_the_coarse_part(report: Report, copies: [[u8]]) {
 
     light_coarse_parts_are_read_right(report, copies)
   } else {
-    sound_coarse_parts_are_what_was_sent(report, copies)
-
     // Neither vote has any voters.
     no_voters_find_nothing(copies, :all)
     no_voters_find_nothing(copies, :not_outvoted_in(beacon.count_votes(copies, :all)))

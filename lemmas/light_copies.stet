@@ -41,8 +41,6 @@ proof fn a_light_copy_gives_what_was_sent(bytes: [u8], report: Report) {
     distance_from_counts_bits(coarse, bytes)
     a_light_part_is_right_or_unsound(report, frame, :coarse)
     a_light_part_is_right_or_unsound(report, frame, :fine(coarse))
-  } else {
-    set_aside_gives_nothing(bytes)
   }
 }
 
@@ -108,8 +106,6 @@ proof fn light_copies_all_vote_on_the_fine_part(report: Report, copies: [[u8]]) 
     coarse_flips_are_flips(5, bytes, report, without_offset(report))
     if not beacon.is_set_aside(bytes) { distance_from_counts_bits(without_offset(report), bytes) }
   }
-
-  the_same_voters_give_the_same_leads(copies, voters)
 }
 
 proof fn coarse_flips_are_flips(limit: Int, bytes: [u8], sent: Report, call: Report) {
@@ -119,14 +115,6 @@ proof fn coarse_flips_are_flips(limit: Int, bytes: [u8], sent: Report, call: Rep
 
   if 11 <= bytes.size <= 16 {
     coarse_distance_ignores_the_offset(beacon.padded(bytes), sent, call)
-  }
-}
-
-proof fn light_copies_have_light_coarse_parts(report: Report, copies: [[u8]]) {
-  require every bytes in copies { is_light_copy(bytes, pack(report)) }
-
-  claim every bytes in copies { has_coarse_flips_up_to(5, bytes, pack(report)) } by {
-    coarse_flips_are_flips(5, bytes, report, report)
   }
 }
 

@@ -28,7 +28,6 @@ proof fn the_coarse_part_skips(copies: [[u8]], fewer: [[u8]], at: Int) {
 
   claim beacon.vote_on_coarse_part(copies) == beacon.vote_on_coarse_part(fewer)
 
-  set_aside_gives_nothing(copies[at])
   votes_skip(copies, fewer, at, :all)
   votes_skip(copies, fewer, at, :not_outvoted_in(beacon.count_votes(fewer, :all)))
 }
@@ -60,26 +59,4 @@ proof fn votes_skip(copies: [[u8]], fewer: [[u8]], at: Int, voters: Voters) {
   require not voters.include(copies[at])
 
   claim beacon.count_votes(copies, voters) == beacon.count_votes(fewer, voters)
-
-  prove every bit in 0..128 {
-    beacon.lead(copies, voters, bit) == beacon.lead(fewer, voters, bit)
-  } by {
-    lead_skips(copies[..at], copies[at], copies[at + 1..], voters, bit)
-  }
-}
-
-proof fn lead_skips(before: [[u8]], aside: [u8], after: [[u8]], voters: Voters, bit: Int) {
-  require not voters.include(aside)
-
-  claim beacon.lead(before + [aside] + after, voters, bit)
-    == beacon.lead(before + after, voters, bit)
-
-  leads_add_up(before + [aside], after, voters, bit)
-  leads_add_up(before, [aside], voters, bit)
-  leads_add_up(before, after, voters, bit)
-  prove beacon.lead([aside], voters, bit) == 0
-}
-
-proof fn leads_add_up(a: [[u8]], b: [[u8]], voters: Voters, bit: Int) {
-  claim beacon.lead(a + b, voters, bit) == beacon.lead(a, voters, bit) + beacon.lead(b, voters, bit)
 }

@@ -90,26 +90,6 @@ proof fn the_same_voters_give_the_same_leads(copies: [[u8]], voters: Voters) {
   require every bytes in copies { voters.include(bytes) != beacon.is_set_aside(bytes) }
 
   claim beacon.count_votes(copies, voters) == beacon.count_votes(copies, :all)
-
-  prove every bit in 0..128 {
-    beacon.lead(copies, voters, bit) == beacon.lead(copies, :all, bit)
-  } by {
-    the_same_voters_give_the_same_lead(copies, voters, bit)
-  }
-}
-
-proof fn the_same_voters_give_the_same_lead(copies: [[u8]], voters: Voters, bit: Int) {
-  require every bytes in copies { voters.include(bytes) != beacon.is_set_aside(bytes) }
-
-  claim beacon.lead(copies, voters, bit) == beacon.lead(copies, :all, bit)
-
-  if copies.size > 0 {
-    the_same_voters_give_the_same_lead(copies[..copies.size - 1], voters, bit)
-
-    // The last copy adds the same to each vote.
-    last_copy_adds_its_ballot(copies, voters, bit)
-    last_copy_adds_its_ballot(copies, :all, bit)
-  }
 }
 
 proof fn last_copy_adds_its_ballot(copies: [[u8]], voters: Voters, bit: Int) {
@@ -174,8 +154,6 @@ proof fn no_voters_find_nothing(copies: [[u8]], voters: Voters) {
   claim beacon.vote(beacon.count_votes(copies, voters), :coarse) is none
 
   prove every bit in 0..128 { beacon.lead(copies, voters, bit) == 0 }
-
-  a_run_of_ties_is_counted(beacon.count_votes(copies, voters), coarse_bits, 8)
 }
 
 proof fn a_run_of_ties_is_counted(leads: beacon.Leads, span: Span, ties: Int) {
